@@ -1,0 +1,22 @@
+# Notes
+
+## Open questions
+- **Whose failures hold a speed down?** "Below every tested speed that failed" is taken order by
+  order. A bad order that tips at 60 km/h doesn't limit the speed suggested for a good one.
+- **Which speed is best?** The slowest is always farthest from tipping, which is no help. So the
+  program suggests the fastest tested speed that keeps a margin, and then the order that keeps the
+  last trailer farthest from tipping at that speed. The owner may want another margin than 60% load
+  transfer.
+- **Is a lifted wheel the only failure?** On a slippery road a train slides and never tips. Calling
+  that a pass would suggest top speed on ice, so sliding, jackknifing and endless swaying fail too.
+  Leaving the lane is reported, but doesn't fail a run.
+
+## Rules that must always hold
+1. Every order that I'm offered uses each of my trailers exactly once.
+2. Every coupling in an order that I'm offered fits.
+3. No order that I could couple up is left out of the comparison.
+4. A run fails as soon as one side of an axle loses all its load.
+5. The speed suggested for an order is below every tested speed at which that order failed.
+6. No other order is good for a higher speed than the suggested one, or keeps its last trailer
+   farther from tipping at the same speed.
+7. The simulated train obeys Newton's laws, and no tire grips harder than the road allows.
