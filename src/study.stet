@@ -1,0 +1,36 @@
+// The operator's file: the vehicles, the road, and what to try on it.
+import json { Json }
+import ./fleet { Dolly, Fleet, Trailer, Truck }
+
+pub type Grip = F64 where 0.05 <= it <= 1.5, "must be 0.05 to 1.5"
+type Trailers = List<Trailer> where not it.is_empty(), "must have a trailer"
+
+pub data Study is Json {
+  grip: Grip,  // the friction coefficient between the tires and the road
+  truck: Truck,
+  dollies: List<Dolly> = [],
+  trailers: Trailers,
+}
+
+pub data Invalid { message: Text }
+
+pub fn parse(source: [u8]) -> Study {
+  study = json.decode_strict<Study>(source) catch e { fail Invalid { message: "{e}" } }
+  if first_repeat(study.trailers.map(trailer => trailer.name)) is some(name) {
+    fail Invalid { message: "two trailers are named {name}" }
+  }
+
+  study
+}
+
+pub fn Study.fleet(self) -> Fleet {
+  Fleet { truck: @truck, dollies: @dollies, trailers: @trailers }
+}
+
+fn first_repeat(names: [fleet.Name]) -> Text? {
+  for at, name in names {
+    if names[..at].has(name) { return name }
+  }
+
+  none
+}
