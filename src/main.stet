@@ -2,9 +2,10 @@
 import cli
 import io
 import system
+import ./orders
 import ./study
 
-// Lists the trailers in a study file.
+// Lists the orders that the trailers in a study file can be coupled in.
 data Options { file: cli.File }
 
 Options is cli.Cli { file as "FILE" }
@@ -17,6 +18,7 @@ fn main() -> u8 {
   options = cli.read<Options>("tailswing") catch e { return cli.report(e) }
   source = io.read(options.file.path()) catch e { return report_error(2, "{e}") }
   given = study.parse(source) catch e { return report_error(2, e.message) }
-  for trailer in given.trailers { Console.print(trailer.name) }
+  fleet = given.fleet()
+  for order in orders.permitted(fleet) { Console.print(orders.spell(fleet, order)) }
   0
 }

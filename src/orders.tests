@@ -1,0 +1,53 @@
+import ./samples
+
+fn spelled_orders(given: Fleet) -> List<Text> { permitted(given).map(order => spell(given, order)) }
+
+test "trailers with the same couplings go in any order, each listed once" {
+  expect permitted(samples.triple().fleet())
+    == [[0, 1, 2], [0, 2, 1], [1, 0, 2], [1, 2, 0], [2, 0, 1], [2, 1, 0]]
+}
+
+test "a trailer with no hitch goes last, and two of them can't be coupled" {
+  var given = samples.triple().fleet()
+  given.trailers[0].hitch = none
+  expect spelled_orders(given) == ["steel,hay,cattle", "hay,steel,cattle"]
+  given.trailers[1].hitch = none
+  expect permitted(given).is_empty()
+}
+
+test "a small kingpin needs a small fifth wheel, on a trailer or on a dolly" {
+  var given = samples.triple().fleet()
+  given.trailers[2].kingpin = "50mm"
+  expect permitted(given).is_empty()
+
+  small = Hitch { kind: :fifth_wheel, size: "50mm", at_m: 4.5 }
+  given.trailers[1].hitch = small
+  expect spelled_orders(given) == ["cattle,steel,hay", "steel,hay,cattle"]
+
+  given.dollies.push(Dolly { ..given.dollies[0], hitch: small })
+  expect spelled_orders(given) == ["cattle,steel,hay", "cattle,hay,steel", "steel,hay,cattle"]
+}
+
+test "a drawbar hitch needs a dolly whose eye fits" {
+  var given = samples.triple().fleet()
+  given.dollies[0].eye = "40mm"
+  expect permitted(given).is_empty()
+}
+
+test "an order that's spelled out is checked" {
+  var given = samples.triple().fleet()
+  given.trailers[0].hitch = none
+  expect named(given, ["hay", "steel", "cattle"]) == [2, 1, 0]
+  expect named(given, ["hay", "steel"]) fails Refusal {
+    message: "the order has to name all 3 trailers",
+  }
+
+  expect named(given, ["hay", "hay", "cattle"]) fails Refusal {
+    message: "hay is in the order twice",
+  }
+
+  expect named(given, ["ore"]) fails Refusal { message: `there's no trailer named "ore"` }
+  expect named(given, ["cattle", "hay", "steel"]) fails Refusal {
+    message: "hay can't be coupled behind cattle",
+  }
+}
