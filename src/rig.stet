@@ -1,0 +1,123 @@
+// A coupled train: a chain of rigid bodies, and the load on each axle while it stands still.
+import ./fleet { AxlePosition, Dolly, Fleet, Hitch, Trailer, Truck, Weight, Wheels }
+import ./orders
+
+pub const gravity = 9.80665
+
+pub data Axle { at_m: F64, wheels: Wheels, load_n: F64 = 0.0 }
+
+// In newton meters per radian.
+pub fn Axle.roll_stiffness(self) -> F64 {
+  @wheels.roll_stiffness_knm_per_deg * 1000.0 / F64(1).to_radians()
+}
+
+// A truck, a dolly or a trailer. Its front pivot rides on the hitch of the body ahead.
+pub data Body {
+  name: Text,
+  length_m: F64,
+  hitch_m: F64,
+  weights: List<Weight>,
+  axles: List<Axle>,
+  // A fifth wheel makes two bodies lean together, and a drawbar doesn't. So each dolly starts a new
+  // group, and the groups are numbered from the front.
+  lean_group: Int,
+}
+
+pub fn Body.mass_kg(self) -> F64 { @weights.sum(weight => weight.mass_kg) }
+
+// The truck is the first body, and its steer axle is its first axle.
+pub data Rig { bodies: List<Body>, tail_width_m: F64 }
+
+pub fn Rig.last(self) -> read Body { @bodies[@bodies.size - 1] }
+
+pub fn Rig.lean_groups(self) -> Int { @last().lean_group + 1 }
+
+// The distance from the steer axle to the last trailer's tail.
+pub fn Rig.length_m(self) -> F64 {
+  @bodies[..@bodies.size - 1].sum(body => body.hitch_m) + @last().length_m
+}
+
+pub fn assemble(fleet: Fleet, order: [Int]) -> Rig {
+  require not order.is_empty()
+  proved require orders.is_permitted(fleet, order)
+
+  var bodies: List<Body> = [truck_body(fleet.truck)]
+  var hitch: Hitch? = fleet.truck.hitch, lean_group = 0
+  for index in order {
+    trailer = fleet.trailers[index]
+    tow = hitch else panic("a permitted order has a hitch ahead of each trailer")
+    coupling =
+      orders.coupling(tow, trailer, fleet.dollies) else panic("a permitted order's couplings fit")
+    if coupling is :through(dolly) {
+      lean_group += 1
+      bodies.push(dolly_body(dolly, trailer.name, lean_group))
+    }
+
+    bodies.push(trailer_body(trailer, lean_group))
+    hitch = trailer.hitch
+  }
+
+  steer_load_n = load_axles(edit bodies)
+  bodies[0].axles.insert(0, Axle {
+    at_m: 0.0,
+    wheels: fleet.truck.steer_wheels,
+    load_n: steer_load_n,
+  })
+
+  Rig { bodies, tail_width_m: fleet.trailers[order[order.size - 1]].width_m }
+}
+
+// Each body is a beam that rests on its front pivot and on the middle of its axle group. Working
+// from the tail, this loads each group, and returns what's left for the truck's steer axle.
+fn load_axles(edit bodies: List<Body>) -> F64 {
+  var on_hitch_n = 0.0
+  for index in reverse 0..bodies.size {
+    edit body = bodies[index]
+    moment =
+      gravity * body.weights.sum(weight => weight.mass_kg * weight.at_m) + on_hitch_n * body.hitch_m
+    each_n = moment / body.axles.sum(axle => axle.at_m)
+    for edit axle in body.axles { axle.load_n = each_n }
+    on_hitch_n += gravity * body.mass_kg() - each_n * F64(body.axles.size)
+  }
+
+  on_hitch_n
+}
+
+fn axle_group(positions: [AxlePosition], wheels: Wheels) -> List<Axle> {
+  positions.sorted_by(at_m => at_m).map(at_m => Axle { at_m, wheels })
+}
+
+fn truck_body(truck: Truck) -> Body {
+  axles = axle_group(truck.drive_axles_m, truck.wheels)
+  Body {
+    name: "truck",
+    length_m: axles[axles.size - 1].at_m,
+    hitch_m: truck.hitch.at_m,
+    weights: [truck.tare],
+    axles,
+    lean_group: 0,
+  }
+}
+
+fn dolly_body(dolly: Dolly, trailer_name: Str, lean_group: Int) -> Body {
+  axles = axle_group(dolly.axles_m, dolly.wheels)
+  Body {
+    name: "{trailer_name}'s dolly",
+    length_m: axles[axles.size - 1].at_m,
+    hitch_m: dolly.hitch.at_m,
+    weights: [dolly.tare],
+    axles,
+    lean_group,
+  }
+}
+
+fn trailer_body(trailer: Trailer, lean_group: Int) -> Body {
+  Body {
+    name: trailer.name,
+    length_m: trailer.tail_m,
+    hitch_m: trailer.hitch?.at_m else trailer.tail_m,  // A trailer with no hitch tows nothing.
+    weights: [trailer.tare, trailer.load],
+    axles: axle_group(trailer.axles_m, trailer.wheels),
+    lean_group,
+  }
+}

@@ -1,0 +1,45 @@
+import ./samples
+
+fn axle_loads_kg(body: Body) -> List<F64> {
+  body.axles.map(axle => (axle.load_n / gravity).round())
+}
+
+test "a dolly goes behind each drawbar hitch, and leans with its own trailer" {
+  train = assemble(samples.triple().fleet(), [1, 0, 2])
+  expect train.bodies.map(body => body.name)
+    == ["truck", "steel", "cattle's dolly", "cattle", "hay's dolly", "hay"]
+  expect train.bodies.map(body => body.lean_group) == [0, 0, 1, 1, 2, 2]
+  expect train.length_m().is_near(5.1 + 12.2 + 4.5 + 11.3 + 4.5 + 12.6, 1e-9)
+}
+
+test "a trailer on another's fifth wheel needs no dolly, and leans with it" {
+  var given = samples.triple().fleet()
+  given.trailers[1].hitch = Hitch { kind: :fifth_wheel, size: "90mm", at_m: 10.0 }
+  train = assemble(given, [1, 0, 2])
+  expect train.bodies.map(body => body.lean_group) == [0, 0, 0, 1, 1]
+}
+
+// The trailer's 32 t are 5.70625 m along its 9.5 m wheelbase, so its axles carry 19,221 kg and its
+// kingpin 12,779 kg. The drive axles carry (10,500 * 2.4 + 12,779 * 5.1) / 5.275 = 17,132 kg.
+test "one trailer's axle loads match a sum by hand" {
+  var given = samples.triple().fleet()
+  given.trailers = [given.trailers[1]]
+  train = assemble(given, [0])
+  expect axle_loads_kg(train.bodies[1]) == [6407.0, 6407.0, 6407.0]
+  expect axle_loads_kg(train.bodies[0]) == [6147.0, 8566.0, 8566.0]
+}
+
+test "the road balances the whole train's weight, and its moment" {
+  given = samples.triple().fleet()
+  for order in orders.permitted(given) {
+    var force = 0.0, moment = 0.0, pivot_m = 0.0
+    for body in assemble(given, order).bodies {
+      force += body.axles.sum(axle => axle.load_n) - gravity * body.mass_kg()
+      moment += body.axles.sum(axle => axle.load_n * (pivot_m + axle.at_m))
+      moment -= body.weights.sum(weight => gravity * weight.mass_kg * (pivot_m + weight.at_m))
+      pivot_m += body.hitch_m
+    }
+
+    expect force.abs() < 1e-6 and moment.abs() < 1e-6
+  }
+}
