@@ -41,5 +41,9 @@
       "load": { "mass_kg": 17000, "at_m": 5.4, "height_m": 2.7 },
       "hitch": { "kind": "drawbar", "size": "50mm", "at_m": 12.2 }
     }
+  ],
+  "moves": [
+    { "name": "kangaroo", "kind": "path", "points": [[0, 0], [50, 1.0], [65, 1.0], [125, 0]] },
+    { "name": "doze", "kind": "steer", "points": [[0, 0], [2, 0.3], [2.4, -1.2], [3.2, 0]] }
   ]
 }

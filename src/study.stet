@@ -1,6 +1,7 @@
 // The operator's file: the vehicles, the road, and what to try on it.
 import json { Json }
 import ./fleet { Dolly, Fleet, Trailer, Truck }
+import ./moves { Move }
 
 pub type Grip = F64 where 0.05 <= it <= 1.5, "must be 0.05 to 1.5"
 type Trailers = List<Trailer> where not it.is_empty(), "must have a trailer"
@@ -10,6 +11,7 @@ pub data Study is Json {
   truck: Truck,
   dollies: List<Dolly> = [],
   trailers: Trailers,
+  moves: List<Move> = [],  // the operator's own
 }
 
 pub data Invalid { message: Text }
@@ -20,8 +22,18 @@ pub fn parse(source: [u8]) -> Study {
     fail Invalid { message: "two trailers are named {name}" }
   }
 
+  if first_repeat(study.all_moves().map(move => move.name)) is some(name) {
+    fail Invalid { message: "there's already a move named {name}" }
+  }
+
+  for move in study.moves {
+    if move.problem() is some(problem) { fail Invalid { message: "move {move.name}: {problem}" } }
+  }
+
   study
 }
+
+pub fn Study.all_moves(self) -> List<Move> { moves.standard + @moves }
 
 pub fn Study.fleet(self) -> Fleet {
   Fleet { truck: @truck, dollies: @dollies, trailers: @trailers }

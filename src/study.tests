@@ -35,3 +35,10 @@ test "a damaged file is read or refused, without a panic" (position: u16, new_by
   if new_byte is some(byte) { source[index] = byte } else { source.truncate(index) }
   _ = parse(source) catch _ {}
 }
+
+test "the operator's moves join the standard ones" {
+  expect parse(triple_json).all_moves().map(move => move.name)
+    == ["lane-change", "swerve", "flick", "kangaroo", "doze"]
+  expect refusal(`"doze"`, `"flick"`) == "there's already a move named flick"
+  expect refusal("[65, 1.0]", "[45, 1.0]") == "move kangaroo: point 3 must come after point 2"
+}
