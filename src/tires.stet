@@ -1,0 +1,45 @@
+// How hard tires push sideways.
+import ./fleet { Wheels }
+
+// The load at which a tire has its stated cornering coefficient.
+const rated_load_n = 25_000.0
+
+// Side force per radian of slip, per newton of load. It falls as the load rises, so an axle loses
+// cornering power when its load moves to one side.
+pub fn cornering(wheels: Wheels, side_load_n: F64) -> F64 {
+  share_of_rating = side_load_n / (rated_load_n * F64(wheels.tires_per_side))
+  wheels.cornering_per_rad * 4.0 / (3.0 + share_of_rating)
+}
+
+// Returns the force from one side of an axle. It grows with slip at first, and levels off at the
+// road's grip.
+pub fn side_force_n(wheels: Wheels, side_load_n: F64, slip_rad: F64, grip: F64) -> F64 {
+  if side_load_n <= 0.0 { return 0.0 }
+
+  demand = cornering(wheels, side_load_n) * slip_rad / grip
+  grip * side_load_n * demand / (1.0 + demand * demand).sqrt()
+}
+
+test "a small slip gives the stated force at the rated load" {
+  expect side_force_n(fleet.dual_wheels, 50_000.0, 1e-4, 0.8).is_near(6.5 * 50_000.0 * 1e-4, 1e-3)
+}
+
+test "moving load across an axle costs it force" {
+  even = 2.0 * side_force_n(fleet.dual_wheels, 30_000.0, 0.02, 0.8)
+  uneven = side_force_n(fleet.dual_wheels, 50_000.0, 0.02, 0.8)
+    + side_force_n(fleet.dual_wheels, 10_000.0, 0.02, 0.8)
+  expect uneven < even
+}
+
+test "a tire pushes the way that it points, and never harder than the road allows" (
+  wheels: Wheels,
+  load_dan: i16,
+  slip_mrad: i16,
+  grip_percent: u8,
+) {
+  load_n = F64(load_dan) * 10.0
+  grip = 0.05 + F64(grip_percent) / 100.0
+  force_n = side_force_n(wheels, load_n, F64(slip_mrad) / 1000.0, grip)
+  expect force_n.abs() <= grip * max(load_n, 0.0)
+  expect force_n * F64(slip_mrad) >= 0.0
+}
