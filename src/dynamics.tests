@@ -1,0 +1,120 @@
+import ./samples
+
+const gentle_bend = Move { name: "bend", kind: :steer, points: [(0.0, 0.0), (2.0, 0.5)] }
+
+fn triple() -> Rig { rig.assemble(samples.triple().fleet(), [1, 0, 2]) }
+
+fn frame_at(train: Rig, move: Move, speed_mps: F64, time_s: F64, step_s: F64 = 0.01) -> Frame {
+  model = Model(train, 0.8, speed_mps)
+  var state = model.running_straight()
+  model.advance(edit state, move, time_s, min(step_s, model.longest_step_s()))
+  model.observe(state, move)
+}
+
+// This checks the motion the other way around, with no levers and no mass matrix. It takes the
+// accelerations from three frames in a row, and draws each body's free-body diagram from the tail
+// forward. Nothing may be left over: no moment about a pivot or a road, and no force on the cab.
+test "each body obeys Newton's laws" {
+  var given = samples.triple().fleet()
+  if each(false, true) {
+    given.trailers[1].hitch = fleet.Hitch { kind: :fifth_wheel, size: "90mm", at_m: 10.0 }
+  }
+
+  train = rig.assemble(given, [1, 0, 2])
+  move = moves.standard[each(0..3)]
+  time_s = each(0.45, 1.7, 3.1)
+
+  gap_s = 1e-4
+  model = Model(train, 0.8, 25.0)
+  var state = model.running_straight(), frames = List<Frame>()
+  for offset_s in [-gap_s, 0.0, gap_s] {
+    model.advance(edit state, move, time_s + offset_s, 0.005)
+    frames.push(model.observe(state, move))
+  }
+
+  var pivots: List<F64> = [second_derivative(frames, frame => frame.cab_m)]
+  for index, body in train.bodies {
+    pivots.push(
+      pivots[index] - body.hitch_m * second_derivative(frames, frame => frame.bodies[index].heading)
+    )
+  }
+
+  var pull_on_hitch = 0.0, lean_moments = List.filled(train.lean_groups(), 0.0)
+  for index, body in reverse train.bodies {
+    turning = second_derivative(frames, frame => frame.bodies[index].heading)
+    leaning = second_derivative(frames, frame => frame.bodies[index].lean)
+    var force = pull_on_hitch, moment = -pull_on_hitch * body.hitch_m, inertia_force = 0.0
+    for at, contact in frames[1].contacts.filter(contact => contact.body == index) {
+      axle = body.axles[at]
+      expect (contact.left_n + contact.right_n).is_near(axle.load_n, 1e-6)
+      force += contact.side_force_n
+      moment -= contact.side_force_n * axle.at_m
+      lean_moments[body.lean_group] -= (contact.right_n - contact.left_n) * axle.wheels.track_m
+        / 2.0
+    }
+
+    for weight in body.weights {
+      needed = weight.mass_kg * (pivots[index] - weight.at_m * turning - weight.height_m * leaning)
+      inertia_force += needed
+      moment += needed * weight.at_m
+        - weight.mass_kg * (body.length_m.powi(2) + 6.25) / 12.0 * turning
+      lean_moments[body.lean_group] += needed * weight.height_m + weight.mass_kg * (
+        gravity * weight.height_m * frames[1].bodies[index].lean - 0.64 * leaning
+      )
+    }
+
+    expect moment.abs() < 1.0
+    expect frames[1].bodies[index].acceleration.is_near(inertia_force / body.mass_kg(), 1e-4)
+    pull_on_hitch = force - inertia_force
+  }
+
+  expect frames[1].contacts.any(contact => contact.side_force_n.abs() > 500.0)
+  expect pull_on_hitch.abs() < 1.0
+  expect lean_moments.all(moment => moment.abs() < 1.0)
+}
+
+fn second_derivative(frames: [Frame], value: fn(Frame) -> F64) -> F64 {
+  gap_s = frames[1].time_s - frames[0].time_s
+  (value(frames[0]) - 2.0 * value(frames[1]) + value(frames[2])) / (gap_s * gap_s)
+}
+
+test "the cab ends a lane change 1.46 m across, and the tail follows it there" {
+  end = frame_at(triple(), moves.standard[0], each(10.0, 25.0), 40.0)
+  expect end.cab_m.is_near(1.46, 1e-3) and end.tail_m.is_near(end.cab_m, 1e-3)
+}
+
+// A body of mass m at height h, on springs of stiffness k, leans by m a h / (k - m g h).
+test "in a steady bend the last trailer leans outward by the textbook angle" {
+  end = frame_at(triple(), gentle_bend, 20.0, 60.0)
+  mass_height = 2600.0 * 0.8 + 7000.0 * 1.0 + 17_000.0 * 2.7
+  stiffness = 5.0 * 21_000.0 * 57.29578
+  expect end.cab_acceleration > 0.3 and end.unrest < 1e-6
+  expect end.bodies[5].lean.is_near(
+    mass_height * end.cab_acceleration / (stiffness - mass_height * gravity),
+    1e-6,
+  )
+}
+
+// With one axle under each body and no slip, the truck's radius is its wheelbase over the angle,
+// and the kink at a hitch is the distance between the two axles, by way of the hitch, over that
+// radius.
+test "at a crawl the train turns as its geometry says" {
+  var given = samples.triple().fleet()
+  given.truck.drive_axles_m = [5.0]
+  given.trailers = [fleet.Trailer { ..given.trailers[1], axles_m: [9.5] }]
+  end = frame_at(rig.assemble(given, [0]), gentle_bend, 1.0, 120.0)
+  radius_m = 5.0 / F64(0.5).to_radians()
+  expect (end.cab_acceleration * radius_m).is_near(1.0, 0.01)
+  expect ((end.bodies[0].heading - end.bodies[1].heading) * radius_m).is_near(9.6, 0.1)
+}
+
+test "much shorter steps give the same motion" {
+  move = moves.standard[each(0..3)]
+  speed_mps = each(8.0, 28.0)
+  usual = frame_at(triple(), move, speed_mps, 3.0)
+  fine = frame_at(triple(), move, speed_mps, 3.0, 0.0005)
+  expect usual.tail_m.is_near(fine.tail_m, 1e-3)
+  for index, contact in usual.contacts {
+    expect contact.left_n.is_near(fine.contacts[index].left_n, 10.0)
+  }
+}
