@@ -1,0 +1,100 @@
+import ./fleet { Fleet, Trailer, Weight }
+import ./samples
+
+const lane_change = moves.standard[0]
+
+fn triple() -> Rig { rig.assemble(samples.triple().fleet(), [1, 2, 0]) }
+
+fn semi(trailer: Trailer) -> Rig {
+  rig.assemble(Fleet { ..samples.triple().fleet(), trailers: [trailer] }, [0])
+}
+
+fn steer(points: List<(F64, F64)>) -> Move { Move { name: "test", kind: :steer, points } }
+
+fn Run.last(self) -> read Frame { @frames[@frames.size - 1] }
+
+test "a lane change at a modest speed ends with the train straight again" {
+  run = drive(triple(), 0.8, lane_change, each(10, 60))
+  expect run.failure is none
+  expect run.last().tail_m.is_near(1.46, 0.01)
+}
+
+// At 130 km/h the swerve tips the middle trailer, which is tall too, before it reaches the last.
+test "at speed a tall trailer lifts its wheels, and the run stops there" {
+  (speed_kmh, body) = each((100, 5), (130, 3))
+  run = drive(triple(), 0.8, moves.standard[1], speed_kmh)
+  expect run.failure is some(failure)
+    and failure.cause == :lift
+    and failure.body == body
+    and failure.time_s == run.last().time_s
+  expect run.last().contacts.any(is_lifted)
+}
+
+test "exactly no load counts as lifted, on either side" {
+  (left_n, right_n) = each((0.0, 9.0), (9.0, 0.0))
+  contacts: List<Contact> = [Contact { body: 2, left_n, right_n, side_force_n: 0.0 }]
+  frame = Frame { ..drive(triple(), 0.8, lane_change, 60).frames[0], contacts }
+  expect judge(frame, 0.8) == Failure { cause: :lift, body: 2, time_s: 0.0 }
+}
+
+test "a hitch far behind the drive axles lifts the steer axle before the train moves" {
+  var given = samples.triple().fleet()
+  given.truck.hitch.at_m = 9.0
+  run = drive(rig.assemble(given, [0, 1, 2]), 0.8, lane_change, 60)
+  expect run.failure == Failure { cause: :lift, body: 0, time_s: 0.0 }
+}
+
+// The lightest axle lifts at a lean that follows from its load, and so does the bend that causes
+// it.
+test "a slowly tightening bend tips the last trailer near its static threshold" {
+  run = drive(triple(), 0.8, steer([(0.0, 0.0), (200.0, 6.0)]), 70)
+  lightest_n = triple().bodies[4..].flat_map(body => body.axles.map(axle => axle.load_n)).min()
+    else panic("no axles")
+  stiffness = 21_000.0 * 57.29578
+  lean = lightest_n / 2.0 * 1.84 / stiffness
+  mass_height = 2600.0 * 0.8 + 10_000.0 * 1.6 + 21_000.0 * 2.6
+  threshold = lean * (5.0 * stiffness - mass_height * 9.80665) / mass_height
+  expect run.failure is some(failure) and failure.cause == :lift and failure.body >= 4
+  expect run.last().bodies[5].acceleration.is_near(threshold, 0.01 * threshold)
+}
+
+test "on ice the train slides, which isn't a pass" {
+  expect drive(triple(), 0.1, lane_change, 90).failure is some(failure) and failure.cause == :slide
+}
+
+test "full lock folds the train" {
+  run = drive(triple(), 0.8, steer([(0.0, 0.0), (10.0, 25.0)]), 10)
+  expect run.failure is some(failure) and failure.cause == :jackknife
+}
+
+test "a load too tall for its springs falls over after the slightest touch" {
+  var trailer = samples.triple().trailers[0]
+  trailer.wheels.roll_stiffness_knm_per_deg = 1.0
+  train = rig.assemble(
+    Fleet {
+      ..samples.triple().fleet(),
+      dollies: [fleet.Dolly { ..samples.triple().dollies[0], wheels: trailer.wheels }],
+      trailers: [samples.triple().trailers[1], trailer],
+    },
+    [0, 1],
+  )
+  expect drive(train, 0.8, steer([(0.0, 0.0), (0.1, 0.001), (0.2, 0.0)]), 40).failure is not none
+}
+
+test "left and right are mirror images" {
+  left = drive(triple(), 0.8, steer([(0.0, 0.0), (0.5, 1.0), (1.0, 0.0)]), 80)
+  right = drive(triple(), 0.8, steer([(0.0, 0.0), (0.5, -1.0), (1.0, 0.0)]), 80)
+  expect left.frames.map(frame => frame.tail_m) == right.frames.map(frame => -frame.tail_m)
+  expect left.frames.map(frame => frame.contacts[9].left_n)
+    == right.frames.map(frame => frame.contacts[9].right_n)
+}
+
+test "any trailer's run ends, with finite numbers" (
+  load: Weight,
+  wheels: fleet.Wheels,
+  speed_kmh: Speed,
+) {
+  set_time_limit(120s)
+  trailer = Trailer { ..samples.triple().trailers[1], tail_m: 30.0, load, wheels }
+  expect drive(semi(trailer), 0.8, moves.standard[2], speed_kmh).last().tail_m.is_finite()
+}
