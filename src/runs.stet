@@ -5,7 +5,12 @@ import ./rig { Rig }
 
 pub type Speed = Int where 10 <= it <= 200, "must be 10 to 200 km/h"
 
-pub fn meters_per_second(speed_kmh: Speed) -> F64 { F64(speed_kmh) / 3.6 }
+fn meters_per_second(speed_kmh: Speed) -> F64 { F64(speed_kmh) / 3.6 }
+
+// How long after the steer axle the tail passes a spot on the road.
+pub fn passing_s(rig: Rig, speed_kmh: Speed) -> F64 {
+  rig.length_m() / meters_per_second(speed_kmh)
+}
 
 // An axle that uses this share of its grip has next to nothing left.
 const sliding_share = 0.9
@@ -91,13 +96,13 @@ pub fn drive(rig: Rig, grip: F64, move: Move, speed_kmh: Speed) -> Run {
   step_s = model.longest_step_s()
   times = move.frame_times(model.speed_mps)
   move_end_s = times[times.size - 1]
-  passing_s = rig.length_m() / model.speed_mps
+  delay_s = passing_s(rig, speed_kmh)
 
   // A slow train needs several of its own lengths just to straighten out.
-  give_up_s = move_end_s + 10.0 * passing_s + 120.0
+  give_up_s = move_end_s + 10.0 * delay_s + 120.0
 
   var state = model.running_straight(), frames = List<Frame>()
-  var settling = Settling { calm_since_s: move_end_s + passing_s }
+  var settling = Settling { calm_since_s: move_end_s + delay_s }
   loop {
     invariant every earlier in frames { not has_unloaded_side(earlier) }
 

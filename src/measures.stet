@@ -1,0 +1,73 @@
+// What a run's frames say about the train: growth, tail swing and nearness to tipping.
+import ./dynamics { Contact, Frame }
+import ./rig { Rig }
+import ./runs
+
+// The share of an axle's load that has moved across: 0 when it's level, and 1 when a side lifts.
+pub fn load_transfer(contact: Contact) -> F64 {
+  if runs.is_lifted(contact) { return 1.0 }
+  (contact.right_n - contact.left_n).abs() / (contact.right_n + contact.left_n)
+}
+
+// The load transfer of the body's worst axle.
+pub fn body_transfer(frame: Frame, body: Int) -> F64 {
+  peak(frame.contacts, contact => if contact.body == body { load_transfer(contact) } else { 0.0 })
+}
+
+// The largest size that the value reaches, to either side.
+fn peak<T: Any>(items: [T], value: fn(T) -> F64) -> F64 {
+  var largest = 0.0
+  for item in items { largest = max(largest, value(item).abs()) }
+  largest
+}
+
+pub data BodyPeaks { acceleration: F64, lean: F64, transfer: F64 }
+
+pub fn body_peaks(frames: [Frame], body: Int) -> BodyPeaks {
+  BodyPeaks {
+    acceleration: peak(frames, frame => frame.bodies[body].acceleration),
+    lean: peak(frames, frame => frame.bodies[body].lean),
+    transfer: peak(frames, frame => body_transfer(frame, body)),
+  }
+}
+
+// Returns for each frame how far the tail is to the left of where the steer axle was, when that
+// passed the same spot `delay_s` earlier.
+pub fn tail_offsets(frames: [Frame], delay_s: F64) -> List<F64> {
+  require delay_s > 0.0
+
+  frames.map(frame => frame.tail_m - cab_at(frames, frame.time_s - delay_s))
+}
+
+fn cab_at(frames: [Frame], time_s: F64) -> F64 {
+  if time_s <= 0.0 { return 0.0 }
+
+  next = frames.partition_point(frame => frame.time_s < time_s)
+  before = frames[next - 1]
+  after = frames[next]
+  progress = (time_s - before.time_s) / (after.time_s - before.time_s)
+  before.cab_m + (after.cab_m - before.cab_m) * progress
+}
+
+pub data Measures {
+  growth: F64,         // the last trailer's peak sideways acceleration, over the steer axle's
+  swing_m: F64,        // the farthest that the tail strays from the steer axle's path
+  out_of_lane_m: F64,  // how far its corner leaves a lane that's centered on that path
+  last_transfer: F64,
+  worst_transfer: F64,  // of any axle in the train
+}
+
+// Only for a run that passed, since a failed one may stop before the cab has moved.
+pub fn measure(run: runs.Run, rig: Rig, speed_kmh: runs.Speed, lane_width_m: F64) -> Measures {
+  require run.failure is none
+
+  last = body_peaks(run.frames, rig.bodies.size - 1)
+  swing_m = peak(tail_offsets(run.frames, runs.passing_s(rig, speed_kmh)), offset => offset)
+  Measures {
+    growth: last.acceleration / peak(run.frames, frame => frame.cab_acceleration),
+    swing_m,
+    out_of_lane_m: max(swing_m - (lane_width_m - rig.tail_width_m) / 2.0, 0.0),
+    last_transfer: last.transfer,
+    worst_transfer: peak(run.frames, frame => peak(frame.contacts, load_transfer)),
+  }
+}

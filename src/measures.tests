@@ -1,0 +1,69 @@
+import ./fleet { Fleet, Trailer }
+import ./moves { Move }
+import ./samples
+
+fn lane_change(
+  given: Fleet,
+  order: [Int],
+  speed_kmh: runs.Speed,
+  lane_width_m: F64 = 3.5,
+) -> Measures {
+  train = rig.assemble(given, order)
+  measure(runs.drive(train, 0.8, moves.standard[0], speed_kmh), train, speed_kmh, lane_width_m)
+}
+
+test "load transfer runs from 0 when level to 1 when lifted" {
+  (left_n, right_n, expected) =
+    each((4.0, 4.0, 0.0), (6.0, 2.0, 0.5), (2.0, 6.0, 0.5), (-1.0, 9.0, 1.0), (-1.0, -1.0, 1.0))
+  expect load_transfer(Contact { body: 0, left_n, right_n, side_force_n: 0.0 }) == expected
+}
+
+test "a swerve dies away down a slow train, and grows down a fast one" {
+  given = samples.triple().fleet()
+  slow = lane_change(given, [0, 2, 1], 40)
+  fast = lane_change(given, [0, 2, 1], 88)
+  expect slow.growth < 1.0 and 1.5 < fast.growth < 3.0
+  expect slow.last_transfer < fast.last_transfer <= fast.worst_transfer < 1.0
+}
+
+test "each trailer that's added makes the swerve grow more" {
+  given = samples.triple().fleet()
+  growth = List.filled_by(4, extra => {
+    same = Fleet { ..given, trailers: List.filled(extra + 1, given.trailers[1]) }
+    lane_change(same, List.filled_by(extra + 1, index => index), 88).growth
+  })
+
+  expect growth.is_sorted() and growth[0] < 1.2
+}
+
+test "a taller load is closer to tipping" {
+  var given = samples.triple().fleet()
+  low = lane_change(given, [0, 2, 1], 80)
+  given.trailers[1].load.height_m += 0.5
+  expect lane_change(given, [0, 2, 1], 80).last_transfer > 1.2 * low.last_transfer
+}
+
+test "the tail leaves its lane by what the lane's spare width doesn't cover" {
+  given = samples.triple().fleet()
+  narrow = lane_change(given, [0, 2, 1], 88, 2.7)
+  expect narrow.swing_m > 0.1 and narrow.out_of_lane_m.is_near(narrow.swing_m - 0.1, 1e-9)
+  expect lane_change(given, [0, 2, 1], 88, 6.0).out_of_lane_m == 0.0
+}
+
+// With no slip, each axle's radius follows from the one ahead by Pythagoras.
+test "in a slow bend the tail cuts the corner as geometry says" {
+  var given = samples.triple().fleet()
+  given.truck.drive_axles_m = [5.0]
+  given.trailers = [Trailer { ..given.trailers[1], axles_m: [9.5] }]
+  train = rig.assemble(given, [0])
+  run = runs.drive(
+    train,
+    0.8,
+    Move { name: "bend", kind: :steer, points: [(0.0, 0.0), (5.0, 3.0)] },
+    10,
+  )
+
+  radius_m = (10.0 / 3.6) * (10.0 / 3.6) / run.frames[run.frames.size - 1].cab_acceleration
+  tail_radius_m = (radius_m * radius_m - 5.0 * 5.0 + 0.1 * 0.1 - 9.5 * 9.5 + 3.1 * 3.1).sqrt()
+  expect measure(run, train, 10, 3.5).swing_m.is_near(radius_m - tail_radius_m, 0.03)
+}
