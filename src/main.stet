@@ -3,22 +3,69 @@ import cli
 import io
 import system
 import ./orders
-import ./study
+import ./rig
+import ./run_report
+import ./runs { Speed }
+import ./study { Study }
 
-// Lists the orders that the trailers in a study file can be coupled in.
-data Options { file: cli.File }
+// Simulates a swerve rippling back through a road train.
+type Command =
+  | run(file: cli.File, RunOptions)  // drive one order through one move
 
-Options is cli.Cli { file as "FILE" }
+data RunOptions {
+  order: Text,                 // every trailer's name, front to back, with commas between
+  speed: Speed,                // in km/h
+  move: Text = "lane-change",  // a standard move, or one from the file
+  csv: Bool,                   // print every instant, in place of the summary
+}
+
+Command is cli.Cli
+
+RunOptions is cli.Cli {
+  order as "--order NAMES", speed as "--speed KMH", move as "--move NAME"
+}
+
+// What to print, and whether the train came through.
+data Answer { output: Text, is_good: Bool }
+
+fn run_one(given: Study, options: RunOptions) -> Answer {
+  fleet = given.fleet()
+  order = orders.named(fleet, options.order.split(',').list())
+  train = rig.assemble(fleet, order)
+  run = runs.drive(train, given.grip, given.move_named(options.move), options.speed)
+  output = if options.csv {
+    run_report.csv(run, train, options.speed)
+  } else {
+    "{options.order}: {options.move} at {options.speed} km/h\n\n"
+      + run_report.summary(run, train, options.speed, given.lane_width_m)
+  }
+
+  Answer { output, is_good: run.failure is none }
+}
+
+fn answer(command: Command) -> Answer {
+  match command {
+    :run(file, options) => run_one(study.parse(io.read(file.path())), options)
+  }
+}
 
 fn report_error(exit_code: u8, message: Str) -> u8 {
   io.report(exit_code, "tailswing: {system.unquoted_line(message)}")
 }
 
 fn main() -> u8 {
-  options = cli.read<Options>("tailswing") catch e { return cli.report(e) }
-  source = io.read(options.file.path()) catch e { return report_error(2, "{e}") }
-  given = study.parse(source) catch e { return report_error(2, e.message) }
-  fleet = given.fleet()
-  for order in orders.permitted(fleet) { Console.print(orders.spell(fleet, order)) }
-  0
+  command = cli.read<Command>("tailswing") catch e { return cli.report(e) }
+  found = answer(command) catch e {
+    return match e {
+      io.Error(error) => report_error(2, "{error}")
+      study.Invalid(invalid) => report_error(2, invalid.message)
+      orders.Refusal(refusal) => report_error(2, refusal.message)
+    }
+  }
+
+  io.with_stdout(print => print(found.output)) catch e {
+    return report_error(3, "the output is incomplete: {e}")
+  }
+
+  if found.is_good { 0 } else { 1 }
 }

@@ -12,7 +12,58 @@ fn refused(message: Str) -> CommandResult {
 
 test "a file that's missing or wrong is refused" with scenarios {
   with_study(triple_json.replace(`"hay"`, `"steel"`), () => {
-    expect run_command("study.json") == refused("two trailers are named steel")
-    expect run_command("x") == refused(`"x": no such file or folder`)
+    expect run_command("run study.json --order hay --speed 80")
+      == refused("two trailers are named steel")
+    expect run_command("run x --order hay --speed 80") == refused(`"x": no such file or folder`)
+  })
+}
+
+const passed_run = """
+  steel,hay,cattle: lane-change at 80 km/h
+
+  Peaks           Sideways  Lean  Load transfer
+  truck             0.13 g  0.7°            18%  |###                 |
+  steel             0.13 g  0.7°            23%  |####                |
+  hay's dolly       0.20 g  1.1°            45%  |#########           |
+  hay               0.19 g  1.1°            47%  |#########           |
+  cattle's dolly    0.28 g  2.2°            73%  |##############      |
+  cattle            0.29 g  2.2°            81%  |################    |
+
+  Passed. The last trailer feels 2.31 times the cab's swerve.
+  Its tail swings 0.89 m from the cab's path, 0.39 m out of its lane.
+
+  """
+
+test "run shows the swerve growing down the train" with scenarios {
+  with_study(triple_json, () => {
+    expect run_command("run study.json --order steel,hay,cattle --speed 80")
+      == CommandResult { stdout: passed_run }
+  })
+}
+
+test "a run that fails says where and when, and its CSV stops there" with scenarios {
+  with_study(triple_json, () => {
+    command = "run study.json --order steel,hay,cattle --speed 100 --move swerve"
+    summary = run_command(command)
+    expect summary.exit_code == 1
+    expect summary.stdout.ends_with("FAILED: cattle lifts a wheel at 3.05 s.\n")
+
+    trace = run_command("{command} --csv")
+    lines = trace.stdout.lines()
+    expect trace.exit_code == 1 and lines.all(line => line.count(",") == 27)
+    expect lines[0].ends_with(",cattle.transfer")
+    expect lines.filter(line => line.ends_with(",1.0000")) == lines.last_items(1)
+    expect lines[lines.size - 1].starts_with("3.0544,")
+  })
+}
+
+test "run refuses a wrong order, move or speed" with scenarios {
+  with_study(triple_json, () => {
+    expect run_command("run study.json --order hay,hay,steel --speed 80")
+      == refused("hay is in the order twice")
+    expect run_command("run study.json --order hay,cattle,steel --speed 80 --move x")
+      == refused(`there's no move named "x". There are: lane-change, swerve, flick, kangaroo, doze`)
+    expect run_command("run study.json --order hay,cattle,steel --speed 0")
+      == refused("--speed: must be 10 to 200 km/h (see --help)")
   })
 }

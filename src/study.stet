@@ -4,10 +4,12 @@ import ./fleet { Dolly, Fleet, Trailer, Truck }
 import ./moves { Move }
 
 pub type Grip = F64 where 0.05 <= it <= 1.5, "must be 0.05 to 1.5"
+type LaneWidth = F64 where 2.0 <= it <= 20.0, "must be 2 to 20 m"
 type Trailers = List<Trailer> where not it.is_empty(), "must have a trailer"
 
 pub data Study is Json {
   grip: Grip,  // the friction coefficient between the tires and the road
+  lane_width_m: LaneWidth = 3.5,
   truck: Truck,
   dollies: List<Dolly> = [],
   trailers: Trailers,
@@ -34,6 +36,13 @@ pub fn parse(source: [u8]) -> Study {
 }
 
 pub fn Study.all_moves(self) -> List<Move> { moves.standard + @moves }
+
+pub fn Study.move_named(self, name: Str) -> Move {
+  known = @all_moves()
+  known.first_where(move => move.name == name) else fail Invalid {
+    message: "there's no move named \"{name}\". There are: {known.map(move => move.name).join(", ")}",
+  }
+}
 
 pub fn Study.fleet(self) -> Fleet {
   Fleet { truck: @truck, dollies: @dollies, trailers: @trailers }
