@@ -1,0 +1,126 @@
+// One order's runs at every speed and move, and the speed that they support.
+import ./fleet { Fleet }
+import ./measures { Measures }
+import ./moves { Move }
+import ./orders { Order }
+import ./rig { Rig }
+import ./runs { Failure, Speed }
+
+pub type Percent = Int where 1 <= it <= 100
+
+// What every order is put through.
+pub data Plan {
+  grip: F64,
+  lane_width_m: F64,
+  speeds_kmh: List<Speed>,
+  moves: List<Move>,
+  max_transfer_percent: Percent,
+}
+
+pub type Outcome = passed(Measures) | failed(Failure)
+
+pub data Trial { speed_kmh: Speed, move: Text, outcome: Outcome }
+
+fn try_move(rig: Rig, plan: Plan, move: Move, speed_kmh: Speed) -> Trial {
+  claim result.speed_kmh == speed_kmh
+
+  run = runs.drive(rig, plan.grip, move, speed_kmh)
+  outcome: Outcome = if run.failure is some(failure) {
+    :failed(failure)
+  } else {
+    :passed(measures.measure(run, rig, speed_kmh, plan.lane_width_m))
+  }
+
+  Trial { speed_kmh, move: move.name, outcome }
+}
+
+fn keeps_margin(trial: Trial, max_transfer_percent: Percent) -> Bool {
+  trial.outcome is :passed(measured)
+    and measured.worst_transfer * 100.0 <= F64(max_transfer_percent)
+}
+
+spec fn is_good_up_to(trials: [Trial], speed_kmh: Int, max_transfer_percent: Percent) -> Bool {
+  every trial in trials {
+    if trial.speed_kmh <= speed_kmh { keeps_margin(trial, max_transfer_percent) }
+  }
+}
+
+// Returns the fastest tested speed up to which every run keeps the margin. A speed that passes
+// above one that didn't is no good, since the train has to go through the slower one to reach it.
+fn suggest_speed(trials: [Trial], max_transfer_percent: Percent) -> Speed? {
+  claim if result is some(speed) {
+    is_good_up_to(trials, speed, max_transfer_percent)
+      and trials.any(trial => trial.speed_kmh == speed)
+  }
+
+  claim every trial in trials {
+    if is_good_up_to(trials, trial.speed_kmh, max_transfer_percent) {
+      result is some(speed) and speed >= trial.speed_kmh
+    }
+  }
+
+  slowest_bad = trials
+    .filter(trial => not keeps_margin(trial, max_transfer_percent))
+    .min_by(trial => trial.speed_kmh)
+  fastest_good = try trials
+    .filter(trial => if slowest_bad is some(bad) { trial.speed_kmh < bad.speed_kmh } else { true })
+    .max_by(trial => trial.speed_kmh)
+  fastest_good.speed_kmh
+}
+
+pub type Assessment {
+  pub readonly order: Order,
+  pub readonly trials: List<Trial>,
+  pub readonly suggested_kmh: Speed?,
+}
+  // The suggested speed lies below every tested speed that failed.
+  claim if @suggested_kmh is some(speed) {
+    every trial in @trials {
+      if trial.outcome is :failed(_) { speed < trial.speed_kmh }
+    }
+  }
+
+pub fn assess(fleet: Fleet, order: Order, plan: Plan) -> Assessment {
+  proved require orders.is_permitted(fleet, order)
+  claim result.order == order
+
+  train = rig.assemble(fleet, order)
+  var trials = List<Trial>()
+  for speed_kmh in plan.speeds_kmh {
+    for move in plan.moves { trials.push(try_move(train, plan, move, speed_kmh)) }
+  }
+
+  Assessment { order, suggested_kmh: suggest_speed(trials, plan.max_transfer_percent), trials }
+}
+
+// The failed run with the lowest speed.
+pub fn Assessment.first_failure(self) -> (Trial, Failure)? {
+  @trials
+    .filter_map(trial => if trial.outcome is :failed(failure) { (trial, failure) } else { none })
+    .min_by(((trial, _)) => trial.speed_kmh)
+}
+
+// Returns the worst of each measure over all the moves at a tested speed, or none if one failed.
+pub fn Assessment.worst_at(self, speed_kmh: Speed) -> Measures? {
+  var worst = Measures {
+    growth: 0.0,
+    swing_m: 0.0,
+    out_of_lane_m: 0.0,
+    last_transfer: 0.0,
+    worst_transfer: 0.0,
+  }
+
+  for trial in @trials {
+    if trial.speed_kmh != speed_kmh { continue }
+    :passed(measured) = trial.outcome else return none
+    worst = Measures {
+      growth: max(worst.growth, measured.growth),
+      swing_m: max(worst.swing_m, measured.swing_m),
+      out_of_lane_m: max(worst.out_of_lane_m, measured.out_of_lane_m),
+      last_transfer: max(worst.last_transfer, measured.last_transfer),
+      worst_transfer: max(worst.worst_transfer, measured.worst_transfer),
+    }
+  }
+
+  worst
+}

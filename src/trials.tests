@@ -1,0 +1,83 @@
+import ./samples
+
+fn passed(speed_kmh: Speed, transfer: F64, growth: F64 = 1.0) -> Trial {
+  measured = Measures {
+    growth,
+    swing_m: growth / 2.0,
+    out_of_lane_m: growth / 4.0,
+    last_transfer: transfer / 2.0,
+    worst_transfer: transfer,
+  }
+
+  Trial { speed_kmh, move: "swerve", outcome: :passed(measured) }
+}
+
+fn failed(speed_kmh: Speed) -> Trial {
+  Trial {
+    speed_kmh,
+    move: "swerve",
+    outcome: :failed(Failure { cause: :lift, body: 1, time_s: 1.0 }),
+  }
+}
+
+test "a pass above a failure isn't suggested, whatever order they were tried in" {
+  expect suggest_speed([passed(90, 0.1), failed(70), passed(50, 0.1), passed(60, 0.1)], 60) == 60
+}
+
+test "one failed move rules out its speed" {
+  expect suggest_speed([passed(50, 0.1), passed(60, 0.1), failed(60)], 60) == 50
+  expect suggest_speed([passed(60, 0.1), failed(60)], 60) == none
+  expect suggest_speed([], 60) == none
+}
+
+test "the margin may be reached, but not passed" {
+  trials = [passed(50, 0.5), passed(60, 0.501), passed(70, 0.2)]
+  expect suggest_speed(trials, 50) == 50
+  expect suggest_speed(trials, 49) == none
+  expect suggest_speed(trials, 100) == 70
+}
+
+test "each measure at a speed comes from its own worst move" {
+  trials: List<Trial> = [
+    failed(90),
+    passed(50, 0.5, 1.0),
+    passed(50, 0.25, 2.0),
+    passed(70, 0.9),
+    failed(70),
+  ]
+  assessment = Assessment { order: [0], trials, suggested_kmh: 50 }
+  expect assessment.worst_at(50) == Measures {
+    growth: 2.0,
+    swing_m: 1.0,
+    out_of_lane_m: 0.5,
+    last_transfer: 0.25,
+    worst_transfer: 0.5,
+  }
+
+  expect assessment.worst_at(70) == none
+  expect assessment.first_failure() is some((trial, _)) and trial.speed_kmh == 70
+}
+
+test "an order is tried at every speed with every move, and fails where its runs do" {
+  given = samples.triple().fleet()
+  plan = Plan {
+    grip: 0.8,
+    lane_width_m: 3.5,
+    speeds_kmh: [100, 60, 80],
+    moves: moves.standard,
+    max_transfer_percent: 60,
+  }
+
+  assessment = assess(given, [1, 2, 0], plan)
+  expect assessment.trials.size == 9 and assessment.suggested_kmh == 60
+  for speed_kmh in plan.speeds_kmh {
+    for move in plan.moves {
+      run = runs.drive(rig.assemble(given, [1, 2, 0]), 0.8, move, speed_kmh)
+      expect assessment.trials.any(
+        trial => trial.speed_kmh == speed_kmh
+          and trial.move == move.name
+          and (trial.outcome is :passed(_)) == (run.failure is none)
+      )
+    }
+  }
+}
