@@ -1,0 +1,90 @@
+import ./samples
+import ./moves
+import ./rig
+
+fn plan(
+  speeds_kmh: List<Speed>,
+  max_transfer_percent: trials.Percent = 60,
+  grip: F64 = 0.8,
+) -> Plan {
+  Plan {
+    grip,
+    lane_width_m: 3.5,
+    speeds_kmh,
+    moves: copy moves.standard[..2],
+    max_transfer_percent,
+  }
+}
+
+test "the low load goes last" {
+  given = samples.triple().fleet()
+  ranking = compare(given, plan([60, 70, 75, 80, 90]))
+  expect ranking.assessments.size == 6
+  expect given.trailers[ranking.assessments[0].order[2]].name == "steel"
+  expect ranking.assessments[0].suggested_kmh == ranking.at_kmh
+}
+
+test "with no good speed, the orders are measured at the slowest" {
+  ranking = compare(samples.triple().fleet(), plan([120, 85]))
+  expect ranking.at_kmh == 85
+  expect ranking.assessments.all(assessment => assessment.suggested_kmh is none)
+  expect ranking.assessments[0].worst_at(85) is not none
+    and ranking.assessments[5].worst_at(85) is none
+}
+
+// The last trailer's peak load transfer, straight from the frames, or none if the order isn't good
+// for this speed: if a run at or below it fails, or goes over the limit.
+fn plain_last_transfer(given: Fleet, order: [Int], tried: Plan, speed_kmh: Speed) -> F64? {
+  train = rig.assemble(given, order)
+  var last = 0.0
+  for slower_kmh in tried.speeds_kmh.filter(other => other <= speed_kmh) {
+    for move in tried.moves {
+      run = runs.drive(train, tried.grip, move, slower_kmh)
+      if run.failure is not none { return none }
+      for contact in run.frames.flat_map(frame => frame.contacts) {
+        transfer =
+          1.0 - 2.0 * min(contact.left_n, contact.right_n) / (contact.left_n + contact.right_n)
+        if transfer > F64(tried.max_transfer_percent) / 100.0 { return none }
+        if slower_kmh == speed_kmh and contact.body == train.bodies.size - 1 {
+          last = max(last, transfer)
+        }
+      }
+    }
+  }
+
+  last
+}
+
+type LoadHeightDm = Int where 10 <= it <= 35
+type LoadTonnes = Int where 0 <= it <= 30
+
+test "no order is good for a higher speed than the best, or safer at the same one" (
+  loads: [(LoadTonnes, LoadHeightDm); 2],
+  limit: trials.Percent,
+  is_wet: Bool,
+) {
+  set_time_limit(120s)
+  var given = samples.triple().fleet()
+  given.trailers.truncate(2)
+  for index, (tonnes, height_dm) in loads {
+    given.trailers[index].load.mass_kg = F64(tonnes) * 1000.0
+    given.trailers[index].load.height_m = F64(height_dm) / 10.0
+  }
+
+  tried = plan([105, 60, 85], limit, if is_wet { 0.3 } else { 0.8 })
+  best = compare(given, tried).assessments[0]
+  for order in [[0, 1], [1, 0]] {
+    for speed_kmh in tried.speeds_kmh {
+      transfer = plain_last_transfer(given, order, tried, speed_kmh)
+      if best.suggested_kmh != speed_kmh {
+        expect transfer is none or speed_kmh < (best.suggested_kmh else 0)
+      } else if order[0] == best.order[0] {
+        expect transfer is some(own)
+          and best.worst_at(speed_kmh) is some(worst)
+          and own.is_near(worst.last_transfer, 1e-9)
+      } else if transfer is some(other) {
+        expect best.worst_at(speed_kmh) is some(worst) and worst.last_transfer <= other + 1e-9
+      }
+    }
+  }
+}
