@@ -3,6 +3,8 @@ import cli
 import io
 import system
 import ./orders
+import ./ranking
+import ./ranking_report
 import ./rig
 import ./run_report
 import ./runs { Speed }
@@ -10,7 +12,15 @@ import ./study { Study }
 
 // Simulates a swerve rippling back through a road train.
 type Command =
-  | run(file: cli.File, RunOptions)  // drive one order through one move
+  | compare(file: cli.File, CompareOptions)  // find the best order and speed
+  | run(file: cli.File, RunOptions)          // drive one order through one move
+
+data CompareOptions {
+  moves: List<Text>,  // try only this move, which may be repeated
+  top: Rows = 10,     // how many orders to list
+}
+
+type Rows = Int where it >= 1
 
 data RunOptions {
   order: Text,                 // every trailer's name, front to back, with commas between
@@ -21,12 +31,24 @@ data RunOptions {
 
 Command is cli.Cli
 
+CompareOptions is cli.Cli { moves as "--move NAME" }
+
 RunOptions is cli.Cli {
   order as "--order NAMES", speed as "--speed KMH", move as "--move NAME"
 }
 
 // What to print, and whether the train came through.
 data Answer { output: Text, is_good: Bool }
+
+fn compare_all(given: Study, options: CompareOptions) -> Answer {
+  fleet = given.fleet()
+  plan = given.plan(options.moves)
+  ranked = ranking.compare(fleet, plan)
+  Answer {
+    output: ranking_report.report(ranked, fleet, plan, options.top),
+    is_good: ranked.assessments.first() is some(best) and best.suggested_kmh is not none,
+  }
+}
 
 fn run_one(given: Study, options: RunOptions) -> Answer {
   fleet = given.fleet()
@@ -45,6 +67,7 @@ fn run_one(given: Study, options: RunOptions) -> Answer {
 
 fn answer(command: Command) -> Answer {
   match command {
+    :compare(file, options) => compare_all(study.parse(io.read(file.path())), options)
     :run(file, options) => run_one(study.parse(io.read(file.path())), options)
   }
 }

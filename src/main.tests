@@ -67,3 +67,48 @@ test "run refuses a wrong order, move or speed" with scenarios {
       == refused("--speed: must be 10 to 200 km/h (see --help)")
   })
 }
+
+const compared: Str = embed "../test/triple.out"
+
+fn with_settings(settings: Str) -> Text { triple_json.replace(`"grip": 0.8`, settings) }
+
+test "compare suggests an order and a speed for the example" with scenarios {
+  set_time_limit(120s)
+  with_study(triple_json, () => {
+    expect run_command("compare study.json") == CommandResult { stdout: compared }
+  })
+}
+
+test "the speeds, margin, lane, moves and rows can be chosen" with scenarios {
+  settings = `"grip": 0.8, "speeds_kmh": [88, 50], "max_transfer_percent": 90, "lane_width_m": 6`
+  with_study(with_settings(settings), () => {
+    lines = run_command("compare study.json --move kangaroo --move doze --top 1").stdout
+      .lines()
+      .map(line => "{line}")
+    expect lines[0].ends_with("steel at up to 88 km/h, with load transfer within 90%.")
+    expect lines[2] == "Showing 1 of 6 orders, measured at 88 km/h."
+    expect lines[3] == "Each measure is the worst of: kangaroo, doze."
+    expect lines[6].contains(" 0.00 m ") and lines[7] == ""
+  })
+}
+
+test "nothing is suggested if every order fails at the slowest speed" with scenarios {
+  with_study(with_settings(`"grip": 0.05, "speeds_kmh": [60]`), () => {
+    result = run_command("compare study.json")
+    expect result.exit_code == 1 and result.stdout.starts_with("No suggestion: ")
+    expect result.stdout.count("60 km/h, lane-change: truck slides") == 6
+  })
+}
+
+test "nothing is suggested if no order couples" with scenarios {
+  with_study(triple_json.replace(`"eye": "50mm"`, `"eye": "40mm"`), () => {
+    expect run_command("compare study.json")
+      == CommandResult { exit_code: 1, stdout: "No order couples all of the trailers.\n" }
+  })
+}
+
+test "compare refuses an empty list of speeds" with scenarios {
+  with_study(with_settings(`"grip": 0.8, "speeds_kmh": []`), () => {
+    expect run_command("compare study.json") == refused(`"speeds_kmh": must have a speed`)
+  })
+}

@@ -2,14 +2,19 @@
 import json { Json }
 import ./fleet { Dolly, Fleet, Trailer, Truck }
 import ./moves { Move }
+import ./runs { Speed }
+import ./trials { Percent, Plan }
 
 pub type Grip = F64 where 0.05 <= it <= 1.5, "must be 0.05 to 1.5"
 type LaneWidth = F64 where 2.0 <= it <= 20.0, "must be 2 to 20 m"
+type Speeds = List<Speed> where not it.is_empty(), "must have a speed"
 type Trailers = List<Trailer> where not it.is_empty(), "must have a trailer"
 
 pub data Study is Json {
   grip: Grip,  // the friction coefficient between the tires and the road
   lane_width_m: LaneWidth = 3.5,
+  speeds_kmh: Speeds = [40, 45, 50, 55, 60, 65, 70, 75, 80, 85, 90, 95, 100, 105, 110],
+  max_transfer_percent: Percent = 60,
   truck: Truck,
   dollies: List<Dolly> = [],
   trailers: Trailers,
@@ -41,6 +46,21 @@ pub fn Study.move_named(self, name: Str) -> Move {
   known = @all_moves()
   known.first_where(move => move.name == name) else fail Invalid {
     message: "there's no move named \"{name}\". There are: {known.map(move => move.name).join(", ")}",
+  }
+}
+
+// With no names, the plan has every move.
+pub fn Study.plan(self, move_names: [Text]) -> Plan {
+  Plan {
+    grip: @grip,
+    lane_width_m: @lane_width_m,
+    speeds_kmh: @speeds_kmh,
+    moves: if move_names.is_empty() {
+      @all_moves()
+    } else {
+      move_names.map(name => @move_named(name))
+    },
+    max_transfer_percent: @max_transfer_percent,
   }
 }
 

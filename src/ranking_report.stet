@@ -1,0 +1,79 @@
+// A ranking as text: the advice, and a table of the orders.
+import unicode
+import ./fleet { Fleet }
+import ./orders
+import ./ranking { Ranking }
+import ./rig
+import ./run_report { fixed, percent }
+import ./runs { Speed }
+import ./trials { Assessment, Plan }
+
+// The table has the best `top` orders.
+pub fn report(ranking: Ranking, fleet: Fleet, plan: Plan, top: Int) -> Text {
+  // Only permitted orders are shown.
+  proved require every assessment in ranking.assessments {
+    orders.is_permitted(fleet, assessment.order)
+  }
+
+  best = ranking.assessments.first() else return "No order couples all of the trailers.\n"
+  shown = ranking.assessments.first_items(top)
+
+  var rows: List<List<Text>> = [
+    ["Order", "Speed", "Growth", "Swing", "Off lane", "Last", "Worst", "First failure"],
+  ]
+  for assessment in shown { rows.push(row(assessment, ranking.at_kmh, fleet)) }
+
+  count = ranking.assessments.size.with_noun("order", "orders")
+  """
+    {advice(best, fleet, plan)}
+
+    Showing {shown.size} of {count}, measured at {ranking.at_kmh} km/h.
+    Each measure is the worst of: {plan.moves.map(move => move.name).join(", ")}.
+
+    {unicode.format_table(rows, [:left, :right, :right, :right, :right, :right, :right])}
+    Speed is the order's own suggested km/h. Last and Worst are the load transfer of the last
+    trailer and of any axle. At 100% a wheel lifts.
+
+    """
+}
+
+fn advice(best: Assessment, fleet: Fleet, plan: Plan) -> Text {
+  limit = "load transfer within {plan.max_transfer_percent}%"
+  speed_kmh = best.suggested_kmh
+    else return "No suggestion: even at the slowest speed, no order passes with {limit}."
+
+  var text = "Suggested: {orders.spell(fleet, best.order)} at up to {speed_kmh} km/h, with {limit}."
+  if best.worst_at(speed_kmh) is some(worst) and worst.out_of_lane_m > 0.0 {
+    text.add(
+      "\nAt that speed its tail can swing {fixed(worst.out_of_lane_m, 2)} m out of its lane."
+    )
+  }
+
+  text
+}
+
+fn row(assessment: Assessment, at_kmh: Speed, fleet: Fleet) -> List<Text> {
+  proved require orders.is_permitted(fleet, assessment.order)
+
+  speed = if assessment.suggested_kmh is some(speed_kmh) { "{speed_kmh}" } else { "none" }
+  measured: List<Text> = if assessment.worst_at(at_kmh) is some(worst) {
+    [
+      "{fixed(worst.growth, 2)}x",
+      "{fixed(worst.swing_m, 2)} m",
+      "{fixed(worst.out_of_lane_m, 2)} m",
+      percent(worst.last_transfer),
+      percent(worst.worst_transfer),
+    ]
+  } else {
+    ["-", "-", "-", "-", "-"]
+  }
+
+  failure = if assessment.first_failure() is some((trial, why)) {
+    "{trial.speed_kmh} km/h, {trial.move}: {run_report.describe(why, rig.assemble(fleet, assessment.order))}"
+  } else {
+    "none"
+  }
+
+  cells: List<Text> = [orders.spell(fleet, assessment.order), speed]
+  cells + measured + [failure]
+}
