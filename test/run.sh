@@ -18,6 +18,24 @@ expect_text() {
   grep -qF -- "$2" "$1" || { echo "expected '$2' in $1, but got: $(cat "$1")"; exit 1; }
 }
 
+here=$(dirname "$0")
+triple=$here/../examples/triple.json
+
+expect_exit 0 "$PROGRAM" compare "$triple"
+diff "$here/triple.out" out
+
+expect_exit 1 "$PROGRAM" run "$triple" --order steel,hay,cattle --speed 100 --move swerve
+expect_text out 'FAILED: cattle lifts a wheel at 3.05 s.'
+
+# Only the lead trailer takes the tanker's small kingpin, and the hay has no hitch, so it goes last.
+expect_exit 0 "$PROGRAM" compare "$here/../examples/quad.json"
+expect_text out 'Showing 2 of 2 orders'
+
+# The longest move, at the slowest speed.
+sed 's/\[125, 0\]/[5000, 0]/' "$triple" > long.json
+expect_exit 0 "$PROGRAM" run long.json --order cattle,hay,steel --speed 10 --move kangaroo
+expect_text out 'Passed.'
+
 expect_exit 2 "$PROGRAM" run missing --order a --speed 80
 expect_text err 'no such file or folder'
 
