@@ -98,3 +98,20 @@ test "any trailer's run ends, with finite numbers" (
   trailer = Trailer { ..samples.triple().trailers[1], tail_m: 30.0, load, wheels }
   expect drive(semi(trailer), 0.8, moves.standard[2], speed_kmh).last().tail_m.is_finite()
 }
+
+test "the train is looked at every 0.01 s or sooner, from the start" {
+  frames = drive(triple(), 0.8, moves.standard[each(0..3)], each(15, 75)).frames
+  expect frames[0].time_s == 0.0
+  for index in 1..frames.size {
+    expect 0.0 < frames[index].time_s - frames[index - 1].time_s < 0.010001
+  }
+}
+
+// With its weight almost over its only axle, the trailer is on the edge of snaking at this speed.
+test "a train that never settles fails" {
+  var trailer = copy samples.triple().trailers[1]
+  trailer.axles_m = [6.0]
+  expect drive(semi(trailer), 0.8, steer([(0.0, 0.0), (0.1, 0.001), (0.2, 0.0)]), 55).failure
+      is some(failure)
+    and failure.cause == :sway
+}
