@@ -20,3 +20,18 @@
 6. No other order is good for a higher speed than the suggested one, or keeps its last trailer
    farther from tipping at the same speed.
 7. The simulated train obeys Newton's laws, and no tire grips harder than the road allows.
+
+## Other rules
+- Orders that tie on speed and on the last trailer's load transfer go by tail swing, then by growth,
+  and then by their trailers' places in the file.
+- If no order has a suggested speed, the table is measured at the slowest tested speed. An order that
+  fails at the table's speed shows dashes.
+- If several dollies fit a coupling, the first in the file is used.
+- An axle that has no load while the train stands still fails the run at 0 s.
+- If a wheel lifts at the same instant as another failure, the lift is reported. Of several axles, the
+  one nearest the front is named. Endless swaying always names the last trailer.
+- A run passes once the tail has passed the move's end and the motion has stayed under 0.1% of its
+  peak for 2 s. It has 120 s after the move to do so, plus the time to travel ten train lengths.
+- Load transfer is shown rounded down, so only a lifted wheel shows 100%.
+- An unknown field, or a number far outside any real vehicle's range, is refused with its place in
+  the file.
