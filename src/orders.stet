@@ -79,7 +79,6 @@ fn completions(fleet: Fleet, start: [Int]) -> List<Order> {
 
   var found = List<Order>()
   for next in 0..fleet.trailers.size {
-    invariant every order in found { is_permitted(fleet, order) }
     invariant every order: Order {
       if is_permitted(fleet, order) and start.is_prefix_of(order) and order[start.size] < next {
         found.has(order)
@@ -106,10 +105,7 @@ pub proof fn uses_each_trailer_once(fleet: Fleet, order: [Int], trailer: Int) {
   require is_permitted(fleet, order), 0 <= trailer < fleet.trailers.size
   claim order.count_of(trailer) == 1
 
-  prove order.all_distinct(index => index)
-
   pigeonhole_in_range(order, index => index, 0, fleet.trailers.size)
-  prove order.has(trailer)
 }
 
 pub data Refusal { message: Text }
@@ -120,8 +116,6 @@ pub fn named(fleet: Fleet, names: [Str]) -> Order {
 
   var order = Order()
   for name in names {
-    invariant can_start(fleet, order)
-
     next = fleet.trailers.find_where(trailer => trailer.name == name)
       else fail Refusal { message: "there's no trailer named \"{name}\"" }
     if order.has(next) { fail Refusal { message: "{name} is in the order twice" } }

@@ -104,8 +104,6 @@ pub fn drive(rig: Rig, grip: F64, move: Move, speed_kmh: Speed) -> Run {
   var state = model.running_straight(), frames = List<Frame>()
   var settling = Settling { calm_since_s: move_end_s + delay_s }
   loop {
-    invariant every earlier in frames { not has_unloaded_side(earlier) }
-
     frame = model.observe(state, move)
     time_s = frame.time_s
     failure = judge(frame, grip)
