@@ -109,7 +109,7 @@ Proved:
   load. Working out those loads, and looking at least every 0.01 s, are only tested.
 - An order's suggested speed is below every speed at which it has a failed run on record. It's the
   fastest tested speed up to which every recorded run keeps the margin. That each speed and move is
-  run and recorded is only tested.
+  run and recorded, and the check of one run against the margin, are only tested.
 
 Only tested:
 - The physics, against each body's free-body diagram, textbook formulas for lean, tipping and corner

@@ -83,6 +83,7 @@ pub type Assessment {
 pub fn assess(fleet: Fleet, order: Order, plan: Plan) -> Assessment {
   proved require orders.is_permitted(fleet, order)
   claim result.order == order
+  claim result.suggested_kmh == suggest_speed(result.trials, plan.max_transfer_percent)
 
   train = rig.assemble(fleet, order)
   var trials = List<Trial>()
