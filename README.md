@@ -84,9 +84,9 @@ axle, a trailer's kingpin or a dolly's eye.
   and 6.5, and for the steer axle 2.05, 1, 8 and 6.
 
 A move has a `name`, a `kind` and `points` that start at `[0, 0]`.
-- A `path` has points of [meters along the road, meters to the left]. The cab follows it exactly at
-  any speed, along an S-curve from each point to the next, and heads straight down the road at each.
-  So give only the points where a sidestep starts or ends.
+- A `path` has points of [meters along the road, meters to the left]. The cab follows it exactly,
+  unless it slides, along an S-curve from each point to the next, and heads straight down the road at
+  each. So give only the points where a sidestep starts or ends.
 - A `steer` has points of [seconds, degrees left at the front wheels], joined by straight lines. The
   last angle is held.
 

@@ -128,13 +128,16 @@ fn Model.respond(self, state: State, steering: Steering) -> Response {
 
   var acceleration = @inverse_mass.times(forces)
 
-  // On a path, the driver steers for whatever extra force keeps to it. If the road can't give that
-  // much, the run fails when the contact is judged.
+  // On a path, the driver steers for whatever force keeps to it. If the road can't give that much,
+  // the steer axle gets all that there is, and the run fails when the contact is judged.
   if steering is :acceleration(wanted) {
+    edit steer_axle = contacts[0]
     per_newton = @inverse_mass.row(0)
-    extra_n = (wanted - acceleration[0]) / per_newton[0]
-    add_scaled(edit acceleration, per_newton, extra_n)
-    contacts[0].side_force_n += extra_n
+    needed_n = steer_axle.side_force_n + (wanted - acceleration[0]) / per_newton[0]
+    limit_n = @grip * (max(steer_axle.left_n, 0.0) + max(steer_axle.right_n, 0.0))
+    force_n = needed_n.clamp(-limit_n, limit_n)
+    add_scaled(edit acceleration, per_newton, force_n - steer_axle.side_force_n)
+    steer_axle.side_force_n = force_n
   }
 
   Response { contacts, acceleration }

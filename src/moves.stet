@@ -5,7 +5,7 @@ import ./fleet { Name }
 
 // What a move's points mean:
 // - path: meters along the road, and meters to the left. The driver keeps the steer axle on the
-//   path at any speed, and heads straight down the road at each point.
+//   path while it grips, and heads straight down the road at each point.
 // - steer: seconds, and the front wheels' degrees to the left. The angle changes evenly between
 //   points, and stays at the last one.
 pub table Kind | farthest: F64 | widest: F64 | fewest_frames: Int {

@@ -115,3 +115,43 @@ test "a train that never settles fails" {
       is some(failure)
     and failure.cause == :sway
 }
+
+// The most that the road can give an axle. A side that has lifted gives nothing.
+fn road_limit_n(contact: Contact, grip: F64) -> F64 {
+  grip * (max(contact.left_n, 0.0) + max(contact.right_n, 0.0))
+}
+
+test "on a path that's too sharp for the road, the steer axle pushes no harder than its grip" {
+  sharp = Move { name: "sharp", kind: :path, points: [(0.0, 0.0), (5.0, each(3.0, -3.0))] }
+  run = drive(triple(), 0.1, sharp, 100)
+  steer_axle = run.last().contacts[0]
+  expect run.failure == Failure { cause: :slide, body: 0, time_s: run.frames[1].time_s }
+  expect steer_axle.side_force_n.abs() == road_limit_n(steer_axle, 0.1)
+  expect run.last().bodies[0].acceleration.abs() < 0.1 * rig.gravity
+}
+
+type GripPercent = Int where 5 <= it <= 150
+type Tenths = Int where 1 <= it <= 300
+
+test "no axle ever pushes harder than the road allows, even as a run fails" (
+  kind: moves.Kind,
+  along: Tenths,
+  across: Tenths,
+  grip_percent: GripPercent,
+  speed_kmh: Speed,
+) {
+  set_time_limit(120s)
+  grip = F64(grip_percent) / 100.0
+  points: List<(F64, F64)> = [(0.0, 0.0), (F64(along) / 10.0, F64(across) / 10.0)]
+  run = drive(
+    semi(samples.triple().trailers[0]),
+    grip,
+    Move { name: "any", kind, points },
+    speed_kmh,
+  )
+  for frame in run.frames {
+    for contact in frame.contacts {
+      expect contact.side_force_n.abs() <= road_limit_n(contact, grip) + 1e-6
+    }
+  }
+}
