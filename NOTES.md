@@ -32,6 +32,6 @@
   one nearest the front is named. Endless swaying always names the last trailer.
 - A run passes once the tail has passed the move's end and the motion has stayed under 0.1% of its
   peak for 2 s. It has 120 s after the move to do so, plus the time to travel ten train lengths.
-- Load transfer is shown rounded down, so only a lifted wheel shows 100%.
+- Load transfer is shown rounded down, so only a lifted wheel shows 100%, or 1 in the CSV.
 - An unknown field, or a number far outside any real vehicle's range, is refused with its place in
   the file.

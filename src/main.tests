@@ -57,6 +57,18 @@ test "a run that fails says where and when, and its CSV stops there" with scenar
   })
 }
 
+// With the cattle at this height, their trailer's load transfer peaks at over 99.995%.
+test "a wheel that only just stays down isn't shown as lifted" with scenarios {
+  with_study(triple_json.replace(`"height_m": 2.6`, `"height_m": 3.1886`), () => {
+    command = "run study.json --order steel,hay,cattle --speed 80"
+    summary = run_command(command)
+    expect summary.exit_code == 0 and summary.stdout.contains(" 99% ")
+
+    trace = run_command("{command} --csv").stdout
+    expect trace.contains(",0.9999\n") and not trace.contains(",1.0000\n")
+  })
+}
+
 test "run refuses a wrong order, move or speed" with scenarios {
   with_study(triple_json, () => {
     expect run_command("run study.json --order hay,hay,steel --speed 80")

@@ -11,8 +11,9 @@ pub fn fixed(value: F64, places: u8) -> Text {
   (value.round_to(places) + 0.0).to_fixed(places)
 }
 
-// Rounds down, so that only a lifted wheel shows 100%.
+// These round down, so that only a lifted wheel shows 100%, or 1 in a CSV.
 pub fn percent(share: F64) -> Text { "{(share * 100.0).floor()}%" }
+fn csv_share(share: F64) -> F64 { (share * 10_000.0).floor() / 10_000.0 }
 
 pub fn describe(failure: Failure, rig: Rig) -> Text {
   "{rig.bodies[failure.body].name} {failure.cause.verb}"
@@ -74,7 +75,7 @@ pub fn csv(run: Run, rig: Rig, speed_kmh: Speed) -> Text {
         motion.heading.to_degrees(),
         motion.acceleration / gravity,
         motion.lean.to_degrees(),
-        measures.body_transfer(frame, index),
+        csv_share(measures.body_transfer(frame, index)),
       ])
     }
 
