@@ -14,6 +14,11 @@ spec fn dolly_joins(hitch: Hitch, dolly: Dolly, trailer: Trailer) -> Bool {
   hitch.kind == :drawbar and hitch.size == dolly.eye and is_fifth_wheel_for(dolly.hitch, trailer)
 }
 
+// If several dollies fit, the first in the file is used.
+pub spec fn first_dolly(hitch: Hitch, trailer: Trailer, dollies: [Dolly]) -> Dolly? {
+  dollies[try dollies.find_where(dolly => dolly_joins(hitch, dolly, trailer))]
+}
+
 spec fn can_tow(hitch: Hitch?, trailer: Trailer, dollies: [Dolly]) -> Bool {
   hitch is some(tow)
     and (is_fifth_wheel_for(tow, trailer) or dollies.any(dolly => dolly_joins(tow, dolly, trailer)))
@@ -40,6 +45,9 @@ pub fn coupling(hitch: Hitch, trailer: Trailer, dollies: [Dolly]) -> Coupling? {
   claim (result is not none) == can_tow(hitch, trailer, dollies)
   claim if result is some(:direct) { is_fifth_wheel_for(hitch, trailer) }
   claim if result is some(:through(dolly)) { dolly_joins(hitch, dolly, trailer) }
+  claim if result is some(:through(dolly)) {
+    first_dolly(hitch, trailer, dollies) is some(first) and identical(dolly, first)
+  }
 
   match hitch.kind {
     :fifth_wheel => if hitch.size == trailer.kingpin { :direct } else { none }
@@ -108,11 +116,19 @@ pub proof fn uses_each_trailer_once(fleet: Fleet, order: [Int], trailer: Int) {
   pigeonhole_in_range(order, index => index, 0, fleet.trailers.size)
 }
 
+pub spec fn has_names(fleet: Fleet, order: [Int], names: [Str]) -> Bool {
+  order.size == names.size and every place, index in order {
+    fleet.trailers.get(index) is some(trailer) and trailer.name == names[place]
+  }
+}
+
 pub data Refusal { message: Text }
 
 // Returns the order that the operator spelled out, if it's permitted.
 pub fn named(fleet: Fleet, names: [Str]) -> Order {
-  claim if succeeds { is_permitted(fleet, result) }
+  claim if succeeds {
+    is_permitted(fleet, result) and has_names(fleet, result, names)
+  }
 
   var order = Order()
   for name in names {

@@ -34,6 +34,18 @@ test "a drawbar hitch needs a dolly whose eye fits" {
   expect permitted(given).is_empty()
 }
 
+test "of several dollies that fit, the first is used" {
+  given = samples.triple().fleet()
+  usual = given.dollies[0]
+  wrong_eye = Dolly { ..usual, eye: "40mm" }
+  wrong_plate = Dolly { ..usual, hitch: Hitch { ..usual.hitch, size: "50mm" } }
+  long = Dolly { ..usual, axles_m: [6.0] }
+  drawbar = Hitch { kind: :drawbar, size: "50mm", at_m: 12.0 }
+  (first, second) = each((usual, long), (long, usual))
+  expect coupling(drawbar, given.trailers[0], [wrong_eye, wrong_plate, first, second])
+    == Coupling.through(first)
+}
+
 test "an order that's spelled out is checked" {
   var given = samples.triple().fleet()
   given.trailers[0].hitch = none
@@ -50,4 +62,43 @@ test "an order that's spelled out is checked" {
   expect named(given, ["cattle", "hay", "steel"]) fails Refusal {
     message: "hay can't be coupled behind cattle",
   }
+}
+
+test "a trailer that doesn't fit the truck can't be named first" {
+  var given = samples.triple().fleet()
+  given.trailers[2].kingpin = "50mm"
+  expect named(given, ["hay", "steel", "cattle"]) fails Refusal {
+    message: "hay can't be coupled behind the truck",
+  }
+}
+
+type Fitting = large | small
+data Ends { kingpin: Fitting, hitch: (fleet.HitchKind, Fitting)? }
+
+// The triple, with other couplings. Its dolly has a large eye and a large fifth wheel.
+fn with_ends(ends: [Ends]) -> Fleet {
+  var given = samples.triple().fleet()
+  given.truck.hitch.size = "large"
+  given.dollies[0].eye = "large"
+  given.dollies[0].hitch.size = "large"
+  for index, end in ends {
+    given.trailers[index].kingpin = end.kingpin.name
+    given.trailers[index].hitch =
+      end.hitch.map(((kind, size)) => Hitch { kind, size: size.name, at_m: 10.0 })
+  }
+
+  given
+}
+
+test "an order can be named just if it's listed, and the list is sorted, with no repeats" (
+  ends: [Ends; 3],
+) {
+  given = with_ends(ends)
+  var accepted = List<Order>()
+  for number in 0..27 {
+    order: Order = [number / 9, number / 3 % 3, number % 3]
+    accepted.push(named(given, spell(given, order).split(',').list()) catch _ { continue })
+  }
+
+  expect accepted == permitted(given)
 }
