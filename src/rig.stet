@@ -1,4 +1,6 @@
 // A coupled train: a chain of rigid bodies, and the load on each axle while it stands still.
+part rig_layout
+
 import ./fleet { AxlePosition, Dolly, Fleet, Hitch, Trailer, Truck, Weight, Wheels }
 import ./orders
 
@@ -40,10 +42,22 @@ pub fn Rig.length_m(self) -> F64 {
 pub fn assemble(fleet: Fleet, order: [Int]) -> Rig {
   require not order.is_empty()
   proved require orders.is_permitted(fleet, order)
+  claim is_train_of(result, fleet, order)
 
   var bodies: List<Body> = [truck_body(fleet.truck)]
   var hitch: Hitch? = fleet.truck.hitch, lean_group = 0
-  for index in order {
+  for place, index in order {
+    invariant lean_group == dolly_count(fleet, order, place)
+      and bodies.size == 1 + place + lean_group
+    invariant identical(bodies[0], truck_body(fleet.truck))
+    invariant if place == 0 {
+      identical(hitch, some(fleet.truck.hitch))
+    } else {
+      identical(hitch, fleet.trailers[order[place - 1]].hitch)
+    }
+
+    invariant every done in 0..place { is_in_place(bodies, fleet, order, done) }
+
     trailer = fleet.trailers[index]
     tow = hitch else panic("a permitted order has a hitch ahead of each trailer")
     coupling =
@@ -67,9 +81,20 @@ pub fn assemble(fleet: Fleet, order: [Int]) -> Rig {
   Rig { bodies, tail_width_m: fleet.trailers[order[order.size - 1]].width_m }
 }
 
+spec fn differs_only_in_loads(body: Body, other: Body) -> Bool {
+  identical(body, Body { ..other, axles: body.axles })
+    and body.axles.size == other.axles.size
+    and every at, axle in body.axles {
+      identical(axle, Axle { ..other.axles[at], load_n: axle.load_n })
+    }
+}
+
 // Each body is a beam that rests on its front pivot and on the middle of its axle group. Working
 // from the tail, this loads each group, and returns what's left for the truck's steer axle.
 fn load_axles(edit bodies: List<Body>) -> F64 {
+  claim bodies.size == old bodies.size
+  claim every at, body in bodies { differs_only_in_loads(body, (old bodies)[at]) }
+
   var on_hitch_n = 0.0
   for index in reverse 0..bodies.size {
     edit body = bodies[index]
@@ -84,6 +109,8 @@ fn load_axles(edit bodies: List<Body>) -> F64 {
 }
 
 fn axle_group(positions: [AxlePosition], wheels: Wheels) -> List<Axle> {
+  claim has_axles(result, positions, wheels)
+
   positions.sorted_by(at_m => at_m).map(at_m => Axle { at_m, wheels })
 }
 

@@ -19,6 +19,25 @@ test "a trailer on another's fifth wheel needs no dolly, and leans with it" {
   expect train.bodies.map(body => body.lean_group) == [0, 0, 0, 1, 1]
 }
 
+test "the tail is as wide and as far back as the last trailer's, which needs no hitch" {
+  var given = samples.triple().fleet()
+  given.trailers[0].width_m = 2.8
+  given.trailers[1].width_m = 2.2
+  given.trailers[0].hitch = none
+  train = assemble(given, [1, 2, 0])
+  expect train.tail_width_m == 2.8
+  expect train.length_m().is_near(5.1 + 12.2 + 4.5 + 12.2 + 4.5 + 11.6, 1e-9)
+}
+
+test "a truck or a dolly ends at its last axle, however the file lists them" {
+  var given = samples.triple().fleet()
+  given.truck.drive_axles_m = [5.95, 4.6]
+  given.dollies[0].axles_m = [5.2, 3.9]
+  train = assemble(given, [1, 0, 2])
+  expect train.bodies.map(body => body.length_m) == [5.95, 12.6, 5.2, 11.6, 5.2, 12.6]
+  expect train == assemble(samples.triple().fleet(), [1, 0, 2])
+}
+
 // The trailer's 32 t are 5.70625 m along its 9.5 m wheelbase, so its axles carry 19,221 kg and its
 // kingpin 12,779 kg. The drive axles carry (10,500 * 2.4 + 12,779 * 5.1) / 5.275 = 17,132 kg.
 test "one trailer's axle loads match a sum by hand" {

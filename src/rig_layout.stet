@@ -1,0 +1,80 @@
+// What it means for a rig to be the train of an order. Only claims use this.
+part of rig
+
+spec fn has_axles(axles: [Axle], positions: [AxlePosition], wheels: Wheels) -> Bool {
+  sorted = positions.sorted_by(at_m => at_m)
+  axles.size == sorted.size
+    and every at, axle in axles { axle.at_m == sorted[at] and identical(axle.wheels, wheels) }
+}
+
+spec fn is_truck(body: Body, truck: Truck) -> Bool {
+  identical(body.weights, [truck.tare])
+    and body.hitch_m == truck.hitch.at_m
+    and body.lean_group == 0
+    and body.axles.size > 0
+    and body.axles[0].at_m == 0.0
+    and identical(body.axles[0].wheels, truck.steer_wheels)
+    and has_axles(body.axles[1..], truck.drive_axles_m, truck.wheels)
+}
+
+spec fn is_dolly(body: Body, dolly: Dolly) -> Bool {
+  identical(body.weights, [dolly.tare])
+    and body.hitch_m == dolly.hitch.at_m
+    and has_axles(body.axles, dolly.axles_m, dolly.wheels)
+}
+
+spec fn is_trailer(body: Body, trailer: Trailer) -> Bool {
+  body.name == trailer.name
+    and identical(body.weights, [trailer.tare, trailer.load])
+    and body.length_m == trailer.tail_m
+    and (if trailer.hitch is some(hitch) { body.hitch_m == hitch.at_m })
+    and has_axles(body.axles, trailer.axles_m, trailer.wheels)
+}
+
+spec fn trailer_at(fleet: Fleet, order: [Int], place: Int) -> Trailer? {
+  fleet.trailers.get(try order.get(place))
+}
+
+// The hitch that tows the trailer at this place, if it's a drawbar.
+spec fn drawbar_ahead(fleet: Fleet, order: [Int], place: Int) -> Hitch? {
+  hitch = if place == 0 {
+    fleet.truck.hitch
+  } else {
+    try trailer_at(fleet, order, place - 1)?.hitch
+  }
+
+  if hitch.kind == :drawbar { hitch } else { none }
+}
+
+// How many dollies the first `count` trailers need.
+spec fn dolly_count(fleet: Fleet, order: [Int], count: Int) -> Int {
+  claim result >= 0
+
+  if count <= 0 { return 0 }
+  dolly_count(fleet, order, count - 1)
+    + if drawbar_ahead(fleet, order, count - 1) is none { 0 } else { 1 }
+}
+
+// Whether the trailer is in its place, and behind a drawbar, has its dolly just ahead of it.
+spec fn is_in_place(bodies: [Body], fleet: Fleet, order: [Int], place: Int) -> Bool {
+  dollies = dolly_count(fleet, order, place + 1)
+  at = 1 + place + dollies
+  1 <= at < bodies.size
+    and trailer_at(fleet, order, place) is some(trailer)
+    and is_trailer(bodies[at], trailer)
+    and bodies[at].lean_group == dollies
+    and if drawbar_ahead(fleet, order, place) is some(hitch) {
+      orders.first_dolly(hitch, trailer, fleet.dollies) is some(dolly)
+        and is_dolly(bodies[at - 1], dolly)
+        and bodies[at - 1].lean_group == dollies
+    }
+}
+
+// Whether the rig is the truck, then the order's trailers and their dollies, and nothing else.
+pub spec fn is_train_of(rig: Rig, fleet: Fleet, order: [Int]) -> Bool {
+  rig.bodies.size == 1 + order.size + dolly_count(fleet, order, order.size)
+    and is_truck(rig.bodies[0], fleet.truck)
+    and (every place in 0..order.size { is_in_place(rig.bodies, fleet, order, place) })
+    and trailer_at(fleet, order, order.size - 1) is some(last)
+    and rig.tail_width_m == last.width_m
+}
