@@ -59,7 +59,11 @@ pub type Model {
   tail_levers: List<F64>,
 }
 
+pub spec fn Model.axle_count(self) -> Int { @axles.size }
+
 pub fn Model.new(rig: Rig, grip: F64, speed_mps: F64) -> Model {
+  claim result.axle_count() == rig.axle_count()
+
   size = coordinate_count(rig)
   var mass = Matrix.zero(size), toppling = List.filled(size, 0.0)
   var axles = List<AxleModel>(), bodies = List<BodyModel>()
@@ -106,6 +110,8 @@ pub data Contact { body: Int, left_n: F64, right_n: F64, side_force_n: F64 }
 type Response { contacts: List<Contact>, acceleration: List<F64> }
 
 fn Model.respond(self, state: State, steering: Steering) -> Response {
+  claim result.contacts.size == @axle_count()
+
   var forces = List.filled_by(@toppling.size, index => @toppling[index] * state.position[index])
   var contacts = List<Contact>()
   contacts.reserve(@axles.size)
@@ -202,6 +208,8 @@ pub data Frame {
 }
 
 pub fn Model.observe(self, state: State, move: Move) -> Frame {
+  claim result.contacts.size == @axle_count()
+
   response = @respond(state, move.steering(state.time_s, @speed_mps))
   var bodies = List<Motion>(), unrest = 0.0
   for index, body in @bodies {

@@ -34,6 +34,8 @@ pub fn Rig.last(self) -> read Body { @bodies[@bodies.size - 1] }
 
 pub fn Rig.lean_groups(self) -> Int { @last().lean_group + 1 }
 
+pub spec fn Rig.axle_count(self) -> Int { @bodies.sum(body => body.axles.size) }
+
 // The distance from the steer axle to the last trailer's tail.
 pub fn Rig.length_m(self) -> F64 {
   @bodies[..@bodies.size - 1].sum(body => body.hitch_m) + @last().length_m

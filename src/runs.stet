@@ -35,6 +35,23 @@ spec fn has_unloaded_side(frame: Frame) -> Bool {
   any contact in frame.contacts { contact.left_n <= 0.0 or contact.right_n <= 0.0 }
 }
 
+// These two spell out README.md's limits, so that a change to the constants above is refused.
+spec fn has_sliding_axle(frame: Frame, grip: F64) -> Bool {
+  any contact in frame.contacts {
+    contact.side_force_n.abs() >= 0.9 * grip * (contact.left_n + contact.right_n)
+  }
+}
+
+spec fn has_folded_coupling(frame: Frame) -> Bool {
+  any body in 1..frame.bodies.size {
+    (frame.bodies[body].heading - frame.bodies[body - 1].heading).abs().to_degrees() >= 30.0
+  }
+}
+
+spec fn is_in_trouble(frame: Frame, grip: F64) -> Bool {
+  has_unloaded_side(frame) or has_sliding_axle(frame, grip) or has_folded_coupling(frame)
+}
+
 pub fn is_lifted(contact: Contact) -> Bool { contact.left_n <= 0.0 or contact.right_n <= 0.0 }
 
 fn is_sliding(contact: Contact, grip: F64) -> Bool {
@@ -52,6 +69,8 @@ fn jackknifed_body(frame: Frame) -> Int? {
 
 fn judge(frame: Frame, grip: F64) -> Failure? {
   claim has_unloaded_side(frame) == (result is some(failure) and failure.cause == :lift)
+  claim is_in_trouble(frame, grip) == (result is not none)
+  claim if result is some(failure) { failure.cause != :sway }
 
   time_s = frame.time_s
   if frame.contacts.first_where(contact => is_lifted(contact)) is some(contact) {
@@ -92,6 +111,14 @@ fn Settling.has_settled(edit self, frame: Frame) -> Bool {
 }
 
 pub fn drive(rig: Rig, grip: F64, move: Move, speed_kmh: Speed) -> Run {
+  // No axle goes unwatched.
+  claim every frame in result.frames { frame.contacts.size == rig.axle_count() }
+
+  // The run fails at the first sign of trouble. With none, only endless swaying fails it.
+  claim every index in 0..result.frames.size - 1 { not is_in_trouble(result.frames[index], grip) }
+  claim is_in_trouble(result.frames[result.frames.size - 1], grip)
+    == (result.failure is some(failure) and failure.cause != :sway)
+
   model = Model(rig, grip, meters_per_second(speed_kmh))
   step_s = model.longest_step_s()
   times = move.frame_times(model.speed_mps)

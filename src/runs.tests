@@ -37,6 +37,50 @@ test "exactly no load counts as lifted, on either side" {
   expect judge(frame, 0.8) == Failure { cause: :lift, body: 2, time_s: 0.0 }
 }
 
+// An axle of the body, with 1,000 N on it.
+fn axle(body: Int, side_force_n: F64, left_n: F64 = 300.0) -> Contact {
+  Contact { body, left_n, right_n: 1000.0 - left_n, side_force_n }
+}
+
+// Judges a made-up frame on a road whose grip is 0.5.
+fn verdict(contacts: List<Contact>, headings_deg: [F64]) -> (Cause, Int)? {
+  frame = Frame {
+    time_s: 1.0,
+    cab_m: 0.0,
+    tail_m: 0.0,
+    cab_acceleration: 0.0,
+    unrest: 0.0,
+    bodies: headings_deg.map(heading => dynamics.Motion {
+      heading: heading.to_radians(),
+      lean: 0.0,
+      acceleration: 0.0,
+    }),
+    contacts,
+  }
+
+  judge(frame, 0.5).map(failure => (failure.cause, failure.body))
+}
+
+test "an axle slides at 90% of its grip, to either side" {
+  side = each(1.0, -1.0)
+  expect verdict([axle(0, 0.0), axle(1, side * 449.9)], []) == none
+  expect verdict([axle(0, 0.0), axle(1, side * 450.0)], []) == (Cause.slide, 1)
+}
+
+test "a coupling jackknifes at 30°, to either side, wherever the train is heading" {
+  side = each(1.0, -1.0)
+  expect verdict([], [50.0, 50.0 + side * 29.99, 50.0 + side * 59.98]) == none
+  expect verdict([], [50.0, 50.0, 50.0 + side * 30.01]) == (Cause.jackknife, 2)
+  expect verdict([], [50.0, 50.0 + side * 30.01, 50.0]) == (Cause.jackknife, 1)
+}
+
+test "a lift is reported before any other failure, and the axle nearest the front is named" {
+  sliding = [axle(0, 0.0), axle(1, 500.0), axle(2, 500.0)]
+  lifted = [axle(3, 0.0, 0.0), axle(4, 0.0, -50.0)]
+  expect verdict(sliding[..] + lifted, [0.0, 40.0]) == (Cause.lift, 3)
+  expect verdict(sliding, []) == (Cause.slide, 1)
+}
+
 test "a hitch far behind the drive axles lifts the steer axle before the train moves" {
   var given = samples.triple().fleet()
   given.truck.hitch.at_m = 9.0
@@ -107,13 +151,31 @@ test "the train is looked at every 0.01 s or sooner, from the start" {
   }
 }
 
+// At a crawl the tail is still to come when the motion is over, and at speed the swaying lasts.
+test "a run passes 2 s after the tail is through and the motion is under 0.1% of its peak" {
+  speed_kmh: Speed = each(10, 80)
+  wait = Move {
+    name: "wait",
+    kind: :path,
+    points: [(0.0, 0.0), (61.0, 1.0), (each(62.0, 400.0), 1.0)],
+  }
+
+  run = drive(triple(), 0.8, wait, speed_kmh)
+  peak = run.frames.map(frame => frame.unrest).max() else panic("no frames")
+  restless = run.frames.last_where(frame => frame.unrest > peak / 1000.0) else panic("no motion")
+  through_s = (wait.points[2].0 + triple().length_m()) * 3.6 / F64(speed_kmh)
+  expect run.failure is none
+  expect -1e-6 < run.last().time_s - (max(restless.time_s, through_s) + 2.0) < 0.010001
+}
+
 // With its weight almost over its only axle, the trailer is on the edge of snaking at this speed.
 test "a train that never settles fails" {
   var trailer = copy samples.triple().trailers[1]
   trailer.axles_m = [6.0]
-  expect drive(semi(trailer), 0.8, steer([(0.0, 0.0), (0.1, 0.001), (0.2, 0.0)]), 55).failure
-      is some(failure)
-    and failure.cause == :sway
+  run = drive(semi(trailer), 0.8, steer([(0.0, 0.0), (0.1, 0.001), (0.2, 0.0)]), 55)
+  allowed_s = 0.2 + 120.0 + 10.0 * (5.1 + 12.6) * 3.6 / 55.0
+  expect run.failure == Failure { cause: :sway, body: 1, time_s: run.last().time_s }
+  expect 0.0 < run.last().time_s - allowed_s < 0.010001
 }
 
 // The most that the road can give an axle. A side that has lifted gives nothing.
