@@ -5,6 +5,8 @@ import ./runs
 
 // The share of an axle's load that has moved across: 0 when it's level, and 1 when a side lifts.
 pub fn load_transfer(contact: Contact) -> F64 {
+  claim not (result < 0.0)
+
   if runs.is_lifted(contact) { return 1.0 }
   (contact.right_n - contact.left_n).abs() / (contact.right_n + contact.left_n)
 }
@@ -16,6 +18,9 @@ pub fn body_transfer(frame: Frame, body: Int) -> F64 {
 
 // The largest size that the value reaches, to either side.
 fn peak<T: Any>(items: [T], value: fn(T) -> F64) -> F64 {
+  claim result.is_nan() or every item in items { value(item).abs() <= result }
+  claim result.is_nan() or result == 0.0 or any item in items { value(item).abs() == result }
+
   var largest = 0.0
   for item in items { largest = max(largest, value(item).abs()) }
   largest
@@ -49,17 +54,42 @@ fn cab_at(frames: [Frame], time_s: F64) -> F64 {
   before.cab_m + (after.cab_m - before.cab_m) * progress
 }
 
+// This rules out a NaN, which would sort last and so could put a slower order ahead of a faster
+// one.
+pub type Amount = F64 where it >= 0.0
+
 pub data Measures {
-  growth: F64,         // the last trailer's peak sideways acceleration, over the steer axle's
-  swing_m: F64,        // the farthest that the tail strays from the steer axle's path
-  out_of_lane_m: F64,  // how far its corner leaves a lane that's centered on that path
-  last_transfer: F64,
-  worst_transfer: F64,  // of any axle in the train
+  growth: Amount,         // the last trailer's peak sideways acceleration, over the steer axle's
+  swing_m: Amount,        // the farthest that the tail strays from the steer axle's path
+  out_of_lane_m: Amount,  // how far its corner leaves a lane that's centered on that path
+  last_transfer: Amount,
+  worst_transfer: Amount,  // of any axle in the train
+}
+
+// Whether every axle's load transfer stays within the limit, or just every axle of one body.
+pub spec fn stays_within(frames: [Frame], limit: F64, body: Int?) -> Bool {
+  every frame in frames {
+    every contact in frame.contacts {
+      if body is none or body == contact.body { load_transfer(contact) <= limit }
+    }
+  }
+}
+
+spec fn reaches(frames: [Frame], transfer: F64, body: Int?) -> Bool {
+  transfer == 0.0 or any frame in frames {
+    any contact in frame.contacts {
+      (body is none or body == contact.body) and load_transfer(contact) == transfer
+    }
+  }
 }
 
 // Only for a run that passed, since a failed one may stop before the cab has moved.
 pub fn measure(run: runs.Run, rig: Rig, speed_kmh: runs.Speed, lane_width_m: F64) -> Measures {
   require run.failure is none
+  claim stays_within(run.frames, result.worst_transfer, none)
+  claim reaches(run.frames, result.worst_transfer, none)
+  claim stays_within(run.frames, result.last_transfer, rig.bodies.size - 1)
+  claim reaches(run.frames, result.last_transfer, rig.bodies.size - 1)
 
   last = body_peaks(run.frames, rig.bodies.size - 1)
   swing_m = peak(tail_offsets(run.frames, runs.passing_s(rig, speed_kmh)), offset => offset)

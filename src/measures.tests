@@ -50,6 +50,24 @@ test "the tail leaves its lane by what the lane's spare width doesn't cover" {
   expect lane_change(given, [0, 2, 1], 88, 6.0).out_of_lane_m == 0.0
 }
 
+test "it's the last trailer's width that counts in the lane" {
+  var given = samples.triple().fleet()
+  given.trailers[0].width_m = 2.0
+  given.trailers[1].width_m = 3.1
+  measured = lane_change(given, [0, 2, 1], 88)
+  expect measured.out_of_lane_m.is_near(measured.swing_m - 0.2, 1e-9)
+}
+
+test "a move to the right measures the same as one to the left" {
+  train = rig.assemble(samples.triple().fleet(), [0, 2, 1])
+  measured = [1.0, -1.0].map(side => {
+    move = Move { name: "aside", kind: :steer, points: [(0.0, 0.0), (0.5, side), (1.0, 0.0)] }
+    measure(runs.drive(train, 0.8, move, 80), train, 80, 2.6)
+  })
+
+  expect measured[0] == measured[1]
+}
+
 // With no slip, each axle's radius follows from the one ahead by Pythagoras.
 test "in a slow bend the tail cuts the corner as geometry says" {
   var given = samples.triple().fleet()
