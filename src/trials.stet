@@ -22,13 +22,33 @@ pub type Outcome = passed(Measures) | failed(Failure)
 pub data Trial { speed_kmh: Speed, move: Text, outcome: Outcome }
 
 fn try_move(rig: Rig, plan: Plan, move: Move, speed_kmh: Speed) -> Trial {
-  claim result.speed_kmh == speed_kmh
+  claim result.speed_kmh == speed_kmh and result.move == move.name
+  claim if runs.drive(rig, plan.grip, move, speed_kmh) returns run {
+    if keeps_margin(result, plan.max_transfer_percent) { is_safe(run, plan.max_transfer_percent) }
+  }
+
+  claim if runs.drive(rig, plan.grip, move, speed_kmh) returns run {
+    match result.outcome {
+      :failed(failure) => identical(run.failure, some(failure))
+      :passed(measured) => run.failure is none
+        and identical(measured, measures.measure(run, rig, speed_kmh, plan.lane_width_m))
+    }
+  }
 
   run = runs.drive(rig, plan.grip, move, speed_kmh)
   outcome: Outcome = if run.failure is some(failure) {
     :failed(failure)
   } else {
     :passed(measures.measure(run, rig, speed_kmh, plan.lane_width_m))
+  }
+
+  prove if outcome is :passed(measured)
+      and measured.worst_transfer * 100.0 <= F64(plan.max_transfer_percent) {
+    is_safe(run, plan.max_transfer_percent)
+  } by {
+    if outcome is :passed(m) {
+      keeping_the_margin_is_safe(run, m.worst_transfer, plan.max_transfer_percent)
+    }
   }
 
   Trial { speed_kmh, move: move.name, outcome }
@@ -41,7 +61,10 @@ fn keeps_margin(trial: Trial, max_transfer_percent: Percent) -> Bool {
 
 spec fn is_good_up_to(trials: [Trial], speed_kmh: Int, max_transfer_percent: Percent) -> Bool {
   every trial in trials {
-    if trial.speed_kmh <= speed_kmh { keeps_margin(trial, max_transfer_percent) }
+    if trial.speed_kmh <= speed_kmh {
+      trial.outcome is :passed(measured)
+        and measured.worst_transfer * 100.0 <= F64(max_transfer_percent)
+    }
   }
 }
 
@@ -80,15 +103,72 @@ pub type Assessment {
     }
   }
 
+pub spec fn Assessment.is_good_for(self, speed_kmh: Int) -> Bool {
+  @suggested_kmh is some(suggested_kmh) and speed_kmh <= suggested_kmh
+}
+
+pub spec fn is_safe(run: runs.Run, max_transfer_percent: Percent) -> Bool {
+  run.failure is none and every frame in run.frames {
+    every contact in frame.contacts {
+      measures.load_transfer(contact) * 100.0 <= F64(max_transfer_percent)
+    }
+  }
+}
+
+proof fn keeping_the_margin_is_safe(run: runs.Run, worst: F64, max_transfer_percent: Percent) {
+  require run.failure is none, measures.stays_within(run.frames, worst, none)
+  require worst * 100.0 <= F64(max_transfer_percent)
+  claim is_safe(run, max_transfer_percent)
+
+  prove every share: F64 {
+    if share <= worst { share * 100.0 <= worst * 100.0 }
+  }
+}
+
 pub fn assess(fleet: Fleet, order: Order, plan: Plan) -> Assessment {
   proved require orders.is_permitted(fleet, order)
   claim result.order == order
   claim result.suggested_kmh == suggest_speed(result.trials, plan.max_transfer_percent)
 
+  // Every speed and move of the plan is on record, and nothing else is.
+  claim every speed_kmh in plan.speeds_kmh {
+    every move in plan.moves {
+      any trial in result.trials {
+        identical(trial, try_move(rig.assemble(fleet, order), plan, move, speed_kmh))
+      }
+    }
+  }
+
+  claim every trial in result.trials {
+    plan.speeds_kmh.has(trial.speed_kmh) and any move in plan.moves {
+      identical(trial, try_move(rig.assemble(fleet, order), plan, move, trial.speed_kmh))
+    }
+  }
+
+  // So up to the suggested speed, no run of the plan fails, and no axle ever goes over the margin.
+  claim every speed_kmh in plan.speeds_kmh {
+    every move in plan.moves {
+      if result.is_good_for(speed_kmh)
+          and runs.drive(rig.assemble(fleet, order), plan.grip, move, speed_kmh) returns run {
+        is_safe(run, plan.max_transfer_percent)
+      }
+    }
+  }
+
   train = rig.assemble(fleet, order)
   var trials = List<Trial>()
-  for speed_kmh in plan.speeds_kmh {
-    for move in plan.moves { trials.push(try_move(train, plan, move, speed_kmh)) }
+  for row, speed_kmh in plan.speeds_kmh {
+    invariant every done_kmh in plan.speeds_kmh[..row] {
+      every move in plan.moves { try_move(train, plan, move, done_kmh) returns _ }
+    }
+
+    for column, move in plan.moves {
+      invariant every done in plan.moves[..column] {
+        try_move(train, plan, done, speed_kmh) returns _
+      }
+
+      trials.push(try_move(train, plan, move, speed_kmh))
+    }
   }
 
   Assessment { order, suggested_kmh: suggest_speed(trials, plan.max_transfer_percent), trials }

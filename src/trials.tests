@@ -81,3 +81,21 @@ test "an order is tried at every speed with every move, and fails where its runs
     }
   }
 }
+
+test "the plan's own grip and lane are the ones that are tried" {
+  given = samples.triple().fleet()
+  plan = Plan {
+    grip: 0.2,
+    lane_width_m: 2.6,
+    speeds_kmh: [100, 60],
+    moves: [moves.standard[0]],
+    max_transfer_percent: 100,
+  }
+
+  assessment = assess(given, [1, 2, 0], plan)
+  expect assessment.first_failure() is some((trial, failure))
+    and trial.speed_kmh == 100
+    and failure.cause == :slide
+  expect assessment.worst_at(60) is some(worst)
+    and worst.out_of_lane_m.is_near(worst.swing_m - 0.05, 1e-9)
+}
