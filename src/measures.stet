@@ -56,7 +56,7 @@ fn cab_at(frames: [Frame], time_s: F64) -> F64 {
 
 // This rules out a NaN, which would sort last and so could put a slower order ahead of a faster
 // one.
-pub type Amount = F64 where it >= 0.0
+pub type Amount = F64 where 0.0 <= it < F64.infinity()
 
 pub data Measures {
   growth: Amount,         // the last trailer's peak sideways acceleration, over the steer axle's

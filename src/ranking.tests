@@ -32,6 +32,45 @@ test "with no good speed, the orders are measured at the slowest" {
     and ranking.assessments[5].worst_at(85) is none
 }
 
+// At 40 km/h a swerve dies away down the train, so the tall load would be safest at the back.
+test "the last trailer decides, even if the other order is easier on its worst axle" {
+  var given = samples.triple().fleet()
+  given.trailers.truncate(2)
+  ranked = compare(given, plan([40])).assessments
+  expect ranked.map(assessment => orders.spell(given, assessment.order))
+    == ["cattle,steel", "steel,cattle"]
+  expect ranked[0].worst_at(40) is some(best)
+    and ranked[1].worst_at(40) is some(other)
+    and best.last_transfer < other.last_transfer
+    and best.worst_transfer > other.worst_transfer
+}
+
+fn measured(last_transfer: F64, swing_m: F64, growth: F64, others: F64) -> Measures {
+  Measures { last_transfer, swing_m, growth, out_of_lane_m: others, worst_transfer: others }
+}
+
+test "speed counts most, then the last trailer's load transfer, then swing, and then growth" {
+  // Each beats the next by one thing, and loses to it by all that count for less.
+  best_first = [
+    standing(80, measured(0.5, 0.5, 2.0, 0.9)),
+    standing(80, measured(0.5, 0.5, 2.1, 0.8)),
+    standing(80, measured(0.5, 0.6, 1.9, 0.7)),
+    standing(80, measured(0.6, 0.4, 1.8, 0.6)),
+    standing(75, measured(0.4, 0.3, 1.7, 0.5)),
+    standing(75, none),
+    standing(none, measured(0.3, 0.2, 1.6, 0.4)),
+    standing(none, none),
+  ]
+  for place in 1..best_first.size { expect best_first[place - 1] < best_first[place] }
+}
+
+test "orders that tie in everything go by their trailers' places in the file" {
+  given = samples.triple().fleet()
+  same = Fleet { ..given, trailers: List.filled(3, given.trailers[1]) }
+  expect compare(same, plan([60])).assessments.map(assessment => assessment.order)
+    == [[0, 1, 2], [0, 2, 1], [1, 0, 2], [1, 2, 0], [2, 0, 1], [2, 1, 0]]
+}
+
 // The last trailer's peak load transfer, straight from the frames, or none if the order isn't good
 // for this speed: if a run at or below it fails, or goes over the limit.
 fn plain_last_transfer(given: Fleet, order: [Int], tried: Plan, speed_kmh: Speed) -> F64? {

@@ -181,8 +181,35 @@ pub fn Assessment.first_failure(self) -> (Trial, Failure)? {
     .min_by(((trial, _)) => trial.speed_kmh)
 }
 
+// Whether the value is the largest that a measure has in the runs that passed at this speed.
+spec fn is_largest(
+  value: F64,
+  trials: [Trial],
+  speed_kmh: Int,
+  measure: fn(Measures) -> F64,
+) -> Bool {
+  (every trial in trials {
+    if trial.speed_kmh == speed_kmh and trial.outcome is :passed(measured) {
+      measure(measured) <= value
+    }
+  })
+    and (value == 0.0 or any trial in trials {
+      trial.speed_kmh == speed_kmh
+        and trial.outcome is :passed(measured)
+        and measure(measured) == value
+    })
+}
+
 // Returns the worst of each measure over all the moves at a tested speed, or none if one failed.
 pub fn Assessment.worst_at(self, speed_kmh: Speed) -> Measures? {
+  claim (result is none)
+    == @trials.any(trial => trial.speed_kmh == speed_kmh and trial.outcome is :failed(_))
+  claim if result is some(worst) {
+    is_largest(worst.last_transfer, @trials, speed_kmh, measured => measured.last_transfer)
+      and is_largest(worst.swing_m, @trials, speed_kmh, measured => measured.swing_m)
+      and is_largest(worst.growth, @trials, speed_kmh, measured => measured.growth)
+  }
+
   var worst = Measures {
     growth: 0.0,
     swing_m: 0.0,
