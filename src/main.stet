@@ -41,6 +41,10 @@ RunOptions is cli.Cli {
 data Answer { output: Text, is_good: Bool }
 
 fn compare_all(given: Study, options: CompareOptions) -> Answer {
+  claim before ranking.compare(compared, tried) {
+    given.has_fleet(compared) and given.has_plan(tried, options.moves)
+  }
+
   fleet = given.fleet()
   plan = given.plan(options.moves)
   ranked = ranking.compare(fleet, plan)
@@ -51,6 +55,20 @@ fn compare_all(given: Study, options: CompareOptions) -> Answer {
 }
 
 fn run_one(given: Study, options: RunOptions) -> Answer {
+  // What's driven is the order that was checked, on the file's road, as the options say.
+  claim before runs.drive(driven, grip, move, speed_kmh) {
+    grip == given.grip
+      and speed_kmh == options.speed
+      and given.has_move(move, options.move)
+      and any orders.named(vehicles, _) returned checked {
+        given.has_fleet(vehicles) and rig.is_train_of(driven, vehicles, checked)
+      }
+  }
+
+  claim if succeeds {
+    any runs.drive(_, _, _, _) returned ended { result.is_good == (ended.failure is none) }
+  }
+
   fleet = given.fleet()
   order = orders.named(fleet, options.order.split(',').list())
   train = rig.assemble(fleet, order)

@@ -104,6 +104,28 @@ test "the speeds, margin, lane, moves and rows can be chosen" with scenarios {
   })
 }
 
+test "run and compare both drive on the file's road" with scenarios {
+  with_study(with_settings(`"grip": 0.2, "speeds_kmh": [60, 85]`), () => {
+    run = run_command("run study.json --order cattle,hay,steel --speed 85")
+    expect run.exit_code == 1 and run.stdout.contains("FAILED: steel's dolly slides at ")
+    expect run_command("compare study.json --move lane-change").stdout
+      .lines()
+      .any(
+        line => line.starts_with("cattle,hay,steel ")
+          and line.ends_with("85 km/h, lane-change: steel's dolly slides")
+      )
+  })
+}
+
+// The tail swings 0.89 m, and is 2.5 m wide.
+test "run measures against the file's lane" with scenarios {
+  (width, verdict) = each(("3", "0.64 m out of its lane"), ("4.3", "within its lane"))
+  with_study(with_settings(`"grip": 0.8, "lane_width_m": ` + width), () => {
+    expect run_command("run study.json --order steel,hay,cattle --speed 80").stdout
+      .ends_with("Its tail swings 0.89 m from the cab's path, {verdict}.\n")
+  })
+}
+
 test "nothing is suggested if every order fails at the slowest speed" with scenarios {
   with_study(with_settings(`"grip": 0.05, "speeds_kmh": [60]`), () => {
     result = run_command("compare study.json")

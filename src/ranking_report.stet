@@ -2,7 +2,7 @@
 import unicode
 import ./fleet { Fleet }
 import ./orders
-import ./ranking { Ranking }
+import ./ranking { Ranking, has_safest_first }
 import ./rig
 import ./run_report { fixed, percent }
 import ./runs { Speed }
@@ -14,6 +14,9 @@ pub fn report(ranking: Ranking, fleet: Fleet, plan: Plan, top: Int) -> Text {
   proved require every assessment in ranking.assessments {
     orders.is_permitted(fleet, assessment.order)
   }
+
+  // The first is the one that's suggested.
+  proved require has_safest_first(ranking.assessments)
 
   best = ranking.assessments.first() else return "No order couples all of the trailers.\n"
   shown = ranking.assessments.first_items(top)

@@ -42,15 +42,36 @@ pub fn parse(source: [u8]) -> Study {
 
 pub fn Study.all_moves(self) -> List<Move> { moves.standard + @moves }
 
+pub spec fn Study.has_move(self, move: Move, name: Str) -> Bool {
+  move.name == name and any known in moves.standard + @moves { identical(known, move) }
+}
+
 pub fn Study.move_named(self, name: Str) -> Move {
+  claim if succeeds { @has_move(result, name) }
+
   known = @all_moves()
   known.first_where(move => move.name == name) else fail Invalid {
     message: "there's no move named \"{name}\". There are: {known.map(move => move.name).join(", ")}",
   }
 }
 
+pub spec fn Study.has_plan(self, plan: Plan, move_names: [Text]) -> Bool {
+  plan.grip == @grip
+    and plan.lane_width_m == @lane_width_m
+    and plan.speeds_kmh == @speeds_kmh
+    and plan.max_transfer_percent == @max_transfer_percent
+    and if move_names.is_empty() {
+      identical(plan.moves, moves.standard + @moves)
+    } else {
+      plan.moves.size == move_names.size
+        and every at, name in move_names { @has_move(plan.moves[at], name) }
+    }
+}
+
 // With no names, the plan has every move.
 pub fn Study.plan(self, move_names: [Text]) -> Plan {
+  claim if succeeds { @has_plan(result, move_names) }
+
   Plan {
     grip: @grip,
     lane_width_m: @lane_width_m,
@@ -62,6 +83,12 @@ pub fn Study.plan(self, move_names: [Text]) -> Plan {
     },
     max_transfer_percent: @max_transfer_percent,
   }
+}
+
+pub spec fn Study.has_fleet(self, vehicles: Fleet) -> Bool {
+  identical(vehicles.truck, @truck)
+    and identical(vehicles.dollies, @dollies)
+    and identical(vehicles.trailers, @trailers)
 }
 
 pub fn Study.fleet(self) -> Fleet {
