@@ -14,10 +14,29 @@ pub fn cornering(wheels: Wheels, side_load_n: F64) -> F64 {
 // Returns the force from one side of an axle. It grows with slip at first, and levels off at the
 // road's grip.
 pub fn side_force_n(wheels: Wheels, side_load_n: F64, slip_rad: F64, grip: F64) -> F64 {
+  // The tire pushes no harder than the road allows, but for rounding.
+  claim if side_load_n <= 0.0 { result == 0.0 }
+  claim if 0.0 < side_load_n <= 1e12 and slip_rad.abs() <= 1e6 and 0.05 <= grip <= 1.5 {
+    result.abs() <= grip * side_load_n * 1.000001 + 1e-6
+  }
+
   if side_load_n <= 0.0 { return 0.0 }
 
   demand = cornering(wheels, side_load_n) * slip_rad / grip
-  grip * side_load_n * demand / (1.0 + demand * demand).sqrt()
+  prove if side_load_n <= 1e12 and slip_rad.abs() <= 1e6 and 0.05 <= grip <= 1.5 {
+    demand.abs() <= 1e9
+  }
+
+  grip * side_load_n * level_off(demand)
+}
+
+// Close to its argument near 0, and never beyond ±1.
+fn level_off(demand: F64) -> F64 {
+  claim if demand.abs() <= 1e9 { result.abs() <= 1.0000001 }
+
+  root = (1.0 + demand * demand).sqrt()
+  prove if demand.abs() <= 1e9 { root >= 0.99 and demand.abs() <= root * 1.00000001 }
+  demand / root
 }
 
 test "a small slip gives the stated force at the rated load" {
