@@ -78,6 +78,67 @@ fn second_derivative(frames: [Frame], value: fn(Frame) -> F64) -> F64 {
   (value(frames[0]) - 2.0 * value(frames[1]) + value(frames[2])) / (gap_s * gap_s)
 }
 
+fn derivative(frames: [Frame], value: fn(Frame) -> F64) -> F64 {
+  (value(frames[2]) - value(frames[0])) / (frames[2].time_s - frames[0].time_s)
+}
+
+fn wheels(track_m: F64, tires_per_side: Int, stiffness: F64, cornering_per_rad: F64) -> Wheels {
+  Wheels { track_m, tires_per_side, roll_stiffness_knm_per_deg: stiffness, cornering_per_rad }
+}
+
+// Newton's laws hold for any forces, so this checks the forces themselves. No two groups of axles
+// have the same wheels, and none has the defaults.
+test "each axle's loads follow from its own springs, and its force from its own tires' slip" {
+  var given = samples.triple().fleet()
+  given.trailers.truncate(2)
+  given.truck.steer_wheels = wheels(2.2, 2, 9.0, 5.0)
+  given.truck.wheels = wheels(1.7, 3, 25.0, 8.0)
+  given.trailers[0].wheels = wheels(2.4, 4, 30.0, 7.0)
+  given.dollies[0].wheels = wheels(1.9, 1, 15.0, 9.0)
+  given.trailers[1].wheels = wheels(2.1, 2, 18.0, 5.5)
+  train = rig.assemble(given, [0, 1])
+
+  grip = each(0.3, 1.2)
+  model = Model(train, grip, 25.0)
+  var state = model.running_straight(), frames = List<Frame>()
+  for time_s in [0.9999, 1.0, 1.0001] {
+    model.advance(edit state, gentle_bend, time_s, 0.005)
+    frames.push(model.observe(state, gentle_bend))
+  }
+
+  var pivot_mps = derivative(frames, frame => frame.cab_m)
+  for index, body in train.bodies {
+    motion = frames[1].bodies[index]
+    turning = derivative(frames, frame => frame.bodies[index].heading)
+    lean_deg =
+      (motion.lean + 0.05 * derivative(frames, frame => frame.bodies[index].lean)).to_degrees()
+    contacts = frames[1].contacts.filter(contact => contact.body == index)
+    for at, axle in body.axles {
+      contact = contacts[at]
+      moment = (contact.right_n - contact.left_n) * axle.wheels.track_m / 2.0
+      expect moment.is_near(axle.wheels.roll_stiffness_knm_per_deg * 1000.0 * lean_deg, 0.01)
+
+      steered = if index == 0 and at == 0 { F64(0.25).to_radians() } else { 0.0 }
+      slip = motion.heading + steered - (pivot_mps - axle.at_m * turning) / 25.0
+      force_n = [contact.left_n, contact.right_n].sum(
+        load_n => tires.side_force_n(axle.wheels, load_n, slip, grip)
+      )
+      expect contact.side_force_n.is_near(force_n, 0.001) and force_n.abs() > 0.1
+    }
+
+    pivot_mps -= body.hitch_m * turning
+  }
+}
+
+test "a train that only rocks, or only turns, isn't at rest" {
+  model = Model(triple(), 0.8, 25.0)
+  var state = model.running_straight()
+  state.position[each(heading_index(5), lean_index(triple(), 5))] = 0.01
+  acceleration = model.respond(state, :angle(0.0)).acceleration
+  expect model.observe(state, gentle_bend).unrest
+    >= acceleration[1..].sum(rate => rate.abs()) - 1e-9
+}
+
 test "the cab ends a lane change 1.46 m across, and the tail follows it there" {
   end = frame_at(triple(), moves.standard[0], each(10.0, 25.0), 40.0)
   expect end.cab_m.is_near(1.46, 1e-3) and end.tail_m.is_near(end.cab_m, 1e-3)
@@ -116,5 +177,27 @@ test "much shorter steps give the same motion" {
   expect usual.tail_m.is_near(fine.tail_m, 1e-3)
   for index, contact in usual.contacts {
     expect contact.left_n.is_near(fine.contacts[index].left_n, 10.0)
+  }
+}
+
+// Slow speeds, light bodies, stiff springs and sharp tires are what make a long step blow up.
+test "the longest step is stable for the stiffest trains that a file can describe" {
+  var given = samples.triple().fleet()
+  given.trailers.truncate(2)
+  stiff = wheels(1.84, 4, each(21.0, 200.0), 20.0)
+  given.dollies[0].wheels = stiff
+  given.dollies[0].tare.mass_kg = 500.0
+  given.trailers[1].wheels = stiff
+  given.trailers[1].tare.mass_kg = 500.0
+  given.trailers[1].load.mass_kg = each(0.0, 60_000.0)
+
+  train = rig.assemble(given, [0, 1])
+  speed_mps = each(10.0, 200.0) / 3.6
+  longest_s = Model(train, 0.8, speed_mps).longest_step_s()
+  usual = frame_at(train, gentle_bend, speed_mps, 1.0, longest_s)
+  fine = frame_at(train, gentle_bend, speed_mps, 1.0, min(longest_s / 3.0, 0.002))
+  for index, contact in usual.contacts {
+    expect contact.left_n.is_near(fine.contacts[index].left_n, 1.0)
+    expect contact.side_force_n.is_near(fine.contacts[index].side_force_n, 1.0)
   }
 }

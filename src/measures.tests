@@ -68,6 +68,23 @@ test "a move to the right measures the same as one to the left" {
   expect measured[0] == measured[1]
 }
 
+test "the cab's path is a straight line between two frames" {
+  still = runs.drive(
+    rig.assemble(samples.triple().fleet(), [0, 1, 2]),
+    0.8,
+    moves.standard[2],
+    60,
+  ).frames[0]
+  frames = [(0.0, 0.0), (1.0, 4.0), (2.0, 12.0)].map(((time_s, cab_m)) => Frame {
+    ..still,
+    time_s,
+    cab_m,
+    tail_m: 1.0,
+  })
+
+  expect tail_offsets(frames, 0.75) == [1.0, 0.0, -5.0]
+}
+
 // With no slip, each axle's radius follows from the one ahead by Pythagoras.
 test "in a slow bend the tail cuts the corner as geometry says" {
   var given = samples.triple().fleet()

@@ -106,6 +106,20 @@ test "on ice the train slides, which isn't a pass" {
   expect drive(triple(), 0.1, lane_change, 90).failure is some(failure) and failure.cause == :slide
 }
 
+test "a road with more grip holds a swerve that an ordinary one can't" {
+  var low = copy samples.triple().trailers[1]
+  low.load.height_m = 0.1
+  sharp = Move { name: "sharp", kind: :path, points: [(0.0, 0.0), (10.0, 0.45)] }
+  expect drive(semi(low), 0.8, sharp, 80).failure is some(failure) and failure.cause == :slide
+  expect drive(semi(low), 1.5, sharp, 80).failure is none
+}
+
+// The sidestep is over in 0.009 s, and its acceleration is 0 at both ends.
+test "a sidestep that's shorter than a frame can't slip by unseen" {
+  jolt = Move { name: "jolt", kind: :path, points: [(0.0, 0.0), (0.25, 0.01)] }
+  expect drive(triple(), 0.8, jolt, 100).failure is some(failure) and failure.cause == :slide
+}
+
 test "full lock folds the train" {
   run = drive(triple(), 0.8, steer([(0.0, 0.0), (10.0, 25.0)]), 10)
   expect run.failure is some(failure) and failure.cause == :jackknife

@@ -40,7 +40,20 @@ fn level_off(demand: F64) -> F64 {
 }
 
 test "a small slip gives the stated force at the rated load" {
-  expect side_force_n(fleet.dual_wheels, 50_000.0, 1e-4, 0.8).is_near(6.5 * 50_000.0 * 1e-4, 1e-3)
+  wheels = Wheels {
+    ..fleet.dual_wheels,
+    tires_per_side: each(1..=4),
+    cornering_per_rad: each(3.0, 6.5, 9.0),
+  }
+
+  load_n = 25_000.0 * F64(wheels.tires_per_side)
+  expect side_force_n(wheels, load_n, 1e-4, 0.8)
+    .is_near(wheels.cornering_per_rad * load_n * 1e-4, 1e-3)
+}
+
+test "a large slip uses all of the road's grip" {
+  grip = each(0.1, 1.4)
+  expect side_force_n(fleet.dual_wheels, 1000.0, 10.0, grip).is_near(grip * 1000.0, 1.0)
 }
 
 test "moving load across an axle costs it force" {
