@@ -134,6 +134,40 @@ test "nothing is suggested if every order fails at the slowest speed" with scena
   })
 }
 
+test "an order with no suggested speed says so, and one that fails shows dashes" with scenarios {
+  with_study(with_settings(`"grip": 0.8, "speeds_kmh": [85]`), () => {
+    result = run_command("compare study.json --move lane-change")
+    lines = result.stdout.lines()
+    expect lines[0]
+      == "No suggestion: even at the slowest speed, no order passes with load transfer within 60%."
+    expect lines[6] == "cattle,hay,steel   none   2.57x  1.24 m    0.74 m   65%    65%  none"
+    expect lines[11]
+      == "hay,steel,cattle   none       -       -         -     -      -  85 km/h, lane-change: cattle lifts a wheel"
+  })
+}
+
+// At 70 km/h the tail swings 0.39 m, which is 0.04 m too much for this lane.
+test "the advice has the suggested speed, and warns if the tail leaves its lane at all"
+    with scenarios {
+  with_study(with_settings(`"grip": 0.8, "speeds_kmh": [85, 70], "lane_width_m": 3.2`), () => {
+    expect run_command("compare study.json --move lane-change").stdout.starts_with(
+      "Suggested: cattle,hay,steel at up to 70 km/h, with load transfer within 60%.\n"
+        + "At that speed its tail can swing 0.04 m out of its lane.\n"
+    )
+    expect run_command("run study.json --order cattle,hay,steel --speed 70").stdout
+      .ends_with("Its tail swings 0.39 m from the cab's path, 0.04 m out of its lane.\n")
+  })
+}
+
+test "the CSV's tail strays as far as the summary's" with scenarios {
+  with_study(triple_json, () => {
+    trace = run_command("run study.json --order cattle,hay,steel --speed 70 --csv").stdout
+    offsets = trace.lines()[1..].filter_map(line => line.split(',').get(3)?.to_float())
+    expect offsets.map(offset => offset.abs().round_to(2)).max() == 0.39
+    expect trace.contains(",hay.dolly.heading_deg,")
+  })
+}
+
 test "nothing is suggested if no order couples" with scenarios {
   with_study(triple_json.replace(`"eye": "50mm"`, `"eye": "40mm"`), () => {
     expect run_command("compare study.json")

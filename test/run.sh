@@ -39,5 +39,10 @@ expect_text out 'Passed.'
 expect_exit 2 "$PROGRAM" run missing --order a --speed 80
 expect_text err 'no such file or folder'
 
+if [ -w /dev/full ]; then
+  expect_exit 3 sh -c '"$0" compare "$1" --move flick > /dev/full' "$PROGRAM" "$triple"
+  expect_text err 'the output is incomplete'
+fi
+
 expect_exit 0 "$PROGRAM" --help
 expect_text out usage
