@@ -12,6 +12,7 @@ test "the example is read, with defaults for what it leaves out" {
   expect triple.trailers[0].load.height_m == 2.6
   expect triple.trailers[0].wheels == fleet.dual_wheels
   expect triple.truck.steer_wheels == fleet.single_wheels
+  expect triple.speeds_kmh == List.filled_by(15, step => 40 + 5 * step)
 }
 
 test "a mistake is refused with its place and its reason" {
@@ -27,6 +28,51 @@ test "a mistake is refused with its place and its reason" {
     == `"trailers[0]": its axles, tare and load can't be behind its tail`
   expect refusal(`"dollies"`, `"dolies"`)
     == "line 8: dolies isn't allowed here. Did you mean dollies?"
+}
+
+// Each case replaces a piece of the example by a template, whose # stands for the number.
+test "each number is accepted at the ends of its range, and refused just outside them" {
+  road = `"grip": 0.8`
+  hay = `"name": "hay"`
+  wheels = `"name": "hay", "wheels": {"track_m": 2, "tires_per_side": 2, "roll_stiffness_knm_per_deg": 2, "cornering_per_rad": 2}`
+  (from, template, below, low, high, above) = each(
+    (road, `"grip": #`, 0.04, 0.05, 1.5, 1.51),
+    (road, `"grip": 1, "lane_width_m": #`, 1.9, 2.0, 20.0, 20.1),
+    (road, `"grip": 1, "speeds_kmh": [#]`, 9.0, 10.0, 200.0, 201.0),
+    (road, `"grip": 1, "max_transfer_percent": #`, 0.0, 1.0, 100.0, 101.0),
+    (`"mass_kg": 17000`, `"mass_kg": #`, -1.0, 0.0, 200_000.0, 200_001.0),
+    (`"mass_kg": 2600`, `"mass_kg": #`, 499.0, 500.0, 200_000.0, 200_001.0),
+    (`"height_m": 2.7`, `"height_m": #`, 0.09, 0.1, 6.0, 6.1),
+    (`"at_m": 5.1`, `"at_m": #`, -0.1, 0.0, 30.0, 30.1),
+    ("[3.9, 5.2]", "[#]", 0.9, 1.0, 30.0, 30.1),
+    (hay, `"name": "hay", "width_m": #`, 0.9, 1.0, 5.0, 5.1),
+    (hay, wheels.replace(`_m": 2`, `_m": #`), 0.9, 1.0, 5.0, 5.1),
+    (hay, wheels.replace(`side": 2`, `side": #`), 0.0, 1.0, 4.0, 5.0),
+    (hay, wheels.replace(`deg": 2`, `deg": #`), 0.9, 1.0, 200.0, 201.0),
+    (hay, wheels.replace(`rad": 2`, `rad": #`), 0.9, 1.0, 20.0, 20.1),
+    // The cattle trailer's axles, tare and load have to be ahead of its tail.
+    ("[7.2, 8.5, 9.8]", "[#]", 0.9, 1.0, 11.6, 11.7),
+    (`"at_m": 6.0`, `"at_m": #`, -0.1, 0.0, 11.6, 11.7),
+    (`"at_m": 4.9`, `"at_m": #`, -0.1, 0.0, 11.6, 11.7),
+  )
+
+  accepted = [below, low, high, above].filter(
+    number => refusal(from, template.replace("#", "{number}")) == "accepted"
+  )
+  expect accepted == [low, high]
+}
+
+test "a study needs a trailer, a name for each, and a fifth wheel on each dolly" {
+  (before_trailers, _) = triple_json.cut_text(`"trailers"`)
+  expect parse(before_trailers + `"trailers": []}`) fails Invalid {
+    message: `"trailers": must have a trailer`,
+  }
+
+  expect refusal(`"hay"`, `""`) == `"trailers[2].name": must be letters, digits, - or _`
+  expect refusal(
+    `"fifth_wheel", "size": "90mm", "at_m": 4.5`,
+    `"drawbar", "size": "90mm", "at_m": 4.5`,
+  ) == `"dollies[0]": a dolly's hitch must be a fifth_wheel`
 }
 
 test "a damaged file is read or refused, without a panic" (position: u16, new_byte: u8?) {
