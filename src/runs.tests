@@ -111,7 +111,9 @@ test "a road with more grip holds a swerve that an ordinary one can't" {
   low.load.height_m = 0.1
   sharp = Move { name: "sharp", kind: :path, points: [(0.0, 0.0), (10.0, 0.45)] }
   expect drive(semi(low), 0.8, sharp, 80).failure is some(failure) and failure.cause == :slide
-  expect drive(semi(low), 1.5, sharp, 80).failure is none
+
+  held = drive(semi(low), 1.5, sharp, 80)
+  expect held.failure is none and held.last().cab_m.is_near(0.45, 1e-3)
 }
 
 // The sidestep is over in 0.009 s, and its acceleration is 0 at both ends.
