@@ -51,7 +51,6 @@ pub fn assemble(fleet: Fleet, order: [Int]) -> Rig {
   for place, index in order {
     invariant lean_group == dolly_count(fleet, order, place)
       and bodies.size == 1 + place + lean_group
-    invariant identical(bodies[0], truck_body(fleet.truck))
     invariant if place == 0 {
       identical(hitch, some(fleet.truck.hitch))
     } else {

@@ -34,9 +34,7 @@ pub fn side_force_n(wheels: Wheels, side_load_n: F64, slip_rad: F64, grip: F64) 
 fn level_off(demand: F64) -> F64 {
   claim if demand.abs() <= 1e9 { result.abs() <= 1.0000001 }
 
-  root = (1.0 + demand * demand).sqrt()
-  prove if demand.abs() <= 1e9 { root >= 0.99 and demand.abs() <= root * 1.00000001 }
-  demand / root
+  demand / (1.0 + demand * demand).sqrt()
 }
 
 test "a small slip gives the stated force at the rated load" {

@@ -158,17 +158,12 @@ pub fn assess(fleet: Fleet, order: Order, plan: Plan) -> Assessment {
   train = rig.assemble(fleet, order)
   var trials = List<Trial>()
   for row, speed_kmh in plan.speeds_kmh {
+    // A run might panic, so the last claim needs to know that each one so far has returned.
     invariant every done_kmh in plan.speeds_kmh[..row] {
       every move in plan.moves { try_move(train, plan, move, done_kmh) returns _ }
     }
 
-    for column, move in plan.moves {
-      invariant every done in plan.moves[..column] {
-        try_move(train, plan, done, speed_kmh) returns _
-      }
-
-      trials.push(try_move(train, plan, move, speed_kmh))
-    }
+    for move in plan.moves { trials.push(try_move(train, plan, move, speed_kmh)) }
   }
 
   Assessment { order, suggested_kmh: suggest_speed(trials, plan.max_transfer_percent), trials }
