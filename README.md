@@ -102,19 +102,41 @@ livestock. The model hasn't been checked against a real vehicle, so use it to co
 to certify a speed.
 
 ## What's proved, and what's tested
+Each proof is about a command that finishes. None says that the program can't panic.
+
 Proved:
 - Every order that's compared, or that `run` accepts, uses each trailer exactly once, and all of its
-  couplings fit. Every such order is compared.
+  couplings fit. Every such order is compared. That it's listed only once, and that `run` accepts it,
+  are only tested.
+- The simulation is given the order that was checked: the truck, then each trailer, with the first
+  dolly that fits behind each drawbar, and nothing else. Each has the file's weights, axles, wheels and
+  hitch position. Sharing the weight among the axles is only tested.
+- Both commands give it the file's grip and the moves that were asked for. `compare` also uses the
+  file's speeds, margin and lane. That `run` uses the file's lane, and that the equations of motion
+  use what they're given, are only tested.
 - A run ends, as a failure, at the first instant that it looks at in which one side of an axle has no
-  load. Working out those loads, and looking at least every 0.01 s, are only tested.
-- An order's suggested speed is below every speed at which it has a failed run on record. It's the
-  fastest tested speed up to which every recorded run keeps the margin. That each speed and move is
-  run and recorded, and the check of one run against the margin, are only tested.
+  load, an axle uses 90% of its grip or a coupling bends by 30°. Only endless swaying fails it
+  otherwise. Each look has as many axles as the train. Working out the loads, forces and angles, and
+  looking at least every 0.01 s, are only tested. A lift that's over between two looks isn't seen.
+- Every order drives every chosen move at every tested speed. Its suggested speed is the fastest
+  tested one up to which all of those runs pass and keep every axle within the margin, so it's below
+  every speed at which that order failed. Nothing is known about speeds that weren't tested.
+- No order is good for a higher speed than the first in the ranking, or has less load transfer on its
+  last trailer at the same speed. The whole ranking goes by speed, then that load transfer, then swing
+  and then growth, each from the order's worst move. The two load transfers are the peaks over the
+  whole run. The formula for one axle's load transfer, working out swing and growth, and the order of
+  exact ties are only tested.
+- The tire formula gives no force without a load, and no more than the road's grip allows, but for
+  rounding. That's for loads up to 10¹² N and slip up to 10⁶ radians. That each axle's force comes
+  from it, and that the steer axle keeps within its grip on a path, are only tested.
 
 Only tested:
-- The physics, against each body's free-body diagram, textbook formulas for lean, tipping and corner
-  cutting, and much shorter time steps. That no tire exceeds the road's grip.
-- The other ways to fail, the measures, the ranking (against a plain search), reading the file, and
-  what's printed.
+- The physics, against each body's free-body diagram, each axle's own springs and tires, textbook
+  formulas for lean, tipping and corner cutting, and much shorter time steps.
+- When a run has settled or swayed for too long, and which body a failure names.
+- Off lane, reading the file and the command line, and all that's printed.
 
-The ranges of the numbers in the file are checked as it's read.
+Checked at run time:
+- The ranges of the numbers in the file, as it's read.
+- That the motion and the measures are finite numbers. If one isn't, the program panics and gives no
+  advice.
