@@ -45,6 +45,18 @@ test "the last trailer decides, even if the other order is easier on its worst a
     and best.worst_transfer > other.worst_transfer
 }
 
+// At 95 km/h the flick's swaying is soon over, but it leaves the truck in a bend that slowly
+// tightens by itself, until the trailer tips 40 s later.
+test "a speed at which the train slowly veers off and tips isn't suggested" {
+  tried = Plan { ..plan([85, 95]), moves: moves.standard }
+  best = compare(samples.steel_semi(26_000.0, 3.9), tried).assessments[0]
+  expect best.suggested_kmh == 85
+  expect best.first_failure() is some((trial, failure))
+    and trial.move == "flick"
+    and failure.cause == :lift
+    and failure.time_s.is_near(40.15, 0.01)
+}
+
 fn measured(last_transfer: F64, swing_m: F64, growth: F64, others: F64) -> Measures {
   Measures { last_transfer, swing_m, growth, out_of_lane_m: others, worst_transfer: others }
 }

@@ -1,8 +1,19 @@
 // Vehicles that several modules' tests share.
+import ./fleet
 import ./study { Study }
 
 pub const triple_json: Str = embed "../examples/triple.json"
 
 pub fn triple() -> Study {
   study.parse(triple_json) catch e { panic("{e.message}") }
+}
+
+// The example's steel trailer on its own, behind a truck that oversteers once the cornering of its
+// drive tires is low enough.
+pub fn steel_semi(load_kg: fleet.Mass, drive_cornering: fleet.Cornering) -> fleet.Fleet {
+  var semi = triple().fleet()
+  semi.trailers = [semi.trailers[1]]
+  semi.trailers[0].load.mass_kg = load_kg
+  semi.truck.wheels.cornering_per_rad = drive_cornering
+  semi
 }
