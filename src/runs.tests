@@ -1,4 +1,5 @@
 import ./fleet { Fleet, Trailer, Weight }
+import ./measures
 import ./samples
 
 const lane_change = moves.standard[0]
@@ -232,4 +233,58 @@ test "no axle ever pushes harder than the road allows, even as a run fails" (
       expect contact.side_force_n.abs() <= road_limit_n(contact, grip) + 1e-6
     }
   }
+}
+
+// The worst load transfer in the whole time that a run is allowed, however calm it gets.
+fn transfer_if_watched(train: Rig, move: Move, speed_kmh: Speed) -> F64 {
+  speed_mps = F64(speed_kmh) / 3.6
+  model = Model(train, 0.8, speed_mps)
+  step_s = model.longest_step_s()
+  allowed_s = move.points[move.points.size - 1].0 + 120.0 + 10.0 * train.length_m() / speed_mps
+  var state = model.running_straight(), worst = 0.0, looks = 0.0
+  while looks * 0.01 < allowed_s {
+    looks += 1.0
+    model.advance(edit state, move, looks * 0.01, step_s)
+    worst = max(worst, worst_transfer([model.observe(state, move)]))
+  }
+
+  worst
+}
+
+fn worst_transfer(frames: [Frame]) -> F64 {
+  frames.flat_map(frame => frame.contacts.map(measures.load_transfer)).max() else panic("no axles")
+}
+
+type Tonnes = Int where 0 <= it <= 30
+type CorneringTenths = Int where 30 <= it <= 70
+type Rise = Int where 1 <= it <= 30
+
+// A run is likeliest to be passed too soon when it only just passes, so this looks for the fastest
+// speed at which it does.
+test "a run that has passed would come no closer to tipping if it went on" (
+  tonnes: Tonnes,
+  cornering: CorneringTenths,
+  rise: Rise,
+  angle: Rise,
+  is_held: Bool,
+) {
+  set_time_limit(120s)
+  train = rig.assemble(samples.steel_semi(F64(tonnes) * 1000.0, F64(cornering) / 10.0), [0])
+  rise_s = F64(rise) / 50.0
+  degrees = F64(angle) / 10.0
+  move = steer([(0.0, 0.0), (rise_s, degrees), (2.0 * rise_s, if is_held { degrees } else { 0.0 })])
+
+  var passes_kmh = 30, fails_kmh = 201
+  while fails_kmh - passes_kmh > 1 {
+    middle_kmh = (passes_kmh + fails_kmh) / 2
+    if drive(train, 0.8, move, middle_kmh).failure is none {
+      passes_kmh = middle_kmh
+    } else {
+      fails_kmh = middle_kmh
+    }
+  }
+
+  run = drive(train, 0.8, move, passes_kmh)
+  expect run.failure is none
+  expect transfer_if_watched(train, move, passes_kmh) < worst_transfer(run.frames) + 0.001
 }
