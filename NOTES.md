@@ -30,8 +30,10 @@
 - An axle that has no load while the train stands still fails the run at 0 s.
 - If a wheel lifts at the same instant as another failure, the lift is reported. Of several axles, the
   one nearest the front is named. Endless swaying always names the last trailer.
-- A run passes once the tail has passed the move's end and the motion has stayed under 0.1% of its
-  peak for 2 s. It has 120 s after the move to do so, plus the time to travel ten train lengths.
+- A run passes once the tail has passed the move's end and the motion has stayed under a millionth of
+  its peak for 2 s. It has 120 s after the move to do so, plus the time to travel ten train lengths.
+  When that's up, it passes only if the motion was under 0.1% of its peak for the last 2 s, and
+  smaller in the last 30 s than in the 30 s before. A slow drift counts as swaying.
 - Load transfer is shown rounded down, so only a lifted wheel shows 100%, or 1 in the CSV.
 - An unknown field, or a number far outside any real vehicle's range, is refused with its place in
   the file.

@@ -18,9 +18,15 @@ const sliding_share = 0.9
 // Beyond this angle at a coupling, the equations' small angles no longer describe the train.
 const jackknife_deg = 30.0
 
-// A run is over once the motion has stayed below this share of its peak for `calm_s`.
-const calm_share = 0.001
+// A run is over once the motion has stayed below this share of its peak for `calm_s`. It's this
+// small because a train that's slowly veering off moves far less than one that's swaying.
+const still_share = 1e-6
 const calm_s = 2.0
+
+// If its time runs out first, it passes with a motion that's below this share, and that has shrunk
+// from one `trend_s` to the next.
+const calm_share = 0.001
+const trend_s = 30.0
 
 pub table Cause | verb: Str {
   lift          | "lifts a wheel"
@@ -106,8 +112,24 @@ fn Settling.has_settled(edit self, frame: Frame) -> Bool {
   if not frame.unrest.is_finite() { panic("the steps are short enough to be stable") }
 
   @peak_unrest = max(@peak_unrest, frame.unrest)
-  if frame.unrest > calm_share * @peak_unrest { @calm_since_s = max(@calm_since_s, frame.time_s) }
+  if frame.unrest > still_share * @peak_unrest { @calm_since_s = max(@calm_since_s, frame.time_s) }
   frame.time_s >= @calm_since_s + calm_s
+}
+
+fn is_dying_away(frames: [Frame]) -> Bool {
+  peak_unrest(frames, calm_s, 0.0) <= calm_share * peak_unrest(frames, F64.infinity(), 0.0)
+    and peak_unrest(frames, trend_s, 0.0) < peak_unrest(frames, 2.0 * trend_s, trend_s)
+}
+
+// The most unrest between two times, which are counted back from the last frame.
+fn peak_unrest(frames: [Frame], from_ago_s: F64, to_ago_s: F64) -> F64 {
+  now_s = frames[frames.size - 1].time_s
+  var peak = 0.0
+  for frame in frames {
+    if to_ago_s <= now_s - frame.time_s <= from_ago_s { peak = max(peak, frame.unrest) }
+  }
+
+  peak
 }
 
 pub fn drive(rig: Rig, grip: F64, move: Move, speed_kmh: Speed) -> Run {
@@ -138,6 +160,7 @@ pub fn drive(rig: Rig, grip: F64, move: Move, speed_kmh: Speed) -> Run {
     frames.push(frame)
     if failure is not none or has_settled { return Run { frames, failure } }
     if time_s > give_up_s {
+      if is_dying_away(frames) { return Run { frames, failure: none } }
       return Run { frames, failure: Failure { cause: :sway, body: rig.bodies.size - 1, time_s } }
     }
 

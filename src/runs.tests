@@ -12,6 +12,8 @@ fn semi(trailer: Trailer) -> Rig {
 
 fn steer(points: List<(F64, F64)>) -> Move { Move { name: "test", kind: :steer, points } }
 
+const nudge = steer([(0.0, 0.0), (0.1, 0.001), (0.2, 0.0)])
+
 fn Run.last(self) -> read Frame { @frames[@frames.size - 1] }
 
 test "a lane change at a modest speed ends with the train straight again" {
@@ -139,7 +141,7 @@ test "a load too tall for its springs falls over after the slightest touch" {
     },
     [0, 1],
   )
-  expect drive(train, 0.8, steer([(0.0, 0.0), (0.1, 0.001), (0.2, 0.0)]), 40).failure is not none
+  expect drive(train, 0.8, nudge, 40).failure is not none
 }
 
 test "left and right are mirror images" {
@@ -169,7 +171,7 @@ test "the train is looked at every 0.01 s or sooner, from the start" {
 }
 
 // At a crawl the tail is still to come when the motion is over, and at speed the swaying lasts.
-test "a run passes 2 s after the tail is through and the motion is under 0.1% of its peak" {
+test "a run passes 2 s after the tail is through and the motion is under a millionth of its peak" {
   speed_kmh: Speed = each(10, 80)
   wait = Move {
     name: "wait",
@@ -179,20 +181,31 @@ test "a run passes 2 s after the tail is through and the motion is under 0.1% of
 
   run = drive(triple(), 0.8, wait, speed_kmh)
   peak = run.frames.map(frame => frame.unrest).max() else panic("no frames")
-  restless = run.frames.last_where(frame => frame.unrest > peak / 1000.0) else panic("no motion")
+  restless = run.frames.last_where(frame => frame.unrest > peak / 1e6) else panic("no motion")
   through_s = (wait.points[2].0 + triple().length_m()) * 3.6 / F64(speed_kmh)
   expect run.failure is none
   expect -1e-6 < run.last().time_s - (max(restless.time_s, through_s) + 2.0) < 0.010001
 }
 
-// With its weight almost over its only axle, the trailer is on the edge of snaking at this speed.
-test "a train that never settles fails" {
+// With its weight almost over its only axle, the trailer is on the edge of snaking at 55 km/h.
+test "a train that's still swaying when its time is up passes only if it's under 0.1% of its peak" {
+  (speed_kmh, passes) = each((51, true), (52, false), (55, false))
   var trailer = copy samples.triple().trailers[1]
   trailer.axles_m = [6.0]
-  run = drive(semi(trailer), 0.8, steer([(0.0, 0.0), (0.1, 0.001), (0.2, 0.0)]), 55)
-  allowed_s = 0.2 + 120.0 + 10.0 * (5.1 + 12.6) * 3.6 / 55.0
-  expect run.failure == Failure { cause: :sway, body: 1, time_s: run.last().time_s }
+  run = drive(semi(trailer), 0.8, nudge, speed_kmh)
+  allowed_s = 0.2 + 120.0 + 10.0 * (5.1 + 12.6) * 3.6 / F64(speed_kmh)
+  swaying = Failure { cause: :sway, body: 1, time_s: run.last().time_s }
+  expect run.failure == if passes { none } else { swaying }
   expect 0.0 < run.last().time_s - allowed_s < 0.010001
+}
+
+// Above 96 km/h this truck doesn't straighten out by itself.
+test "a motion that's still growing when the time is up fails, however small it is" {
+  (speed_kmh, cause) = each((96, none), (97, some(Cause.sway)))
+  run = drive(rig.assemble(samples.steel_semi(26_000.0, 3.9), [0]), 0.8, nudge, speed_kmh)
+  peak = run.frames.map(frame => frame.unrest).max() else panic("no frames")
+  expect run.last().time_s > 120.0 and run.last().unrest < peak / 1000.0
+  expect run.failure?.cause == cause
 }
 
 // The most that the road can give an axle. A side that has lifted gives nothing.
