@@ -159,6 +159,18 @@ test "the advice has the suggested speed, and warns if the tail leaves its lane 
   })
 }
 
+// In a bend a slow tail cuts the corner, and a faster one slips back out to the cab's path.
+test "the advice warns if the tail leaves its lane below the suggested speed" with scenarios {
+  source = with_settings(`"grip": 0.8, "speeds_kmh": [30, 20, 50]`)
+    .replace("[[0, 0], [2, 0.3], [2.4, -1.2], [3.2, 0]]", "[[0, 0], [8, 3.5]]")
+  with_study(source, () => {
+    expect run_command("compare study.json --move doze").stdout.starts_with(
+      "Suggested: hay,cattle,steel at up to 50 km/h, with load transfer within 60%.\n"
+        + "At 20 km/h its tail can swing 0.84 m out of its lane.\n\n"
+    )
+  })
+}
+
 test "the CSV's tail strays as far as the summary's" with scenarios {
   with_study(triple_json, () => {
     trace = run_command("run study.json --order cattle,hay,steel --speed 70 --csv").stdout
