@@ -46,10 +46,8 @@ fn advice(best: Assessment, fleet: Fleet, plan: Plan) -> Text {
     else return "No suggestion: even at the slowest speed, no order passes with {limit}."
 
   var text = "Suggested: {orders.spell(fleet, best.order)} at up to {speed_kmh} km/h, with {limit}."
-  if best.worst_at(speed_kmh) is some(worst) and worst.out_of_lane_m > 0.0 {
-    text.add(
-      "\nAt that speed its tail can swing {fixed(worst.out_of_lane_m, 2)} m out of its lane."
-    )
+  if best.off_lane() is some(off) {
+    text.add("\nAt that speed its tail can swing {fixed(off.distance_m, 2)} m out of its lane.")
   }
 
   text

@@ -176,6 +176,22 @@ pub fn Assessment.first_failure(self) -> (Trial, Failure)? {
     .min_by(((trial, _)) => trial.speed_kmh)
 }
 
+pub data OffLane { speed_kmh: Speed, distance_m: F64 }
+
+// Returns how far the tail leaves its lane, and at what speed, for someone who keeps to the
+// suggested speed or below. It's none if the tail stays in its lane.
+pub fn Assessment.off_lane(self) -> OffLane? {
+  claim every trial in @trials {
+    if @is_good_for(trial.speed_kmh) and trial.outcome is :passed(measured) {
+      measured.out_of_lane_m <= (result?.distance_m else 0.0)
+    }
+  }
+
+  speed_kmh = try @suggested_kmh
+  distance_m = (try @worst_at(speed_kmh)).out_of_lane_m
+  if distance_m > 0.0 { OffLane { speed_kmh, distance_m } } else { none }
+}
+
 // Whether the value is the largest that a measure has in the runs that passed at this speed.
 spec fn is_largest(
   value: F64,
