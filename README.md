@@ -25,7 +25,8 @@ Build it with `stet release -o out/tailswing`.
 
 Every order drives every move at every speed. `--move NAME`, which may be repeated, picks the moves.
 An order's speed is the fastest tested one up to which all of its runs pass and keep the margin. The
-best order has the highest speed, and then the lowest load transfer on its last trailer.
+best order has the highest speed, and then the lowest load transfer on its last trailer. If its
+tail leaves its lane at that speed or a slower one, the advice names the speed where it goes farthest.
 
 - **Growth** is the last trailer's peak sideways acceleration, over the steer axle's.
 - **Swing** is how far the tail strays from the steer axle's path. **Off lane** is how far its corner
@@ -126,6 +127,8 @@ Proved:
   and then growth, each from the order's worst move. The two load transfers are the peaks over the
   whole run. The formula for one axle's load transfer, working out swing and growth, and the order of
   exact ties are only tested.
+- The distance in the advice's lane warning is the largest Off lane of any run up to the suggested
+  speed, and there's none only if all of those are 0. Working out Off lane is only tested.
 - The tire formula gives no force without a load, and no more than the road's grip allows, but for
   rounding. That's for loads up to 10¹² N and slip up to 10⁶ radians. That each axle's force comes
   from it, and that the steer axle keeps within its grip on a path, are only tested.
@@ -134,7 +137,7 @@ Only tested:
 - The physics, against each body's free-body diagram, each axle's own springs and tires, textbook
   formulas for lean, tipping and corner cutting, and much shorter time steps.
 - When a run has settled or swayed for too long, and which body a failure names.
-- Off lane, reading the file and the command line, and all that's printed.
+- Reading the file and the command line, and all that's printed.
 
 Checked at run time:
 - The ranges of the numbers in the file, as it's read.

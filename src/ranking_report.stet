@@ -47,7 +47,8 @@ fn advice(best: Assessment, fleet: Fleet, plan: Plan) -> Text {
 
   var text = "Suggested: {orders.spell(fleet, best.order)} at up to {speed_kmh} km/h, with {limit}."
   if best.off_lane() is some(off) {
-    text.add("\nAt that speed its tail can swing {fixed(off.distance_m, 2)} m out of its lane.")
+    at = if off.speed_kmh == speed_kmh { "that speed" } else { "{off.speed_kmh} km/h" }
+    text.add("\nAt {at} its tail can swing {fixed(off.distance_m, 2)} m out of its lane.")
   }
 
   text

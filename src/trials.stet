@@ -178,8 +178,8 @@ pub fn Assessment.first_failure(self) -> (Trial, Failure)? {
 
 pub data OffLane { speed_kmh: Speed, distance_m: F64 }
 
-// Returns how far the tail leaves its lane, and at what speed, for someone who keeps to the
-// suggested speed or below. It's none if the tail stays in its lane.
+// Returns the farthest that the tail leaves its lane, and at what speed, for someone who keeps to
+// the suggested speed or below. It's none if the tail stays in its lane.
 pub fn Assessment.off_lane(self) -> OffLane? {
   claim every trial in @trials {
     if @is_good_for(trial.speed_kmh) and trial.outcome is :passed(measured) {
@@ -187,9 +187,25 @@ pub fn Assessment.off_lane(self) -> OffLane? {
     }
   }
 
-  speed_kmh = try @suggested_kmh
-  distance_m = (try @worst_at(speed_kmh)).out_of_lane_m
-  if distance_m > 0.0 { OffLane { speed_kmh, distance_m } } else { none }
+  claim if result is some(off) {
+    off.distance_m > 0.0 and @is_good_for(off.speed_kmh) and any trial in @trials {
+      trial.speed_kmh == off.speed_kmh
+        and trial.outcome is :passed(measured)
+        and measured.out_of_lane_m == off.distance_m
+    }
+  }
+
+  suggested_kmh = try @suggested_kmh
+  var farthest: OffLane? = none
+  for trial in @trials {
+    if trial.speed_kmh <= suggested_kmh
+        and trial.outcome is :passed(measured)
+        and measured.out_of_lane_m > (farthest?.distance_m else 0.0) {
+      farthest = OffLane { speed_kmh: trial.speed_kmh, distance_m: measured.out_of_lane_m }
+    }
+  }
+
+  farthest
 }
 
 // Whether the value is the largest that a measure has in the runs that passed at this speed.
