@@ -75,6 +75,10 @@ test "a study needs a trailer, a name for each, and a fifth wheel on each dolly"
   ) == `"dollies[0]": a dolly's hitch must be a fifth_wheel`
 }
 
+test "a trailer can't be named truck" {
+  expect refusal(`"hay"`, `"truck"`) == "a trailer can't be named truck, which is the truck's name"
+}
+
 test "a damaged file is read or refused, without a panic" (position: u16, new_byte: u8?) {
   var source = copy triple_json.bytes
   index = Int(position) % source.size
