@@ -1,3 +1,6 @@
+import ./rig
+import ./run_report
+import ./runs
 import ./samples { triple_json }
 
 // Returns why the example is refused once `from` is replaced by `to`.
@@ -77,6 +80,24 @@ test "a study needs a trailer, a name for each, and a fifth wheel on each dolly"
 
 test "a trailer can't be named truck" {
   expect refusal(`"hay"`, `"truck"`) == "a trailer can't be named truck, which is the truck's name"
+}
+
+// Each body's name as a summary shows it, and then as the CSV's headings do.
+fn shown_names(given: Study) -> List<List<Text>> {
+  train = rig.assemble(given.fleet(), [0, 1, 2])
+  trace = run_report.csv(runs.drive(train, 0.8, moves.standard[2], 60), train, 60)
+  headings = trace.lines()[0].split(',').list()
+  [
+    train.bodies.map(body => body.name),
+    headings.filter_map(heading => heading.strip_suffix(".transfer")).map(name => "{name}"),
+  ]
+}
+
+test "whatever a trailer is named, no two bodies are shown by the same name" {
+  for name in shown_names(parse(triple_json)).flat_map(names => names) {
+    renamed = parse(triple_json.replace(`"hay"`, "\"{name}\"")) catch _ { continue }
+    for names in shown_names(renamed) { expect Set.of(names).size == 6 }
+  }
 }
 
 test "a damaged file is read or refused, without a panic" (position: u16, new_byte: u8?) {
