@@ -59,6 +59,9 @@ pub type HitchKind = fifth_wheel | drawbar
 // The size is any label. It fits a kingpin or an eye that has the same one.
 pub data Hitch is Json { kind: HitchKind, size: Name, at_m: Position }
 
+// What reports call the truck, so no trailer may have this name.
+pub const truck_name = "truck"
+
 pub data Truck is Json {
   drive_axles_m: AxleGroup,
   tare: Tare,

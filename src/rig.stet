@@ -118,7 +118,7 @@ fn axle_group(positions: [AxlePosition], wheels: Wheels) -> List<Axle> {
 fn truck_body(truck: Truck) -> Body {
   axles = axle_group(truck.drive_axles_m, truck.wheels)
   Body {
-    name: "truck",
+    name: fleet.truck_name,
     length_m: axles[axles.size - 1].at_m,
     hitch_m: truck.hitch.at_m,
     weights: [truck.tare],

@@ -29,6 +29,12 @@ pub fn parse(source: [u8]) -> Study {
     fail Invalid { message: "two trailers are named {name}" }
   }
 
+  if study.trailers.any(trailer => trailer.name == fleet.truck_name) {
+    fail Invalid {
+      message: "a trailer can't be named {fleet.truck_name}, which is the truck's name",
+    }
+  }
+
   if first_repeat(study.all_moves().map(move => move.name)) is some(name) {
     fail Invalid { message: "there's already a move named {name}" }
   }
