@@ -104,6 +104,21 @@ test "the speeds, margin, lane, moves and rows can be chosen" with scenarios {
   })
 }
 
+const quad_json: Str = embed "../examples/quad.json"
+
+// With the same kingpin and a hitch on every trailer, all 24 orders couple.
+test "the table lists ten orders unless it's told otherwise" with scenarios {
+  source = quad_json
+    .replace("[60, 65, 70, 75, 80, 85, 90, 95, 100]", "[60]")
+    .replace(`"kingpin": "50mm"`, `"kingpin": "90mm"`)
+    .replace(`"fifth_wheel", "size": "50mm"`, `"fifth_wheel", "size": "90mm"`)
+    .replace("2.7 }", `2.7 }, "hitch": { "kind": "drawbar", "size": "50mm", "at_m": 12.2 }`)
+  with_study(source, () => {
+    output = run_command("compare study.json --move flick").stdout
+    expect output.contains("Showing 10 of 24 orders") and output.count("tanker") == 1 + 10
+  })
+}
+
 test "run and compare both drive on the file's road" with scenarios {
   with_study(with_settings(`"grip": 0.2, "speeds_kmh": [60, 85]`), () => {
     run = run_command("run study.json --order cattle,hay,steel --speed 85")
