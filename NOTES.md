@@ -6,10 +6,16 @@
 - **Which speed is best?** The slowest is always farthest from tipping, which is no help. So the
   program suggests the fastest tested speed that keeps a margin, and then the order that keeps the
   last trailer farthest from tipping at that speed. The owner may want another margin than 60% load
-  transfer.
+  transfer. The margin is for every axle, so an order whose last trailer does a little better is
+  passed over if another of its axles breaks the margin.
 - **Is a lifted wheel the only failure?** On a slippery road a train slides and never tips. Calling
   that a pass would suggest top speed on ice, so sliding, jackknifing and endless swaying fail too.
   Leaving the lane is reported, but doesn't fail a run.
+- **Should sliding have a margin too?** Only load transfer has one. With a grip of 0.15, the example is
+  suggested at 65 km/h, and slides at 70.
+- **How long is a held turn held?** A run is watched for about two minutes after its move's last
+  point. A turn that's within about 1% of the train's limit can pass, and still tip it minutes later.
+  To watch for longer, give the move a later point with the same angle.
 
 ## Rules that must always hold
 1. Every order that I'm offered uses each of my trailers exactly once.
@@ -17,8 +23,8 @@
 3. No order that I could couple up is left out of the comparison.
 4. A run fails as soon as one side of an axle loses all its load.
 5. The speed suggested for an order is below every tested speed at which that order failed.
-6. No other order is good for a higher speed than the suggested one, or keeps its last trailer
-   farther from tipping at the same speed.
+6. No other order is good for a higher speed than the suggested one. Of those that are good for the
+   same speed, none keeps its last trailer farther from tipping.
 7. The simulated train obeys Newton's laws, and no tire grips harder than the road allows.
 
 ## Other rules

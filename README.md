@@ -34,7 +34,7 @@ tail leaves its lane at that speed or a slower one, the advice names the speed w
 - **Load transfer** is the difference between an axle's two sides, as a share of its load.
 
 A run fails as soon as one side of an axle loses all its load. It also fails if an axle uses 90% of its
-grip, a coupling bends by 30°, or the swaying doesn't die away.
+grip, a coupling bends by 30°, or swaying or drifting doesn't die away.
 
 The time grows with the number of orders. On four cores, three interchangeable trailers take under a
 second, four take 3 s, five take 20 s and six over 3 minutes.
@@ -55,7 +55,8 @@ second, four take 3 s, five take 20 s and six over 3 minutes.
     Passed. The last trailer feels 2.31 times the cab's swerve.
     Its tail swings 0.89 m from the cab's path, 0.39 m out of its lane.
 
-`--move NAME` picks the move, and `--csv` prints every instant, for plotting.
+`--move NAME` picks the move, and `--csv` prints every instant, for plotting. Its `cab_m` and
+`tail_m` are right only while the train heads nearly down the road, so not far into a held turn.
 
 The exit code is 0 for a suggestion or a passed run, 1 for no suggestion or a failed run, 2 for a
 mistake in the command or the file, and 3 if the output couldn't be written.
@@ -122,11 +123,11 @@ Proved:
 - Every order drives every chosen move at every tested speed. Its suggested speed is the fastest
   tested one up to which all of those runs pass and keep every axle within the margin, so it's below
   every speed at which that order failed. Nothing is known about speeds that weren't tested.
-- No order is good for a higher speed than the first in the ranking, or has less load transfer on its
-  last trailer at the same speed. The whole ranking goes by speed, then that load transfer, then swing
-  and then growth, each from the order's worst move. The two load transfers are the peaks over the
-  whole run. The formula for one axle's load transfer, working out swing and growth, and the order of
-  exact ties are only tested.
+- No order is good for a higher speed than the first in the ranking. Of those that are good for the
+  same speed, none has less load transfer on its last trailer. The whole ranking goes by each order's
+  speed, and then by that load transfer, swing and growth at the table's speed, each from the order's
+  worst move. The two load transfers are the peaks over the whole run. The formula for one axle's load
+  transfer, working out swing and growth, and the order of exact ties are only tested.
 - The distance in the advice's lane warning is the largest Off lane of any run up to the suggested
   speed, and there's none only if all of those are 0. Working out Off lane is only tested.
 - The tire formula gives no force without a load, and no more than the road's grip allows, but for
@@ -137,6 +138,8 @@ Only tested:
 - The physics, against each body's free-body diagram, each axle's own springs and tires, textbook
   formulas for lean, tipping and corner cutting, and much shorter time steps.
 - When a run has settled or swayed for too long, and which body a failure names.
+- That a run which passes would come no closer to tipping in the two minutes after its move. Nothing
+  is known about what comes later.
 - Reading the file and the command line, and all that's printed.
 
 Checked at run time:
