@@ -1,21 +1,7 @@
 # Notes
 
 ## Open questions
-- **Whose failures hold a speed down?** "Below every tested speed that failed" is taken order by
-  order. A bad order that tips at 60 km/h doesn't limit the speed suggested for a good one.
-- **Which speed is best?** The slowest is always farthest from tipping, which is no help. So the
-  program suggests the fastest tested speed that keeps a margin, and then the order that keeps the
-  last trailer farthest from tipping at that speed. The owner may want another margin than 60% load
-  transfer. The margin is for every axle, so an order whose last trailer does a little better is
-  passed over if another of its axles breaks the margin.
-- **Is a lifted wheel the only failure?** On a slippery road a train slides and never tips. Calling
-  that a pass would suggest top speed on ice, so sliding, jackknifing and endless swaying fail too.
-  Leaving the lane is reported, but doesn't fail a run.
-- **Should sliding have a margin too?** Only load transfer has one. With a grip of 0.15, the example is
-  suggested at 65 km/h, and slides at 70.
-- **How long is a held turn held?** A run is watched for about two minutes after its move's last
-  point. A turn that's within about 1% of the train's limit can pass, and still tip it minutes later.
-  To watch for longer, give the move a later point with the same angle.
+None.
 
 ## Rules that must always hold
 1. Every order that I'm offered uses each of my trailers exactly once.
@@ -26,8 +12,24 @@
 6. No other order is good for a higher speed than the suggested one. Of those that are good for the
    same speed, none keeps its last trailer farther from tipping.
 7. The simulated train obeys Newton's laws, and no tire grips harder than the road allows.
+8. Up to an order's suggested speed, no axle in any tested run uses more of its grip than my margin
+   allows.
+9. A load transfer or grip used that breaks my margin is never shown in the table as within it.
 
 ## Other rules
+- Failures count order by order. A bad order that tips at 60 km/h doesn't limit the speed suggested
+  for a good one.
+- The suggestion is the fastest tested speed within the margins, and then the order that keeps the
+  last trailer farthest from tipping at that speed. The margins for load transfer and for grip used
+  are both 60% by default.
+- The margins are for every axle, the steer axle too. So an order whose last trailer does a little
+  better is passed over if another of its axles breaks one. Exactly at a margin is within it, and
+  breaking one doesn't fail a run.
+- Sliding, jackknifing and endless swaying fail a run, as a lifted wheel does. Leaving the lane is
+  reported, but doesn't.
+- A run is watched for about two minutes after its move's last point. So a held turn that's within
+  about 1% of the train's limit can pass, and still tip it minutes later. To watch for longer, give
+  the move a later point with the same angle.
 - Orders that tie on speed and on the last trailer's load transfer go by tail swing, then by growth,
   and then by their trailers' places in the file.
 - If no order has a suggested speed, the table is measured at the slowest tested speed. An order that
