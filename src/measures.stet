@@ -11,6 +11,9 @@ pub fn load_transfer(contact: Contact) -> F64 {
   (contact.right_n - contact.left_n).abs() / (contact.right_n + contact.left_n)
 }
 
+// This divides, because 0.55 * 100.0 rounds to a little over 55.
+pub fn is_within(share: F64, percent: Int) -> Bool { share <= F64(percent) / 100.0 }
+
 // The load transfer of the body's worst axle.
 pub fn body_transfer(frame: Frame, body: Int) -> F64 {
   peak(frame.contacts, contact => if contact.body == body { load_transfer(contact) } else { 0.0 })

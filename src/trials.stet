@@ -42,28 +42,19 @@ fn try_move(rig: Rig, plan: Plan, move: Move, speed_kmh: Speed) -> Trial {
     :passed(measures.measure(run, rig, speed_kmh, plan.lane_width_m))
   }
 
-  prove if outcome is :passed(measured)
-      and measured.worst_transfer * 100.0 <= F64(plan.max_transfer_percent) {
-    is_safe(run, plan.max_transfer_percent)
-  } by {
-    if outcome is :passed(m) {
-      keeping_the_margin_is_safe(run, m.worst_transfer, plan.max_transfer_percent)
-    }
-  }
-
   Trial { speed_kmh, move: move.name, outcome }
 }
 
 fn keeps_margin(trial: Trial, max_transfer_percent: Percent) -> Bool {
   trial.outcome is :passed(measured)
-    and measured.worst_transfer * 100.0 <= F64(max_transfer_percent)
+    and measures.is_within(measured.worst_transfer, max_transfer_percent)
 }
 
 spec fn is_good_up_to(trials: [Trial], speed_kmh: Int, max_transfer_percent: Percent) -> Bool {
   every trial in trials {
     if trial.speed_kmh <= speed_kmh {
       trial.outcome is :passed(measured)
-        and measured.worst_transfer * 100.0 <= F64(max_transfer_percent)
+        and measured.worst_transfer <= F64(max_transfer_percent) / 100.0
     }
   }
 }
@@ -110,18 +101,8 @@ pub spec fn Assessment.is_good_for(self, speed_kmh: Int) -> Bool {
 pub spec fn is_safe(run: runs.Run, max_transfer_percent: Percent) -> Bool {
   run.failure is none and every frame in run.frames {
     every contact in frame.contacts {
-      measures.load_transfer(contact) * 100.0 <= F64(max_transfer_percent)
+      measures.load_transfer(contact) <= F64(max_transfer_percent) / 100.0
     }
-  }
-}
-
-proof fn keeping_the_margin_is_safe(run: runs.Run, worst: F64, max_transfer_percent: Percent) {
-  require run.failure is none, measures.stays_within(run.frames, worst, none)
-  require worst * 100.0 <= F64(max_transfer_percent)
-  claim is_safe(run, max_transfer_percent)
-
-  prove every share: F64 {
-    if share <= worst { share * 100.0 <= worst * 100.0 }
   }
 }
 

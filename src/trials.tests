@@ -37,6 +37,12 @@ test "the margin may be reached, but not passed" {
   expect suggest_speed(trials, 100) == 70
 }
 
+test "exactly at any margin is within it, and the next number up isn't" {
+  margin = each(1..=100)
+  share = F64(margin) / 100.0
+  expect suggest_speed([passed(50, share), passed(60, share.nextafter(2.0))], margin) == 50
+}
+
 test "each measure at a speed comes from its own worst move" {
   trials: List<Trial> = [
     failed(90),
