@@ -161,6 +161,18 @@ test "an order with no suggested speed says so, and one that fails shows dashes"
   })
 }
 
+test "the table doesn't contradict advice that no order is within the margin" with scenarios {
+  with_study(with_settings(`"grip": 0.8, "speeds_kmh": [80], "max_transfer_percent": 52`), () => {
+    result = run_command("compare study.json --top 2")
+    lines = result.stdout.lines()
+    expect result.exit_code == 1
+    expect lines[0]
+      == "No suggestion: even at the slowest speed, no order passes with load transfer within 52%."
+    expect lines[6] == "cattle,hay,steel   none   2.27x  0.88 m    0.38 m   52%    53%  none"
+    expect lines[7] == "hay,cattle,steel   none   2.27x  0.89 m    0.39 m   52%    59%  none"
+  })
+}
+
 // At 70 km/h the tail swings 0.39 m, which is 0.04 m too much for this lane.
 test "the advice has the suggested speed, and warns if the tail leaves its lane at all"
     with scenarios {
