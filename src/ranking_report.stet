@@ -4,7 +4,7 @@ import ./fleet { Fleet }
 import ./orders
 import ./ranking { Ranking, has_safest_first }
 import ./rig
-import ./run_report { fixed, percent }
+import ./run_report { fixed, is_not_understated, percent }
 import ./runs { Speed }
 import ./trials { Assessment, Plan }
 
@@ -56,6 +56,10 @@ fn advice(best: Assessment, fleet: Fleet, plan: Plan) -> Text {
 
 fn row(assessment: Assessment, at_kmh: Speed, fleet: Fleet) -> List<Text> {
   proved require orders.is_permitted(fleet, assessment.order)
+  claim if assessment.worst_at(at_kmh) is some(worst) {
+    is_not_understated(worst.last_transfer, result[5])
+      and is_not_understated(worst.worst_transfer, result[6])
+  }
 
   speed = if assessment.suggested_kmh is some(speed_kmh) { "{speed_kmh}" } else { "none" }
   measured: List<Text> = if assessment.worst_at(at_kmh) is some(worst) {

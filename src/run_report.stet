@@ -11,8 +11,21 @@ pub fn fixed(value: F64, places: u8) -> Text {
   (value.round_to(places) + 0.0).to_fixed(places)
 }
 
+// Whether the share is within every margin that its cell shows it to be within. A cell such as >99%
+// shows it within none.
+pub spec fn is_not_understated(share: F64, cell: Str) -> Bool {
+  cell.starts_with(">")
+    or (cell == "100%" and share <= 1.0)
+    or any whole in 0..100 { cell == "{whole}%" and share <= F64(whole) / 100.0 }
+}
+
 // These round down, so that only a lifted wheel shows 100%, or 1 in a CSV.
-pub fn percent(share: F64) -> Text { "{(share * 100.0).floor()}%" }
+pub fn percent(share: F64) -> Text {
+  claim is_not_understated(share, result)
+
+  "{(share * 100.0).floor()}%"
+}
+
 fn csv_share(share: F64) -> F64 { (share * 10_000.0).floor() / 10_000.0 }
 
 pub fn describe(failure: Failure, rig: Rig) -> Text {

@@ -214,6 +214,7 @@ pub fn Assessment.worst_at(self, speed_kmh: Speed) -> Measures? {
     == @trials.any(trial => trial.speed_kmh == speed_kmh and trial.outcome is :failed(_))
   claim if result is some(worst) {
     is_largest(worst.last_transfer, @trials, speed_kmh, measured => measured.last_transfer)
+      and is_largest(worst.worst_transfer, @trials, speed_kmh, measured => measured.worst_transfer)
       and is_largest(worst.swing_m, @trials, speed_kmh, measured => measured.swing_m)
       and is_largest(worst.growth, @trials, speed_kmh, measured => measured.growth)
   }
