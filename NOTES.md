@@ -42,7 +42,7 @@ None.
   its peak for 2 s. It has 120 s after the move to do so, plus the time to travel ten train lengths.
   When that's up, it passes only if the motion was under 0.1% of its peak for the last 2 s, and
   smaller in the last 30 s than in the 30 s before. A slow drift counts as swaying.
-- Load transfer is shown rounded down, so only a lifted wheel shows 100%, or 1 in the CSV.
+- The bars and the CSV round load transfer down, so only a lifted wheel fills a bar or shows 1.
 - Each trailer needs a name of its own, which can't be `truck`.
 - An unknown field, or a number far outside any real vehicle's range, is refused with its place in
   the file.

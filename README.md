@@ -16,9 +16,9 @@ Build it with `stet release -o out/tailswing`.
     Each measure is the worst of: lane-change, swerve, flick, kangaroo, doze.
 
     Order             Speed  Growth   Swing  Off lane  Last  Worst  First failure
-    cattle,hay,steel     80   2.27x  0.88 m    0.38 m   51%    52%  100 km/h, lane-change: steel lifts a wheel
-    hay,cattle,steel     80   2.27x  0.89 m    0.39 m   51%    58%  100 km/h, lane-change: cattle lifts a wheel
-    steel,cattle,hay     75   2.27x  0.89 m    0.39 m   73%    73%  90 km/h, lane-change: hay lifts a wheel
+    cattle,hay,steel     80   2.27x  0.88 m    0.38 m   52%    53%  100 km/h, lane-change: steel lifts a wheel
+    hay,cattle,steel     80   2.27x  0.89 m    0.39 m   52%    59%  100 km/h, lane-change: cattle lifts a wheel
+    steel,cattle,hay     75   2.27x  0.89 m    0.39 m   74%    74%  90 km/h, lane-change: hay lifts a wheel
 
     Speed is the order's own suggested km/h. Last and Worst are the load transfer of the last
     trailer and of any axle. At 100% a wheel lifts.
@@ -31,7 +31,8 @@ tail leaves its lane at that speed or a slower one, the advice names the speed w
 - **Growth** is the last trailer's peak sideways acceleration, over the steer axle's.
 - **Swing** is how far the tail strays from the steer axle's path. **Off lane** is how far its corner
   then leaves a lane that's centered on that path.
-- **Load transfer** is the difference between an axle's two sides, as a share of its load.
+- **Load transfer** is the difference between an axle's two sides, as a share of its load. It's
+  rounded up to a whole percent. Over 99% shows as `>99%`, and only a lifted wheel shows 100%.
 
 A run fails as soon as one side of an axle loses all its load. It also fails if an axle uses 90% of its
 grip, a coupling bends by 30°, or swaying or drifting doesn't die away.
@@ -45,12 +46,12 @@ second, four take 3 s, five take 20 s and six over 3 minutes.
     steel,hay,cattle: lane-change at 80 km/h
 
     Peaks           Sideways  Lean  Load transfer
-    truck             0.13 g  0.7°            18%  |###                 |
-    steel             0.13 g  0.7°            23%  |####                |
-    hay's dolly       0.20 g  1.1°            45%  |#########           |
-    hay               0.19 g  1.1°            47%  |#########           |
-    cattle's dolly    0.28 g  2.2°            73%  |##############      |
-    cattle            0.29 g  2.2°            81%  |################    |
+    truck             0.13 g  0.7°            19%  |###                 |
+    steel             0.13 g  0.7°            24%  |####                |
+    hay's dolly       0.20 g  1.1°            46%  |#########           |
+    hay               0.19 g  1.1°            48%  |#########           |
+    cattle's dolly    0.28 g  2.2°            74%  |##############      |
+    cattle            0.29 g  2.2°            82%  |################    |
 
     Passed. The last trailer feels 2.31 times the cab's swerve.
     Its tail swings 0.89 m from the cab's path, 0.39 m out of its lane.

@@ -22,12 +22,12 @@ const passed_run = """
   steel,hay,cattle: lane-change at 80 km/h
 
   Peaks           Sideways  Lean  Load transfer
-  truck             0.13 g  0.7°            18%  |###                 |
-  steel             0.13 g  0.7°            23%  |####                |
-  hay's dolly       0.20 g  1.1°            45%  |#########           |
-  hay               0.19 g  1.1°            47%  |#########           |
-  cattle's dolly    0.28 g  2.2°            73%  |##############      |
-  cattle            0.29 g  2.2°            81%  |################    |
+  truck             0.13 g  0.7°            19%  |###                 |
+  steel             0.13 g  0.7°            24%  |####                |
+  hay's dolly       0.20 g  1.1°            46%  |#########           |
+  hay               0.19 g  1.1°            48%  |#########           |
+  cattle's dolly    0.28 g  2.2°            74%  |##############      |
+  cattle            0.29 g  2.2°            82%  |################    |
 
   Passed. The last trailer feels 2.31 times the cab's swerve.
   Its tail swings 0.89 m from the cab's path, 0.39 m out of its lane.
@@ -62,7 +62,7 @@ test "a wheel that only just stays down isn't shown as lifted" with scenarios {
   with_study(triple_json.replace(`"height_m": 2.6`, `"height_m": 3.1886`), () => {
     command = "run study.json --order steel,hay,cattle --speed 80"
     summary = run_command(command)
-    expect summary.exit_code == 0 and summary.stdout.contains(" 99% ")
+    expect summary.exit_code == 0 and summary.stdout.contains(" >99% ")
 
     trace = run_command("{command} --csv").stdout
     expect trace.contains(",0.9999\n") and not trace.contains(",1.0000\n")
@@ -155,7 +155,7 @@ test "an order with no suggested speed says so, and one that fails shows dashes"
     lines = result.stdout.lines()
     expect lines[0]
       == "No suggestion: even at the slowest speed, no order passes with load transfer within 60%."
-    expect lines[6] == "cattle,hay,steel   none   2.57x  1.24 m    0.74 m   65%    65%  none"
+    expect lines[6] == "cattle,hay,steel   none   2.57x  1.24 m    0.74 m   66%    66%  none"
     expect lines[11]
       == "hay,steel,cattle   none       -       -         -     -      -  85 km/h, lane-change: cattle lifts a wheel"
   })

@@ -19,13 +19,26 @@ pub spec fn is_not_understated(share: F64, cell: Str) -> Bool {
     or any whole in 0..100 { cell == "{whole}%" and share <= F64(whole) / 100.0 }
 }
 
-// These round down, so that only a lifted wheel shows 100%, or 1 in a CSV.
+// Shows the tightest margin that the share is within, or else that it's over `most`.
+fn rounded_up(share: F64, most: Int) -> Text {
+  proved require most < 100
+  claim is_not_understated(share, result)
+
+  for whole in 0..=most {
+    if measures.is_within(share, whole) { return "{whole}%" }
+  }
+
+  ">{most}%"
+}
+
+// Only a lifted wheel shows 100%.
 pub fn percent(share: F64) -> Text {
   claim is_not_understated(share, result)
 
-  "{(share * 100.0).floor()}%"
+  if share == 1.0 { "100%" } else { rounded_up(share, 99) }
 }
 
+// This rounds down, so that only a lifted wheel shows 1.
 fn csv_share(share: F64) -> F64 { (share * 10_000.0).floor() / 10_000.0 }
 
 pub fn describe(failure: Failure, rig: Rig) -> Text {
@@ -99,4 +112,4 @@ pub fn csv(run: Run, rig: Rig, speed_kmh: Speed) -> Text {
 }
 
 expect fixed(-0.001, 2) == "0.00"
-expect percent(0.9999) == "99%"
+expect percent(0.9999) == ">99%"
