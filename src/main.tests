@@ -18,6 +18,23 @@ test "a file that's missing or wrong is refused" with scenarios {
   })
 }
 
+test "both commands refuse a hitch that's far behind its tail, or a drawbar ahead of the axles"
+    with scenarios {
+  (from, to, message) = each(
+    ("11.3 }", "25 }", `"trailers[0]": its hitch can't be more than 1 m behind its tail`),
+    (
+      "12.2 }\n    }\n",
+      "1.22 }\n    }\n",
+      `"trailers[2]": its drawbar hitch can't be ahead of its foremost axle`,
+    ),
+  )
+
+  with_study(triple_json.replace(from, to), () => {
+    expect run_command("run study.json --order cattle,steel,hay --speed 80") == refused(message)
+    expect run_command("compare study.json") == refused(message)
+  })
+}
+
 const passed_run = """
   steel,hay,cattle: lane-change at 80 km/h
 
