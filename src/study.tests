@@ -65,6 +65,52 @@ test "each number is accepted at the ends of its range, and refused just outside
   expect accepted == [low, high]
 }
 
+type Millimeters = Int where 1000 <= it <= 29_000
+
+fn meters(mm: Int) -> Text { "{mm / 1000}.{(mm % 1000).zero_pad(3)}" }
+
+// Whether the example is accepted with another trailer at its end. A refusal has to name that one.
+fn accepts_trailer(tail_mm: Int, axles_mm: [Int], kind: fleet.HitchKind, hitch_mm: Int) -> Bool {
+  weight = `{"mass_kg": 7000, "at_m": 1, "height_m": 1}`
+  trailer = """
+    \{"name": "extra", "kingpin": "90mm", "tare": {weight}, "load": {weight},
+    "tail_m": {meters(tail_mm)}, "axles_m": [{axles_mm.map(meters).join(", ")}],
+    "hitch": \{"kind": "{kind.name}", "size": "50mm", "at_m": {meters(hitch_mm)}}}
+    """
+  answer = refusal("\n  ],\n  \"moves\"", ", {trailer}], \"moves\"")
+  expect answer == "accepted" or answer.starts_with(`"trailers[3]": `)
+  answer == "accepted"
+}
+
+test "a hitch is accepted just where a trailer could have it, however its axles are listed" (
+  axles_mm: [Millimeters; 3],
+  end_mm: Millimeters,
+  anywhere_mm: Millimeters,
+  kind: fleet.HitchKind,
+) {
+  tail_mm = max(end_mm, axles_mm.max() else panic("no axles"))
+  near_limits = [axles_mm[0], axles_mm[1], axles_mm[2], tail_mm + 1000].flat_map(at_mm => [
+    at_mm - 1,
+    at_mm,
+    at_mm + 1,
+  ])
+  for hitch_mm in near_limits + [0, anywhere_mm] {
+    if hitch_mm > 30_000 { continue }  // No position may be, so it's refused as out of range.
+
+    is_ahead = axles_mm.all(axle_mm => hitch_mm < axle_mm)
+    expect accepts_trailer(tail_mm, axles_mm, kind, hitch_mm)
+      == (hitch_mm <= tail_mm + 1000 and not (kind == :drawbar and is_ahead))
+  }
+}
+
+// Floats make some of these a little over 1 m, such as 16.1 - 15.1.
+test "a hitch may be exactly 1 m behind a tail of any length, and no farther" {
+  for tail_mm in 1000..29_000 by 10 {
+    expect accepts_trailer(tail_mm, [1000], :drawbar, tail_mm + 1000)
+    expect not accepts_trailer(tail_mm, [1000], :drawbar, tail_mm + 1001)
+  }
+}
+
 test "a study needs a trailer, a name for each, and a fifth wheel on each dolly" {
   (before_trailers, _) = triple_json.cut_text(`"trailers"`)
   expect parse(before_trailers + `"trailers": []}`) fails Invalid {
