@@ -1,7 +1,9 @@
 # Notes
 
 ## Open questions
-None.
+- **Should the other hitches have limits too?** The truck's and a dolly's hitch may be anywhere from 0
+  to 30 m, and a trailer's fifth wheel anywhere ahead of its axles. So the example still gets advice
+  with the truck's hitch at 0.51 m in place of 5.1.
 
 ## Rules that must always hold
 1. Every order that I'm offered uses each of my trailers exactly once.

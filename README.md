@@ -82,6 +82,8 @@ axle, a trailer's kingpin or a dolly's eye.
   road. For an empty trailer, give a load of 0 kg.
 - A `hitch` has `kind`, `size` and `at_m`. A `fifth_wheel` takes a kingpin of the same size. A
   `drawbar` takes a dolly with that `eye`, whose own fifth wheel has to fit the trailer.
+- A trailer's hitch can be at most 1 m behind its tail, and its `drawbar` hitch can't be ahead of its
+  foremost axle. Exactly at either limit is accepted.
 - Any vehicle may have `wheels`, and the truck `steer_wheels`, with all of `track_m`, `tires_per_side`,
   `roll_stiffness_knm_per_deg` (for each axle) and `cornering_per_rad`. The defaults are 1.84, 2, 21
   and 6.5, and for the steer axle 2.05, 1, 8 and 6.
@@ -144,6 +146,6 @@ Only tested:
 - Reading the file and the command line, and all that's printed.
 
 Checked at run time:
-- The ranges of the numbers in the file, as it's read.
+- The ranges of the numbers in the file, and the limits on a trailer's hitch, as it's read.
 - That the motion and the measures are finite numbers. If one isn't, the program panics and gives no
   advice.

@@ -79,6 +79,9 @@ pub data Dolly is Json {
   wheels: Wheels = dual_wheels,
 } where hitch.kind == :fifth_wheel, "a dolly's hitch must be a fifth_wheel"
 
+// As floats, two positions that are exactly 1 m apart can differ by more, as 16.1 and 15.1 do.
+const rounding_m = 1e-14
+
 pub data Trailer is Json {
   name: Name,
   kingpin: Name,
@@ -91,7 +94,11 @@ pub data Trailer is Json {
   wheels: Wheels = dual_wheels,
 }
   where axles_m.all(at => at <= tail_m) and load.at_m <= tail_m and tare.at_m <= tail_m,
-    "its axles, tare and load can't be behind its tail"
+    "its axles, tare and load can't be behind its tail",
+    if hitch is some(tow) { tow.at_m - tail_m <= 1.0 + rounding_m },
+    "its hitch can't be more than 1 m behind its tail",
+    if hitch is some(tow) and tow.kind == :drawbar { axles_m.any(at => at <= tow.at_m) },
+    "its drawbar hitch can't be ahead of its foremost axle"
 
 // `dollies` lists kinds of dolly, and there are as many of each as an order needs.
 pub data Fleet { truck: Truck, dollies: List<Dolly>, trailers: List<Trailer> }

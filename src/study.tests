@@ -54,7 +54,7 @@ test "each number is accepted at the ends of its range, and refused just outside
     (hay, wheels.replace(`deg": 2`, `deg": #`), 0.9, 1.0, 200.0, 201.0),
     (hay, wheels.replace(`rad": 2`, `rad": #`), 0.9, 1.0, 20.0, 20.1),
     // The cattle trailer's axles, tare and load have to be ahead of its tail.
-    ("[7.2, 8.5, 9.8]", "[#]", 0.9, 1.0, 11.6, 11.7),
+    ("[7.2, 8.5, 9.8]", "[7.2, #]", 0.9, 1.0, 11.6, 11.7),
     (`"at_m": 6.0`, `"at_m": #`, -0.1, 0.0, 11.6, 11.7),
     (`"at_m": 4.9`, `"at_m": #`, -0.1, 0.0, 11.6, 11.7),
   )
