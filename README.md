@@ -15,13 +15,14 @@ Build it with `stet release -o out/tailswing`.
     Showing 3 of 6 orders, measured at 80 km/h.
     Each measure is the worst of: lane-change, swerve, flick, kangaroo, doze.
 
-    Order             Speed  Growth   Swing  Off lane  Last  Worst  First failure
-    cattle,hay,steel     80   2.27x  0.88 m    0.38 m   52%    53%  100 km/h, lane-change: steel lifts a wheel
-    hay,cattle,steel     80   2.27x  0.89 m    0.39 m   52%    59%  100 km/h, lane-change: cattle lifts a wheel
-    steel,cattle,hay     75   2.27x  0.89 m    0.39 m   74%    74%  90 km/h, lane-change: hay lifts a wheel
+    Order             Speed  Growth   Swing  Off lane  Last  Worst  Grip  First failure
+    cattle,hay,steel     80   2.27x  0.88 m    0.38 m   52%    53%   45%  100 km/h, lane-change: steel lifts a wheel
+    hay,cattle,steel     80   2.27x  0.89 m    0.39 m   52%    59%   45%  100 km/h, lane-change: cattle lifts a wheel
+    steel,cattle,hay     75   2.27x  0.89 m    0.39 m   74%    74%   45%  90 km/h, lane-change: hay lifts a wheel
 
     Speed is the order's own suggested km/h. Last and Worst are the load transfer of the last
     trailer and of any axle. At 100% a wheel lifts.
+    Grip is the most of its grip that any axle uses. At 90% it slides.
 
 Every order drives every move at every speed. `--move NAME`, which may be repeated, picks the moves.
 An order's speed is the fastest tested one up to which all of its runs pass and keep the margin. The
@@ -33,6 +34,8 @@ tail leaves its lane at that speed or a slower one, the advice names the speed w
   then leaves a lane that's centered on that path.
 - **Load transfer** is the difference between an axle's two sides, as a share of its load. It's
   rounded up to a whole percent. Over 99% shows as `>99%`, and only a lifted wheel shows 100%.
+- **Grip** used is an axle's side force, over the road's grip times its load. It's rounded up too, and
+  over 89% shows as `>89%`.
 
 A run fails as soon as one side of an axle loses all its load. It also fails if an axle uses 90% of its
 grip, a coupling bends by 30°, or swaying or drifting doesn't die away.

@@ -77,7 +77,7 @@ fn run_one(given: Study, options: RunOptions) -> Answer {
     run_report.csv(run, train, options.speed)
   } else {
     "{options.order}: {options.move} at {options.speed} km/h\n\n"
-      + run_report.summary(run, train, options.speed, given.lane_width_m)
+      + run_report.summary(run, train, given.grip, options.speed, given.lane_width_m)
   }
 
   Answer { output, is_good: run.failure is none }

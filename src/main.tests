@@ -172,9 +172,9 @@ test "an order with no suggested speed says so, and one that fails shows dashes"
     lines = result.stdout.lines()
     expect lines[0]
       == "No suggestion: even at the slowest speed, no order passes with load transfer within 60%."
-    expect lines[6] == "cattle,hay,steel   none   2.57x  1.24 m    0.74 m   66%    66%  none"
+    expect lines[6] == "cattle,hay,steel   none   2.57x  1.24 m    0.74 m   66%    66%   56%  none"
     expect lines[11]
-      == "hay,steel,cattle   none       -       -         -     -      -  85 km/h, lane-change: cattle lifts a wheel"
+      == "hay,steel,cattle   none       -       -         -     -      -     -  85 km/h, lane-change: cattle lifts a wheel"
   })
 }
 
@@ -185,8 +185,8 @@ test "the table doesn't contradict advice that no order is within the margin" wi
     expect result.exit_code == 1
     expect lines[0]
       == "No suggestion: even at the slowest speed, no order passes with load transfer within 52%."
-    expect lines[6] == "cattle,hay,steel   none   2.27x  0.88 m    0.38 m   52%    53%  none"
-    expect lines[7] == "hay,cattle,steel   none   2.27x  0.89 m    0.39 m   52%    59%  none"
+    expect lines[6] == "cattle,hay,steel   none   2.27x  0.88 m    0.38 m   52%    53%   45%  none"
+    expect lines[7] == "hay,cattle,steel   none   2.27x  0.89 m    0.39 m   52%    59%   45%  none"
   })
 }
 

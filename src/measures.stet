@@ -11,6 +11,11 @@ pub fn load_transfer(contact: Contact) -> F64 {
   (contact.right_n - contact.left_n).abs() / (contact.right_n + contact.left_n)
 }
 
+// The share of the road's grip that an axle uses, which is 0.9 when it slides.
+fn grip_used(contact: Contact, grip: F64) -> F64 {
+  contact.side_force_n.abs() / (grip * (contact.left_n + contact.right_n))
+}
+
 // This divides, because 0.55 * 100.0 rounds to a little over 55.
 pub fn is_within(share: F64, percent: Int) -> Bool { share <= F64(percent) / 100.0 }
 
@@ -67,6 +72,7 @@ pub data Measures {
   out_of_lane_m: Amount,  // how far its corner leaves a lane that's centered on that path
   last_transfer: Amount,
   worst_transfer: Amount,  // of any axle in the train
+  grip_used: Amount,       // the most, by any axle in the train
 }
 
 // Whether every axle's load transfer stays within the limit, or just every axle of one body.
@@ -86,13 +92,36 @@ spec fn reaches(frames: [Frame], transfer: F64, body: Int?) -> Bool {
   }
 }
 
+// This spells out README.md's words, so that a slip in `grip_used` is refused.
+pub spec fn grips_within(frames: [Frame], grip: F64, limit: F64) -> Bool {
+  every frame in frames {
+    every contact in frame.contacts {
+      contact.side_force_n.abs() / (grip * (contact.left_n + contact.right_n)) <= limit
+    }
+  }
+}
+
+spec fn reaches_grip(frames: [Frame], grip: F64, share: F64) -> Bool {
+  share == 0.0 or any frame in frames {
+    any contact in frame.contacts { grip_used(contact, grip).abs() == share }
+  }
+}
+
 // Only for a run that passed, since a failed one may stop before the cab has moved.
-pub fn measure(run: runs.Run, rig: Rig, speed_kmh: runs.Speed, lane_width_m: F64) -> Measures {
+pub fn measure(
+  run: runs.Run,
+  rig: Rig,
+  grip: F64,
+  speed_kmh: runs.Speed,
+  lane_width_m: F64,
+) -> Measures {
   require run.failure is none
   claim stays_within(run.frames, result.worst_transfer, none)
   claim reaches(run.frames, result.worst_transfer, none)
   claim stays_within(run.frames, result.last_transfer, rig.bodies.size - 1)
   claim reaches(run.frames, result.last_transfer, rig.bodies.size - 1)
+  claim grips_within(run.frames, grip, result.grip_used)
+  claim reaches_grip(run.frames, grip, result.grip_used)
 
   last = body_peaks(run.frames, rig.bodies.size - 1)
   swing_m = peak(tail_offsets(run.frames, runs.passing_s(rig, speed_kmh)), offset => offset)
@@ -102,5 +131,6 @@ pub fn measure(run: runs.Run, rig: Rig, speed_kmh: runs.Speed, lane_width_m: F64
     out_of_lane_m: max(swing_m - (lane_width_m - rig.tail_width_m) / 2.0, 0.0),
     last_transfer: last.transfer,
     worst_transfer: peak(run.frames, frame => peak(frame.contacts, load_transfer)),
+    grip_used: peak(run.frames, frame => peak(frame.contacts, contact => grip_used(contact, grip))),
   }
 }

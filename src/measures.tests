@@ -9,13 +9,26 @@ fn lane_change(
   lane_width_m: F64 = 3.5,
 ) -> Measures {
   train = rig.assemble(given, order)
-  measure(runs.drive(train, 0.8, moves.standard[0], speed_kmh), train, speed_kmh, lane_width_m)
+  measure(runs.drive(train, 0.8, moves.standard[0], speed_kmh), train, 0.8, speed_kmh, lane_width_m)
 }
 
 test "load transfer runs from 0 when level to 1 when lifted" {
   (left_n, right_n, expected) =
     each((4.0, 4.0, 0.0), (6.0, 2.0, 0.5), (2.0, 6.0, 0.5), (-1.0, 9.0, 1.0), (-1.0, -1.0, 1.0))
   expect load_transfer(Contact { body: 0, left_n, right_n, side_force_n: 0.0 }) == expected
+}
+
+test "grip used is an axle's side force, to either side, over the road's grip times its load" {
+  contact = Contact { body: 0, left_n: 300.0, right_n: 700.0, side_force_n: each(125.0, -125.0) }
+  expect grip_used(contact, 0.5) == 0.25
+}
+
+test "the steer axle's grip counts, and it's the one that a flick asks most of" {
+  train = rig.assemble(samples.triple().fleet(), [0, 2, 1])
+  run = runs.drive(train, 0.15, moves.standard[2], 45)
+  steer_share = peak(run.frames, frame => grip_used(frame.contacts[0], 0.15))
+  expect measure(run, train, 0.15, 45, 3.5).grip_used == steer_share
+  expect 0.72 < steer_share <= 0.73
 }
 
 test "a swerve dies away down a slow train, and grows down a fast one" {
@@ -62,7 +75,7 @@ test "a move to the right measures the same as one to the left" {
   train = rig.assemble(samples.triple().fleet(), [0, 2, 1])
   measured = [1.0, -1.0].map(side => {
     move = Move { name: "aside", kind: :steer, points: [(0.0, 0.0), (0.5, side), (1.0, 0.0)] }
-    measure(runs.drive(train, 0.8, move, 80), train, 80, 2.6)
+    measure(runs.drive(train, 0.8, move, 80), train, 0.8, 80, 2.6)
   })
 
   expect measured[0] == measured[1]
@@ -100,5 +113,5 @@ test "in a slow bend the tail cuts the corner as geometry says" {
 
   radius_m = (10.0 / 3.6) * (10.0 / 3.6) / run.frames[run.frames.size - 1].cab_acceleration
   tail_radius_m = (radius_m * radius_m - 5.0 * 5.0 + 0.1 * 0.1 - 9.5 * 9.5 + 3.1 * 3.1).sqrt()
-  expect measure(run, train, 10, 3.5).swing_m.is_near(radius_m - tail_radius_m, 0.03)
+  expect measure(run, train, 0.8, 10, 3.5).swing_m.is_near(radius_m - tail_radius_m, 0.03)
 }

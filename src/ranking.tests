@@ -58,7 +58,14 @@ test "a speed at which the train slowly veers off and tips isn't suggested" {
 }
 
 fn measured(last_transfer: F64, swing_m: F64, growth: F64, others: F64) -> Measures {
-  Measures { last_transfer, swing_m, growth, out_of_lane_m: others, worst_transfer: others }
+  Measures {
+    last_transfer,
+    swing_m,
+    growth,
+    out_of_lane_m: others,
+    worst_transfer: others,
+    grip_used: others,
+  }
 }
 
 test "speed counts most, then the last trailer's load transfer, then swing, and then growth" {

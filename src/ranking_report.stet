@@ -4,7 +4,7 @@ import ./fleet { Fleet }
 import ./orders
 import ./ranking { Ranking, has_safest_first }
 import ./rig
-import ./run_report { fixed, is_not_understated, percent }
+import ./run_report { fixed, grip_percent, is_not_understated, transfer_percent }
 import ./runs { Speed }
 import ./trials { Assessment, Plan }
 
@@ -22,7 +22,7 @@ pub fn report(ranking: Ranking, fleet: Fleet, plan: Plan, top: Int) -> Text {
   shown = ranking.assessments.first_items(top)
 
   var rows: List<List<Text>> = [
-    ["Order", "Speed", "Growth", "Swing", "Off lane", "Last", "Worst", "First failure"],
+    ["Order", "Speed", "Growth", "Swing", "Off lane", "Last", "Worst", "Grip", "First failure"],
   ]
   for assessment in shown { rows.push(row(assessment, ranking.at_kmh, fleet)) }
 
@@ -33,9 +33,10 @@ pub fn report(ranking: Ranking, fleet: Fleet, plan: Plan, top: Int) -> Text {
     Showing {shown.size} of {count}, measured at {ranking.at_kmh} km/h.
     Each measure is the worst of: {plan.moves.map(move => move.name).join(", ")}.
 
-    {unicode.format_table(rows, [:left, :right, :right, :right, :right, :right, :right])}
+    {unicode.format_table(rows, [:left, :right, :right, :right, :right, :right, :right, :right])}
     Speed is the order's own suggested km/h. Last and Worst are the load transfer of the last
     trailer and of any axle. At 100% a wheel lifts.
+    Grip is the most of its grip that any axle uses. At 90% it slides.
 
     """
 }
@@ -59,6 +60,7 @@ fn row(assessment: Assessment, at_kmh: Speed, fleet: Fleet) -> List<Text> {
   claim if assessment.worst_at(at_kmh) is some(worst) {
     is_not_understated(worst.last_transfer, result[5])
       and is_not_understated(worst.worst_transfer, result[6])
+      and is_not_understated(worst.grip_used, result[7])
   }
 
   speed = if assessment.suggested_kmh is some(speed_kmh) { "{speed_kmh}" } else { "none" }
@@ -67,11 +69,12 @@ fn row(assessment: Assessment, at_kmh: Speed, fleet: Fleet) -> List<Text> {
       "{fixed(worst.growth, 2)}x",
       "{fixed(worst.swing_m, 2)} m",
       "{fixed(worst.out_of_lane_m, 2)} m",
-      percent(worst.last_transfer),
-      percent(worst.worst_transfer),
+      transfer_percent(worst.last_transfer),
+      transfer_percent(worst.worst_transfer),
+      grip_percent(worst.grip_used),
     ]
   } else {
-    ["-", "-", "-", "-", "-"]
+    ["-", "-", "-", "-", "-", "-"]
   }
 
   failure = if assessment.first_failure() is some((trial, why)) {

@@ -32,10 +32,17 @@ fn rounded_up(share: F64, most: Int) -> Text {
 }
 
 // Only a lifted wheel shows 100%.
-pub fn percent(share: F64) -> Text {
+pub fn transfer_percent(share: F64) -> Text {
   claim is_not_understated(share, result)
 
   if share == 1.0 { "100%" } else { rounded_up(share, 99) }
+}
+
+// A run that passed never reached 90%, where an axle slides.
+pub fn grip_percent(share: F64) -> Text {
+  claim is_not_understated(share, result)
+
+  rounded_up(share, 89)
 }
 
 // This rounds down, so that only a lifted wheel shows 1.
@@ -51,7 +58,7 @@ fn bar(transfer: F64) -> Text {
   "|{"#".repeat(marks).pad_end(20)}|"
 }
 
-pub fn summary(run: Run, rig: Rig, speed_kmh: Speed, lane_width_m: F64) -> Text {
+pub fn summary(run: Run, rig: Rig, grip: F64, speed_kmh: Speed, lane_width_m: F64) -> Text {
   var rows: List<List<Text>> = [["Peaks", "Sideways", "Lean", "Load transfer"]]
   for index, body in rig.bodies {
     peaks = measures.body_peaks(run.frames, index)
@@ -59,22 +66,22 @@ pub fn summary(run: Run, rig: Rig, speed_kmh: Speed, lane_width_m: F64) -> Text 
       body.name,
       "{fixed(peaks.acceleration / gravity, 2)} g",
       "{fixed(peaks.lean.to_degrees(), 1)}°",
-      percent(peaks.transfer),
+      transfer_percent(peaks.transfer),
       bar(peaks.transfer),
     ])
   }
 
   unicode.format_table(rows, [:left, :right, :right, :right])
     + "\n"
-    + verdict(run, rig, speed_kmh, lane_width_m)
+    + verdict(run, rig, grip, speed_kmh, lane_width_m)
 }
 
-fn verdict(run: Run, rig: Rig, speed_kmh: Speed, lane_width_m: F64) -> Text {
+fn verdict(run: Run, rig: Rig, grip: F64, speed_kmh: Speed, lane_width_m: F64) -> Text {
   if run.failure is some(failure) {
     return "FAILED: {describe(failure, rig)} at {fixed(failure.time_s, 2)} s.\n"
   }
 
-  measured = measures.measure(run, rig, speed_kmh, lane_width_m)
+  measured = measures.measure(run, rig, grip, speed_kmh, lane_width_m)
   lane = if measured.out_of_lane_m > 0.0 {
     "{fixed(measured.out_of_lane_m, 2)} m out of its lane"
   } else {
@@ -112,4 +119,4 @@ pub fn csv(run: Run, rig: Rig, speed_kmh: Speed) -> Text {
 }
 
 expect fixed(-0.001, 2) == "0.00"
-expect percent(0.9999) == ">99%"
+expect transfer_percent(0.9999) == ">99%"

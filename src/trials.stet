@@ -31,7 +31,7 @@ fn try_move(rig: Rig, plan: Plan, move: Move, speed_kmh: Speed) -> Trial {
     match result.outcome {
       :failed(failure) => identical(run.failure, some(failure))
       :passed(measured) => run.failure is none
-        and identical(measured, measures.measure(run, rig, speed_kmh, plan.lane_width_m))
+        and identical(measured, measures.measure(run, rig, plan.grip, speed_kmh, plan.lane_width_m))
     }
   }
 
@@ -39,7 +39,7 @@ fn try_move(rig: Rig, plan: Plan, move: Move, speed_kmh: Speed) -> Trial {
   outcome: Outcome = if run.failure is some(failure) {
     :failed(failure)
   } else {
-    :passed(measures.measure(run, rig, speed_kmh, plan.lane_width_m))
+    :passed(measures.measure(run, rig, plan.grip, speed_kmh, plan.lane_width_m))
   }
 
   Trial { speed_kmh, move: move.name, outcome }
@@ -215,6 +215,7 @@ pub fn Assessment.worst_at(self, speed_kmh: Speed) -> Measures? {
   claim if result is some(worst) {
     is_largest(worst.last_transfer, @trials, speed_kmh, measured => measured.last_transfer)
       and is_largest(worst.worst_transfer, @trials, speed_kmh, measured => measured.worst_transfer)
+      and is_largest(worst.grip_used, @trials, speed_kmh, measured => measured.grip_used)
       and is_largest(worst.swing_m, @trials, speed_kmh, measured => measured.swing_m)
       and is_largest(worst.growth, @trials, speed_kmh, measured => measured.growth)
   }
@@ -225,6 +226,7 @@ pub fn Assessment.worst_at(self, speed_kmh: Speed) -> Measures? {
     out_of_lane_m: 0.0,
     last_transfer: 0.0,
     worst_transfer: 0.0,
+    grip_used: 0.0,
   }
 
   for trial in @trials {
@@ -236,6 +238,7 @@ pub fn Assessment.worst_at(self, speed_kmh: Speed) -> Measures? {
       out_of_lane_m: max(worst.out_of_lane_m, measured.out_of_lane_m),
       last_transfer: max(worst.last_transfer, measured.last_transfer),
       worst_transfer: max(worst.worst_transfer, measured.worst_transfer),
+      grip_used: max(worst.grip_used, measured.grip_used),
     }
   }
 

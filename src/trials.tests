@@ -7,6 +7,7 @@ fn passed(speed_kmh: Speed, transfer: F64, growth: F64 = 1.0) -> Trial {
     out_of_lane_m: growth / 4.0,
     last_transfer: transfer / 2.0,
     worst_transfer: transfer,
+    grip_used: growth / 8.0,
   }
 
   Trial { speed_kmh, move: "swerve", outcome: :passed(measured) }
@@ -58,6 +59,7 @@ test "each measure at a speed comes from its own worst move" {
     out_of_lane_m: 0.5,
     last_transfer: 0.25,
     worst_transfer: 0.5,
+    grip_used: 0.25,
   }
 
   expect assessment.worst_at(70) == none
