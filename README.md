@@ -9,7 +9,7 @@ Build it with `stet release -o out/tailswing`.
 ## Compare the orders
 
     $ out/tailswing compare examples/triple.json --top 3
-    Suggested: cattle,hay,steel at up to 80 km/h, with load transfer within 60%.
+    Suggested: cattle,hay,steel at up to 80 km/h, with load transfer within 60% and grip used within 60%.
     At that speed its tail can swing 0.38 m out of its lane.
 
     Showing 3 of 6 orders, measured at 80 km/h.
@@ -25,9 +25,10 @@ Build it with `stet release -o out/tailswing`.
     Grip is the most of its grip that any axle uses. At 90% it slides.
 
 Every order drives every move at every speed. `--move NAME`, which may be repeated, picks the moves.
-An order's speed is the fastest tested one up to which all of its runs pass and keep the margin. The
-best order has the highest speed, and then the lowest load transfer on its last trailer. If its
-tail leaves its lane at that speed or a slower one, the advice names the speed where it goes farthest.
+An order's speed is the fastest tested one up to which all of its runs pass and keep both margins, for
+load transfer and for grip used. The best order has the highest speed, and then the lowest load
+transfer on its last trailer. If its tail leaves its lane at that speed or a slower one, the advice
+names the speed where it goes farthest.
 
 - **Growth** is the last trailer's peak sideways acceleration, over the steer axle's.
 - **Swing** is how far the tail strays from the steer axle's path. **Off lane** is how far its corner
@@ -78,7 +79,8 @@ axle, a trailer's kingpin or a dolly's eye.
 | `dollies` | Optional kinds of dolly, with as many of each as needed. Each has `eye`, `axles_m`, `tare` and `hitch` |
 | `moves` | Optional moves of your own |
 | `speeds_kmh` | The speeds to test: 40 to 110 in steps of 5 by default |
-| `max_transfer_percent` | The margin, as the most load transfer on any axle: 60 by default |
+| `max_transfer_percent` | The margin against tipping, as the most load transfer on any axle: 60 by default |
+| `max_grip_percent` | The margin against sliding, as the most grip used by any axle: a whole number from 1 to 90, and 60 by default |
 | `lane_width_m` | 3.5 by default |
 
 - A `tare` or a `load` has `mass_kg`, and its center of gravity's `at_m` and `height_m` above the

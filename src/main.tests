@@ -114,7 +114,9 @@ test "the speeds, margin, lane, moves and rows can be chosen" with scenarios {
     lines = run_command("compare study.json --move kangaroo --move doze --top 1").stdout
       .lines()
       .map(line => "{line}")
-    expect lines[0].ends_with("steel at up to 88 km/h, with load transfer within 90%.")
+    expect lines[0].ends_with(
+      "steel at up to 88 km/h, with load transfer within 90% and grip used within 60%."
+    )
     expect lines[2] == "Showing 1 of 6 orders, measured at 88 km/h."
     expect lines[3] == "Each measure is the worst of: kangaroo, doze."
     expect lines[6].contains(" 0.00 m ") and lines[7] == ""
@@ -158,6 +160,22 @@ test "run measures against the file's lane" with scenarios {
   })
 }
 
+test "a wet road gets a lower speed than a dry one" with scenarios {
+  set_time_limit(120s)
+  with_study(with_settings(`"grip": 0.4`), () => {
+    expect run_command("compare study.json").stdout.starts_with(
+      "Suggested: cattle,hay,steel at up to 70 km/h, with load transfer within 60% and grip used within 60%.\n"
+    )
+  })
+}
+
+test "breaking the margin for grip doesn't fail a run" with scenarios {
+  with_study(with_settings(`"grip": 0.4, "max_grip_percent": 1`), () => {
+    result = run_command("run study.json --order cattle,hay,steel --speed 80")
+    expect result.exit_code == 0 and result.stdout.contains("Passed.")
+  })
+}
+
 test "nothing is suggested if every order fails at the slowest speed" with scenarios {
   with_study(with_settings(`"grip": 0.05, "speeds_kmh": [60]`), () => {
     result = run_command("compare study.json")
@@ -171,7 +189,7 @@ test "an order with no suggested speed says so, and one that fails shows dashes"
     result = run_command("compare study.json --move lane-change")
     lines = result.stdout.lines()
     expect lines[0]
-      == "No suggestion: even at the slowest speed, no order passes with load transfer within 60%."
+      == "No suggestion: even at the slowest speed, no order passes with load transfer within 60% and grip used within 60%."
     expect lines[6] == "cattle,hay,steel   none   2.57x  1.24 m    0.74 m   66%    66%   56%  none"
     expect lines[11]
       == "hay,steel,cattle   none       -       -         -     -      -     -  85 km/h, lane-change: cattle lifts a wheel"
@@ -184,7 +202,7 @@ test "the table doesn't contradict advice that no order is within the margin" wi
     lines = result.stdout.lines()
     expect result.exit_code == 1
     expect lines[0]
-      == "No suggestion: even at the slowest speed, no order passes with load transfer within 52%."
+      == "No suggestion: even at the slowest speed, no order passes with load transfer within 52% and grip used within 60%."
     expect lines[6] == "cattle,hay,steel   none   2.27x  0.88 m    0.38 m   52%    53%   45%  none"
     expect lines[7] == "hay,cattle,steel   none   2.27x  0.89 m    0.39 m   52%    59%   45%  none"
   })
@@ -195,7 +213,7 @@ test "the advice has the suggested speed, and warns if the tail leaves its lane 
     with scenarios {
   with_study(with_settings(`"grip": 0.8, "speeds_kmh": [85, 70], "lane_width_m": 3.2`), () => {
     expect run_command("compare study.json --move lane-change").stdout.starts_with(
-      "Suggested: cattle,hay,steel at up to 70 km/h, with load transfer within 60%.\n"
+      "Suggested: cattle,hay,steel at up to 70 km/h, with load transfer within 60% and grip used within 60%.\n"
         + "At that speed its tail can swing 0.04 m out of its lane.\n"
     )
     expect run_command("run study.json --order cattle,hay,steel --speed 70").stdout
@@ -209,7 +227,7 @@ test "the advice warns if the tail leaves its lane below the suggested speed" wi
     .replace("[[0, 0], [2, 0.3], [2.4, -1.2], [3.2, 0]]", "[[0, 0], [8, 3.5]]")
   with_study(source, () => {
     expect run_command("compare study.json --move doze").stdout.starts_with(
-      "Suggested: hay,cattle,steel at up to 50 km/h, with load transfer within 60%.\n"
+      "Suggested: hay,cattle,steel at up to 50 km/h, with load transfer within 60% and grip used within 60%.\n"
         + "At 20 km/h its tail can swing 0.84 m out of its lane.\n\n"
     )
   })

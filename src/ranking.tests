@@ -6,13 +6,17 @@ fn plan(
   speeds_kmh: List<Speed>,
   max_transfer_percent: trials.Percent = 60,
   grip: F64 = 0.8,
+  max_grip_percent: trials.GripPercent = 60,
 ) -> Plan {
   Plan {
     grip,
     lane_width_m: 3.5,
     speeds_kmh,
     moves: copy moves.standard[..2],
-    max_transfer_percent,
+    margins: trials.Margins {
+      transfer_percent: max_transfer_percent,
+      grip_percent: max_grip_percent,
+    },
   }
 }
 
@@ -91,7 +95,7 @@ test "orders that tie in everything go by their trailers' places in the file" {
 }
 
 // The last trailer's peak load transfer, straight from the frames, or none if the order isn't good
-// for this speed: if a run at or below it fails, or goes over the limit.
+// for this speed: if a run at or below it fails, or goes over a margin.
 fn plain_last_transfer(given: Fleet, order: [Int], tried: Plan, speed_kmh: Speed) -> F64? {
   train = rig.assemble(given, order)
   var last = 0.0
@@ -102,7 +106,13 @@ fn plain_last_transfer(given: Fleet, order: [Int], tried: Plan, speed_kmh: Speed
       for contact in run.frames.flat_map(frame => frame.contacts) {
         transfer =
           1.0 - 2.0 * min(contact.left_n, contact.right_n) / (contact.left_n + contact.right_n)
-        if transfer > F64(tried.max_transfer_percent) / 100.0 { return none }
+        if transfer > F64(tried.margins.transfer_percent) / 100.0 { return none }
+
+        road_n = tried.grip * (contact.left_n + contact.right_n)
+        if 100.0 * contact.side_force_n.abs() > F64(tried.margins.grip_percent) * road_n {
+          return none
+        }
+
         if slower_kmh == speed_kmh and contact.body == train.bodies.size - 1 {
           last = max(last, transfer)
         }
@@ -119,6 +129,7 @@ type LoadTonnes = Int where 0 <= it <= 30
 test "no order is good for a higher speed than the best, or safer at the same one" (
   loads: [(LoadTonnes, LoadHeightDm); 2],
   limit: trials.Percent,
+  grip_limit: trials.GripPercent,
   is_wet: Bool,
 ) {
   set_time_limit(120s)
@@ -129,7 +140,7 @@ test "no order is good for a higher speed than the best, or safer at the same on
     given.trailers[index].load.height_m = F64(height_dm) / 10.0
   }
 
-  tried = plan([105, 60, 85], limit, if is_wet { 0.3 } else { 0.8 })
+  tried = plan([105, 60, 85], limit, if is_wet { 0.3 } else { 0.8 }, grip_limit)
   best = compare(given, tried).assessments[0]
   for order in [[0, 1], [1, 0]] {
     for speed_kmh in tried.speeds_kmh {

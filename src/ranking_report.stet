@@ -42,11 +42,13 @@ pub fn report(ranking: Ranking, fleet: Fleet, plan: Plan, top: Int) -> Text {
 }
 
 fn advice(best: Assessment, fleet: Fleet, plan: Plan) -> Text {
-  limit = "load transfer within {plan.max_transfer_percent}%"
+  limits = "load transfer within {plan.margins.transfer_percent}%"
+    + " and grip used within {plan.margins.grip_percent}%"
   speed_kmh = best.suggested_kmh
-    else return "No suggestion: even at the slowest speed, no order passes with {limit}."
+    else return "No suggestion: even at the slowest speed, no order passes with {limits}."
 
-  var text = "Suggested: {orders.spell(fleet, best.order)} at up to {speed_kmh} km/h, with {limit}."
+  var text =
+    "Suggested: {orders.spell(fleet, best.order)} at up to {speed_kmh} km/h, with {limits}."
   if best.off_lane() is some(off) {
     at = if off.speed_kmh == speed_kmh { "that speed" } else { "{off.speed_kmh} km/h" }
     text.add("\nAt {at} its tail can swing {fixed(off.distance_m, 2)} m out of its lane.")

@@ -3,7 +3,7 @@ import json { Json }
 import ./fleet { Dolly, Fleet, Trailer, Truck }
 import ./moves { Move }
 import ./runs { Speed }
-import ./trials { Percent, Plan }
+import ./trials { GripPercent, Margins, Percent, Plan }
 
 pub type Grip = F64 where 0.05 <= it <= 1.5, "must be 0.05 to 1.5"
 type LaneWidth = F64 where 2.0 <= it <= 20.0, "must be 2 to 20 m"
@@ -15,6 +15,7 @@ pub data Study is Json {
   lane_width_m: LaneWidth = 3.5,
   speeds_kmh: Speeds = [40, 45, 50, 55, 60, 65, 70, 75, 80, 85, 90, 95, 100, 105, 110],
   max_transfer_percent: Percent = 60,
+  max_grip_percent: GripPercent = 60,
   truck: Truck,
   dollies: List<Dolly> = [],
   trailers: Trailers,
@@ -65,7 +66,8 @@ pub spec fn Study.has_plan(self, plan: Plan, move_names: [Text]) -> Bool {
   plan.grip == @grip
     and plan.lane_width_m == @lane_width_m
     and plan.speeds_kmh == @speeds_kmh
-    and plan.max_transfer_percent == @max_transfer_percent
+    and plan.margins.transfer_percent == @max_transfer_percent
+    and plan.margins.grip_percent == @max_grip_percent
     and if move_names.is_empty() {
       identical(plan.moves, moves.standard + @moves)
     } else {
@@ -87,7 +89,7 @@ pub fn Study.plan(self, move_names: [Text]) -> Plan {
     } else {
       move_names.map(name => @move_named(name))
     },
-    max_transfer_percent: @max_transfer_percent,
+    margins: Margins { transfer_percent: @max_transfer_percent, grip_percent: @max_grip_percent },
   }
 }
 

@@ -43,6 +43,7 @@ test "each number is accepted at the ends of its range, and refused just outside
     (road, `"grip": 1, "lane_width_m": #`, 1.9, 2.0, 20.0, 20.1),
     (road, `"grip": 1, "speeds_kmh": [#]`, 9.0, 10.0, 200.0, 201.0),
     (road, `"grip": 1, "max_transfer_percent": #`, 0.0, 1.0, 100.0, 101.0),
+    (road, `"grip": 1, "max_grip_percent": #`, 0.0, 1.0, 90.0, 91.0),
     (`"mass_kg": 17000`, `"mass_kg": #`, -1.0, 0.0, 200_000.0, 200_001.0),
     (`"mass_kg": 2600`, `"mass_kg": #`, 499.0, 500.0, 200_000.0, 200_001.0),
     (`"height_m": 2.7`, `"height_m": #`, 0.09, 0.1, 6.0, 6.1),
@@ -63,6 +64,12 @@ test "each number is accepted at the ends of its range, and refused just outside
     number => refusal(from, template.replace("#", "{number}")) == "accepted"
   )
   expect accepted == [low, high]
+}
+
+test "the margin for grip has to be a whole number" {
+  value = each("60.5", `"60"`, "null", "true")
+  expect refusal(`"grip": 0.8`, `"grip": 0.8, "max_grip_percent": ` + value)
+    .starts_with(`"max_grip_percent": `)
 }
 
 type Millimeters = Int where 1000 <= it <= 29_000

@@ -7,6 +7,10 @@ import ./rig { Rig }
 import ./runs { Failure, Speed }
 
 pub type Percent = Int where 1 <= it <= 100
+pub type GripPercent = Int where 1 <= it <= 90
+
+// The most load transfer and grip used that any axle may have, up to a suggested speed.
+pub data Margins { transfer_percent: Percent, grip_percent: GripPercent }
 
 // What every order is put through.
 pub data Plan {
@@ -14,7 +18,7 @@ pub data Plan {
   lane_width_m: F64,
   speeds_kmh: List<Speed>,
   moves: List<Move>,
-  max_transfer_percent: Percent,
+  margins: Margins,
 }
 
 pub type Outcome = passed(Measures) | failed(Failure)
@@ -24,7 +28,7 @@ pub data Trial { speed_kmh: Speed, move: Text, outcome: Outcome }
 fn try_move(rig: Rig, plan: Plan, move: Move, speed_kmh: Speed) -> Trial {
   claim result.speed_kmh == speed_kmh and result.move == move.name
   claim if runs.drive(rig, plan.grip, move, speed_kmh) returns run {
-    if keeps_margin(result, plan.max_transfer_percent) { is_safe(run, plan.max_transfer_percent) }
+    if keeps_margins(result, plan.margins) { is_safe(run, plan) }
   }
 
   claim if runs.drive(rig, plan.grip, move, speed_kmh) returns run {
@@ -45,37 +49,37 @@ fn try_move(rig: Rig, plan: Plan, move: Move, speed_kmh: Speed) -> Trial {
   Trial { speed_kmh, move: move.name, outcome }
 }
 
-fn keeps_margin(trial: Trial, max_transfer_percent: Percent) -> Bool {
+fn keeps_margins(trial: Trial, margins: Margins) -> Bool {
   trial.outcome is :passed(measured)
-    and measures.is_within(measured.worst_transfer, max_transfer_percent)
+    and measures.is_within(measured.worst_transfer, margins.transfer_percent)
+    and measures.is_within(measured.grip_used, margins.grip_percent)
 }
 
-spec fn is_good_up_to(trials: [Trial], speed_kmh: Int, max_transfer_percent: Percent) -> Bool {
+spec fn is_good_up_to(trials: [Trial], speed_kmh: Int, margins: Margins) -> Bool {
   every trial in trials {
     if trial.speed_kmh <= speed_kmh {
       trial.outcome is :passed(measured)
-        and measured.worst_transfer <= F64(max_transfer_percent) / 100.0
+        and measured.worst_transfer <= F64(margins.transfer_percent) / 100.0
+        and measured.grip_used <= F64(margins.grip_percent) / 100.0
     }
   }
 }
 
-// Returns the fastest tested speed up to which every run keeps the margin. A speed that passes
+// Returns the fastest tested speed up to which every run keeps both margins. A speed that passes
 // above one that didn't is no good, since the train has to go through the slower one to reach it.
-fn suggest_speed(trials: [Trial], max_transfer_percent: Percent) -> Speed? {
+fn suggest_speed(trials: [Trial], margins: Margins) -> Speed? {
   claim if result is some(speed) {
-    is_good_up_to(trials, speed, max_transfer_percent)
-      and trials.any(trial => trial.speed_kmh == speed)
+    is_good_up_to(trials, speed, margins) and trials.any(trial => trial.speed_kmh == speed)
   }
 
   claim every trial in trials {
-    if is_good_up_to(trials, trial.speed_kmh, max_transfer_percent) {
+    if is_good_up_to(trials, trial.speed_kmh, margins) {
       result is some(speed) and speed >= trial.speed_kmh
     }
   }
 
-  slowest_bad = trials
-    .filter(trial => not keeps_margin(trial, max_transfer_percent))
-    .min_by(trial => trial.speed_kmh)
+  slowest_bad =
+    trials.filter(trial => not keeps_margins(trial, margins)).min_by(trial => trial.speed_kmh)
   fastest_good = try trials
     .filter(trial => if slowest_bad is some(bad) { trial.speed_kmh < bad.speed_kmh } else { true })
     .max_by(trial => trial.speed_kmh)
@@ -98,10 +102,12 @@ pub spec fn Assessment.is_good_for(self, speed_kmh: Int) -> Bool {
   @suggested_kmh is some(suggested_kmh) and speed_kmh <= suggested_kmh
 }
 
-pub spec fn is_safe(run: runs.Run, max_transfer_percent: Percent) -> Bool {
+pub spec fn is_safe(run: runs.Run, plan: Plan) -> Bool {
   run.failure is none and every frame in run.frames {
     every contact in frame.contacts {
-      measures.load_transfer(contact) <= F64(max_transfer_percent) / 100.0
+      measures.load_transfer(contact) <= F64(plan.margins.transfer_percent) / 100.0
+        and contact.side_force_n.abs() / (plan.grip * (contact.left_n + contact.right_n))
+          <= F64(plan.margins.grip_percent) / 100.0
     }
   }
 }
@@ -109,7 +115,7 @@ pub spec fn is_safe(run: runs.Run, max_transfer_percent: Percent) -> Bool {
 pub fn assess(fleet: Fleet, order: Order, plan: Plan) -> Assessment {
   proved require orders.is_permitted(fleet, order)
   claim result.order == order
-  claim result.suggested_kmh == suggest_speed(result.trials, plan.max_transfer_percent)
+  claim result.suggested_kmh == suggest_speed(result.trials, plan.margins)
 
   // Every speed and move of the plan is on record, and nothing else is.
   claim every speed_kmh in plan.speeds_kmh {
@@ -126,12 +132,12 @@ pub fn assess(fleet: Fleet, order: Order, plan: Plan) -> Assessment {
     }
   }
 
-  // So up to the suggested speed, no run of the plan fails, and no axle ever goes over the margin.
+  // So up to the suggested speed, no run of the plan fails, and no axle ever goes over a margin.
   claim every speed_kmh in plan.speeds_kmh {
     every move in plan.moves {
       if result.is_good_for(speed_kmh)
           and runs.drive(rig.assemble(fleet, order), plan.grip, move, speed_kmh) returns run {
-        is_safe(run, plan.max_transfer_percent)
+        is_safe(run, plan)
       }
     }
   }
@@ -147,7 +153,7 @@ pub fn assess(fleet: Fleet, order: Order, plan: Plan) -> Assessment {
     for move in plan.moves { trials.push(try_move(train, plan, move, speed_kmh)) }
   }
 
-  Assessment { order, suggested_kmh: suggest_speed(trials, plan.max_transfer_percent), trials }
+  Assessment { order, suggested_kmh: suggest_speed(trials, plan.margins), trials }
 }
 
 // The failed run with the lowest speed.

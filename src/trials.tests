@@ -1,13 +1,13 @@
 import ./samples
 
-fn passed(speed_kmh: Speed, transfer: F64, growth: F64 = 1.0) -> Trial {
+fn passed(speed_kmh: Speed, transfer: F64, growth: F64 = 1.0, grip_used: F64 = 0.0) -> Trial {
   measured = Measures {
     growth,
     swing_m: growth / 2.0,
     out_of_lane_m: growth / 4.0,
     last_transfer: transfer / 2.0,
     worst_transfer: transfer,
-    grip_used: growth / 8.0,
+    grip_used,
   }
 
   Trial { speed_kmh, move: "swerve", outcome: :passed(measured) }
@@ -21,34 +21,51 @@ fn failed(speed_kmh: Speed) -> Trial {
   }
 }
 
+fn margins(transfer_percent: Percent, grip_percent: GripPercent = 90) -> Margins {
+  Margins { transfer_percent, grip_percent }
+}
+
 test "a pass above a failure isn't suggested, whatever order they were tried in" {
-  expect suggest_speed([passed(90, 0.1), failed(70), passed(50, 0.1), passed(60, 0.1)], 60) == 60
+  expect suggest_speed([passed(90, 0.1), failed(70), passed(50, 0.1), passed(60, 0.1)], margins(60))
+    == 60
 }
 
 test "one failed move rules out its speed" {
-  expect suggest_speed([passed(50, 0.1), passed(60, 0.1), failed(60)], 60) == 50
-  expect suggest_speed([passed(60, 0.1), failed(60)], 60) == none
-  expect suggest_speed([], 60) == none
+  expect suggest_speed([passed(50, 0.1), passed(60, 0.1), failed(60)], margins(60)) == 50
+  expect suggest_speed([passed(60, 0.1), failed(60)], margins(60)) == none
+  expect suggest_speed([], margins(60)) == none
 }
 
 test "the margin may be reached, but not passed" {
   trials = [passed(50, 0.5), passed(60, 0.501), passed(70, 0.2)]
-  expect suggest_speed(trials, 50) == 50
-  expect suggest_speed(trials, 49) == none
-  expect suggest_speed(trials, 100) == 70
+  expect suggest_speed(trials, margins(50)) == 50
+  expect suggest_speed(trials, margins(49)) == none
+  expect suggest_speed(trials, margins(100)) == 70
 }
 
 test "exactly at any margin is within it, and the next number up isn't" {
   margin = each(1..=100)
   share = F64(margin) / 100.0
-  expect suggest_speed([passed(50, share), passed(60, share.nextafter(2.0))], margin) == 50
+  expect suggest_speed([passed(50, share), passed(60, share.nextafter(2.0))], margins(margin)) == 50
+}
+
+test "grip used may reach its margin too, and a speed above one that breaks it isn't suggested" {
+  margin = each(1..=90)
+  share = F64(margin) / 100.0
+  trials = [
+    passed(70, 0.1),
+    passed(60, 0.1),
+    passed(60, 0.1, grip_used: share.nextafter(1.0)),
+    passed(50, 0.1, grip_used: share),
+  ]
+  expect suggest_speed(trials, margins(100, margin)) == 50
 }
 
 test "each measure at a speed comes from its own worst move" {
   trials: List<Trial> = [
     failed(90),
-    passed(50, 0.5, 1.0),
-    passed(50, 0.25, 2.0),
+    passed(50, 0.5, 1.0, 0.25),
+    passed(50, 0.25, 2.0, 0.125),
     passed(70, 0.9),
     failed(70),
   ]
@@ -73,7 +90,7 @@ test "an order is tried at every speed with every move, and fails where its runs
     lane_width_m: 3.5,
     speeds_kmh: [100, 60, 80],
     moves: moves.standard,
-    max_transfer_percent: 60,
+    margins: margins(60),
   }
 
   assessment = assess(given, [1, 2, 0], plan)
@@ -97,7 +114,7 @@ test "the plan's own grip and lane are the ones that are tried" {
     lane_width_m: 2.6,
     speeds_kmh: [100, 60],
     moves: [moves.standard[0]],
-    max_transfer_percent: 100,
+    margins: margins(100),
   }
 
   assessment = assess(given, [1, 2, 0], plan)

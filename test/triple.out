@@ -1,4 +1,4 @@
-Suggested: cattle,hay,steel at up to 80 km/h, with load transfer within 60%.
+Suggested: cattle,hay,steel at up to 80 km/h, with load transfer within 60% and grip used within 60%.
 At that speed its tail can swing 0.38 m out of its lane.
 
 Showing 6 of 6 orders, measured at 80 km/h.
