@@ -64,6 +64,7 @@ test "a run that fails says where and when, and its CSV stops there" with scenar
     summary = run_command(command)
     expect summary.exit_code == 1
     expect summary.stdout.ends_with("FAILED: cattle lifts a wheel at 3.05 s.\n")
+    expect summary.stdout.contains(" 100%  |####################|\n")
 
     trace = run_command("{command} --csv")
     lines = trace.stdout.lines()
@@ -83,6 +84,33 @@ test "a wheel that only just stays down isn't shown as lifted" with scenarios {
 
     trace = run_command("{command} --csv").stdout
     expect trace.contains(",0.9999\n") and not trace.contains(",1.0000\n")
+  })
+}
+
+test "the summary rounds up while its bars round down, with a hitch right at its limit"
+    with scenarios {
+  source = triple_json
+    .replace(`4.9, "height_m": 2.6`, `4.9, "height_m": 2.65`)
+    .replace(`5.4, "height_m": 1.6`, `5.4, "height_m": 1.8`)
+    .replace(`"at_m": 11.3`, `"at_m": 12.6`)
+  expected = """
+    steel,hay,cattle: lane-change at 84 km/h
+
+    Peaks           Sideways  Lean  Load transfer
+    truck             0.14 g  0.8°            23%  |####                |
+    steel             0.15 g  0.8°            30%  |#####               |
+    hay's dolly       0.23 g  1.3°            54%  |##########          |
+    hay               0.22 g  1.3°            57%  |###########         |
+    cattle's dolly    0.33 g  2.7°            91%  |##################  |
+    cattle            0.35 g  2.7°           >99%  |################### |
+
+    Passed. The last trailer feels 2.54 times the cab's swerve.
+    Its tail swings 1.19 m from the cab's path, 0.69 m out of its lane.
+
+    """
+  with_study(source, () => {
+    expect run_command("run study.json --order steel,hay,cattle --speed 84")
+      == CommandResult { stdout: expected }
   })
 }
 
@@ -169,6 +197,75 @@ test "a wet road gets a lower speed than a dry one" with scenarios {
   })
 }
 
+const footnote = """
+  Speed is the order's own suggested km/h. Last and Worst are the load transfer of the last
+  trailer and of any axle. At 100% a wheel lifts.
+  Grip is the most of its grip that any axle uses. At 90% it slides.
+
+  """
+
+test "the table is measured at the speed that the margin for grip allows" with scenarios {
+  expected = """
+    Suggested: cattle,hay,steel at up to 70 km/h, with load transfer within 60% and grip used within 60%.
+
+    Showing 2 of 6 orders, measured at 70 km/h.
+    Each measure is the worst of: swerve.
+
+    Order             Speed  Growth   Swing  Off lane  Last  Worst  Grip  First failure
+    cattle,hay,steel     70   1.63x  0.44 m    0.00 m   29%    33%   49%  85 km/h, swerve: steel slides
+    hay,cattle,steel     70   1.63x  0.44 m    0.00 m   29%    37%   49%  85 km/h, swerve: steel slides
+
+    {footnote}
+    """
+  with_study(with_settings(`"grip": 0.4, "speeds_kmh": [65, 70, 75, 80, 85]`), () => {
+    expect run_command("compare study.json --move swerve --top 2")
+      == CommandResult { stdout: expected }
+  })
+}
+
+test "with the widest margin for grip, an axle that nearly slides shows >89%" with scenarios {
+  expected = """
+    Suggested: cattle,hay,steel at up to 84 km/h, with load transfer within 70% and grip used within 90%.
+    At that speed its tail can swing 1.14 m out of its lane.
+
+    Showing 2 of 6 orders, measured at 84 km/h.
+    Each measure is the worst of: lane-change.
+
+    Order             Speed  Growth   Swing  Off lane  Last  Worst  Grip  First failure
+    cattle,hay,steel     84   2.37x  1.64 m    1.14 m   59%    61%  >89%  88 km/h, lane-change: steel's dolly slides
+    hay,cattle,steel     84   2.37x  1.65 m    1.15 m   59%    67%  >89%  88 km/h, lane-change: steel's dolly slides
+
+    {footnote}
+    """
+  with_study(
+    with_settings(
+      `"grip": 0.398, "speeds_kmh": [80, 84, 88], "max_grip_percent": 90, "max_transfer_percent": 70`
+    ),
+    () => {
+      expect run_command("compare study.json --move lane-change --top 2")
+        == CommandResult { stdout: expected }
+    },
+  )
+}
+
+test "nothing is suggested if the steer axle breaks the margin for grip" with scenarios {
+  expected = """
+    No suggestion: even at the slowest speed, no order passes with load transfer within 60% and grip used within 60%.
+
+    Showing 1 of 6 orders, measured at 45 km/h.
+    Each measure is the worst of: flick.
+
+    Order             Speed  Growth   Swing  Off lane  Last  Worst  Grip  First failure
+    cattle,hay,steel   none   0.12x  0.08 m    0.00 m    4%    10%   73%  none
+
+    {footnote}
+    """
+  with_study(with_settings(`"grip": 0.15, "speeds_kmh": [45, 60]`), () => {
+    expect run_command("compare study.json --move flick --top 1")
+      == CommandResult { exit_code: 1, stdout: expected }
+  })
+}
+
 test "breaking the margin for grip doesn't fail a run" with scenarios {
   with_study(with_settings(`"grip": 0.4, "max_grip_percent": 1`), () => {
     result = run_command("run study.json --order cattle,hay,steel --speed 80")
@@ -252,5 +349,13 @@ test "nothing is suggested if no order couples" with scenarios {
 test "compare refuses an empty list of speeds" with scenarios {
   with_study(with_settings(`"grip": 0.8, "speeds_kmh": []`), () => {
     expect run_command("compare study.json") == refused(`"speeds_kmh": must have a speed`)
+  })
+}
+
+test "both commands refuse a margin for grip that's over 90" with scenarios {
+  with_study(with_settings(`"grip": 0.8, "max_grip_percent": 91`), () => {
+    expect run_command(
+      each("compare study.json", "run study.json --order hay,cattle,steel --speed 80")
+    ) == refused(`"max_grip_percent": must be 1 to 90`)
   })
 }
