@@ -122,20 +122,25 @@ Proved:
   dolly that fits behind each drawbar, and nothing else. Each has the file's weights, axles, wheels and
   hitch position. Sharing the weight among the axles is only tested.
 - Both commands give it the file's grip and the moves that were asked for. `compare` also uses the
-  file's speeds, margin and lane. That `run` uses the file's lane, and that the equations of motion
+  file's speeds, margins and lane. That `run` uses the file's lane, and that the equations of motion
   use what they're given, are only tested.
 - A run ends, as a failure, at the first instant that it looks at in which one side of an axle has no
   load, an axle uses 90% of its grip or a coupling bends by 30°. Only endless swaying fails it
   otherwise. Each look has as many axles as the train. Working out the loads, forces and angles, and
   looking at least every 0.01 s, are only tested. A lift that's over between two looks isn't seen.
 - Every order drives every chosen move at every tested speed. Its suggested speed is the fastest
-  tested one up to which all of those runs pass and keep every axle within the margin, so it's below
-  every speed at which that order failed. Nothing is known about speeds that weren't tested.
+  tested one up to which all of those runs pass and keep every axle within both margins, so it's below
+  every speed at which that order failed. Nothing is known about speeds that weren't tested, or about
+  a peak between two looks.
+- An order's row never shows Last, Worst or Grip as a lower percent than any of the axles that it
+  covers reached, in any move at the table's speed. So one that breaks a margin isn't shown as within
+  it. That it's the next whole percent up, when `>` is shown, and laying the rows out under their
+  headings are only tested.
 - No order is good for a higher speed than the first in the ranking. Of those that are good for the
   same speed, none has less load transfer on its last trailer. The whole ranking goes by each order's
   speed, and then by that load transfer, swing and growth at the table's speed, each from the order's
-  worst move. The two load transfers are the peaks over the whole run. The formula for one axle's load
-  transfer, working out swing and growth, and the order of exact ties are only tested.
+  worst move. The two load transfers and grip used are the peaks over the whole run. The formula for
+  one axle's load transfer, working out swing and growth, and the order of exact ties are only tested.
 - The distance in the advice's lane warning is the largest Off lane of any run up to the suggested
   speed, and there's none only if all of those are 0. Working out Off lane is only tested.
 - The tire formula gives no force without a load, and no more than the road's grip allows, but for
@@ -148,7 +153,7 @@ Only tested:
 - When a run has settled or swayed for too long, and which body a failure names.
 - That a run which passes would come no closer to tipping in the two minutes after its move. Nothing
   is known about what comes later.
-- Reading the file and the command line, and all that's printed.
+- Reading the file and the command line, and all else that's printed.
 
 Checked at run time:
 - The ranges of the numbers in the file, and the limits on a trailer's hitch, as it's read.
