@@ -1,14 +1,12 @@
 # Notes
 
 ## Open questions
-- **Should the other hitches have limits too?** The truck's and a dolly's hitch may be anywhere from 0
-  to 30 m, and a trailer's fifth wheel anywhere ahead of its axles. So the example still gets advice
-  with the truck's hitch at 0.51 m in place of 5.1.
+None.
 
 ## Rules that must always hold
 1. Every order that I'm offered uses each of my trailers exactly once.
 2. Every coupling in an order that I'm offered fits.
-3. No order that I could couple up is left out of the comparison.
+3. No order that I could couple from my stock without overloading a dolly is left out.
 4. A run fails as soon as one side of an axle loses all its load.
 5. The speed suggested for an order is below every tested speed at which that order failed.
 6. No other order is good for a higher speed than the suggested one. Of those that are good for the
@@ -17,6 +15,9 @@
 8. Up to an order's suggested speed, no axle in any tested run uses more of its grip than my margin
    allows.
 9. A load transfer or grip used that breaks my margin is never shown in the table as within it.
+10. No order that I'm offered, or that `run` accepts, needs more dollies of a name than I have, or
+    overloads one.
+11. The train that's simulated has just the dollies that its order names, in those places.
 
 ## Other rules
 - Failures count order by order. A bad order that tips at 60 km/h doesn't limit the speed suggested
@@ -33,10 +34,19 @@
   about 1% of the train's limit can pass, and still tip it minutes later. To watch for longer, give
   the move a later point with the same angle.
 - Orders that tie on speed and on the last trailer's load transfer go by tail swing, then by growth,
-  and then by their trailers' places in the file.
+  then by all of their trailers' places in the file, and then by their dollies', from the front.
 - If no order has a suggested speed, the table is measured at the slowest tested speed. An order that
   fails at the table's speed shows dashes.
-- If several dollies fit a coupling, the first in the file is used.
+- If the dollies have no names, the first in the file that fits is used, as often as it's needed.
+- A dolly's load is rounded to the nearest kg before it's compared with its limit, which needn't be
+  whole. Half a kg rounds up. A fifth wheel that's pulled upward isn't overloaded.
+- If several dollies are overloaded, `run` names the one nearest the front.
+- The extra dollies that a yard is short of are of kinds that the file lists, even with a count of 0.
+  If no such dollies would do, there's no second line.
+- A dolly may have a trailer's name, or `truck`, since an order shows which is which. Its `name`,
+  `count` and `max_load_kg` may be left out, but can't be null.
+- The truck's and dollies' hitches, and a trailer's fifth wheel, get no limits beyond those in
+  README.md.
 - An axle that has no load while the train stands still fails the run at 0 s.
 - If a wheel lifts at the same instant as another failure, the lift is reported. Of several axles, the
   one nearest the front is named. Endless swaying always names the last trailer.
