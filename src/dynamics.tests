@@ -2,7 +2,7 @@ import ./samples
 
 const gentle_bend = Move { name: "bend", kind: :steer, points: [(0.0, 0.0), (2.0, 0.5)] }
 
-fn triple() -> Rig { rig.assemble(samples.triple().fleet(), [1, 0, 2]) }
+fn triple() -> Rig { samples.train(samples.triple().fleet(), [1, 0, 2]) }
 
 fn frame_at(train: Rig, move: Move, speed_mps: F64, time_s: F64, step_s: F64 = 0.01) -> Frame {
   model = Model(train, 0.8, speed_mps)
@@ -20,7 +20,7 @@ test "each body obeys Newton's laws" {
     given.trailers[1].hitch = fleet.Hitch { kind: :fifth_wheel, size: "90mm", at_m: 10.0 }
   }
 
-  train = rig.assemble(given, [1, 0, 2])
+  train = samples.train(given, [1, 0, 2])
   move = moves.standard[each(0..3)]
   time_s = each(0.45, 1.7, 3.1)
 
@@ -96,7 +96,7 @@ test "each axle's loads follow from its own springs, and its force from its own 
   given.trailers[0].wheels = wheels(2.4, 4, 30.0, 7.0)
   given.dollies[0].wheels = wheels(1.9, 1, 15.0, 9.0)
   given.trailers[1].wheels = wheels(2.1, 2, 18.0, 5.5)
-  train = rig.assemble(given, [0, 1])
+  train = samples.train(given, [0, 1])
 
   grip = each(0.3, 1.2)
   model = Model(train, grip, 25.0)
@@ -163,7 +163,7 @@ test "at a crawl the train turns as its geometry says" {
   var given = samples.triple().fleet()
   given.truck.drive_axles_m = [5.0]
   given.trailers = [fleet.Trailer { ..given.trailers[1], axles_m: [9.5] }]
-  end = frame_at(rig.assemble(given, [0]), gentle_bend, 1.0, 120.0)
+  end = frame_at(samples.train(given, [0]), gentle_bend, 1.0, 120.0)
   radius_m = 5.0 / F64(0.5).to_radians()
   expect (end.cab_acceleration * radius_m).is_near(1.0, 0.01)
   expect ((end.bodies[0].heading - end.bodies[1].heading) * radius_m).is_near(9.6, 0.1)
@@ -191,7 +191,7 @@ test "the longest step is stable for the stiffest trains that a file can describ
   given.trailers[1].tare.mass_kg = 500.0
   given.trailers[1].load.mass_kg = each(0.0, 60_000.0)
 
-  train = rig.assemble(given, [0, 1])
+  train = samples.train(given, [0, 1])
   speed_mps = each(10.0, 200.0) / 3.6
   longest_s = Model(train, 0.8, speed_mps).longest_step_s()
   usual = frame_at(train, gentle_bend, speed_mps, 1.0, longest_s)

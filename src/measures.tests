@@ -8,7 +8,7 @@ fn lane_change(
   speed_kmh: runs.Speed,
   lane_width_m: F64 = 3.5,
 ) -> Measures {
-  train = rig.assemble(given, order)
+  train = samples.train(given, order)
   measure(runs.drive(train, 0.8, moves.standard[0], speed_kmh), train, 0.8, speed_kmh, lane_width_m)
 }
 
@@ -24,7 +24,7 @@ test "grip used is an axle's side force, to either side, over the road's grip ti
 }
 
 test "the steer axle's grip counts, and it's the one that a flick asks most of" {
-  train = rig.assemble(samples.triple().fleet(), [0, 2, 1])
+  train = samples.train(samples.triple().fleet(), [0, 2, 1])
   run = runs.drive(train, 0.15, moves.standard[2], 45)
   steer_share = peak(run.frames, frame => grip_used(frame.contacts[0], 0.15))
   expect measure(run, train, 0.15, 45, 3.5).grip_used == steer_share
@@ -72,7 +72,7 @@ test "it's the last trailer's width that counts in the lane" {
 }
 
 test "a move to the right measures the same as one to the left" {
-  train = rig.assemble(samples.triple().fleet(), [0, 2, 1])
+  train = samples.train(samples.triple().fleet(), [0, 2, 1])
   measured = [1.0, -1.0].map(side => {
     move = Move { name: "aside", kind: :steer, points: [(0.0, 0.0), (0.5, side), (1.0, 0.0)] }
     measure(runs.drive(train, 0.8, move, 80), train, 0.8, 80, 2.6)
@@ -83,7 +83,7 @@ test "a move to the right measures the same as one to the left" {
 
 test "the cab's path is a straight line between two frames" {
   still = runs.drive(
-    rig.assemble(samples.triple().fleet(), [0, 1, 2]),
+    samples.train(samples.triple().fleet(), [0, 1, 2]),
     0.8,
     moves.standard[2],
     60,
@@ -103,7 +103,7 @@ test "in a slow bend the tail cuts the corner as geometry says" {
   var given = samples.triple().fleet()
   given.truck.drive_axles_m = [5.0]
   given.trailers = [Trailer { ..given.trailers[1], axles_m: [9.5] }]
-  train = rig.assemble(given, [0])
+  train = samples.train(given, [0])
   run = runs.drive(
     train,
     0.8,

@@ -1,10 +1,12 @@
-// Which orders the trailers can be coupled in.
+// Which orders the trailers and their dollies can be coupled in.
 import ./fleet { Dolly, Fleet, Hitch, Trailer }
 
-// Indexes into a fleet's trailers, from the front of the train to the back.
-pub type Order = List<Int>
+// A trailer and the dolly that carries it, as indexes into a fleet's lists. A trailer that couples
+// directly has no dolly.
+pub data Link { trailer: Int, dolly: Int? }
 
-pub type Coupling = direct | through(Dolly)
+// From the front of the train to the back.
+pub type Order = List<Link>
 
 spec fn is_fifth_wheel_for(hitch: Hitch, trailer: Trailer) -> Bool {
   hitch.kind == :fifth_wheel and hitch.size == trailer.kingpin
@@ -15,68 +17,76 @@ spec fn dolly_joins(hitch: Hitch, dolly: Dolly, trailer: Trailer) -> Bool {
 }
 
 // If several dollies fit, the first in the file is used.
-pub spec fn first_dolly(hitch: Hitch, trailer: Trailer, dollies: [Dolly]) -> Dolly? {
-  dollies[try dollies.find_where(dolly => dolly_joins(hitch, dolly, trailer))]
+spec fn can_tow(fleet: Fleet, hitch: Hitch?, link: Link) -> Bool {
+  tow = hitch else return false
+  trailer = fleet.trailers.get(link.trailer) else return false
+  index = link.dolly else return is_fifth_wheel_for(tow, trailer)
+  fleet.dollies.get(index) is some(dolly)
+    and dolly_joins(tow, dolly, trailer)
+    and every earlier in 0..index { not dolly_joins(tow, fleet.dollies[earlier], trailer) }
 }
 
-spec fn can_tow(hitch: Hitch?, trailer: Trailer, dollies: [Dolly]) -> Bool {
-  hitch is some(tow)
-    and (is_fifth_wheel_for(tow, trailer) or dollies.any(dolly => dolly_joins(tow, dolly, trailer)))
+spec fn hitch_ahead(fleet: Fleet, order: [Link], place: Int) -> Hitch? {
+  if place == 0 { return fleet.truck.hitch }
+  ahead = try order.get(place - 1)
+  fleet.trailers.get(ahead.trailer)?.hitch
 }
 
-// Whether these trailers can start a train: none is used twice, and each fits the hitch ahead.
-spec fn can_start(fleet: Fleet, order: [Int]) -> Bool {
-  (every i in 0..order.size { 0 <= order[i] < fleet.trailers.size })
-    and (every i in 0..order.size {
-      every j in 0..i { order[j] != order[i] }
-    })
-    and (order.size == 0 or can_tow(fleet.truck.hitch, fleet.trailers[order[0]], fleet.dollies))
-    and every i in 1..order.size {
-      can_tow(fleet.trailers[order[i - 1]].hitch, fleet.trailers[order[i]], fleet.dollies)
-    }
+// Whether these links can start a train: no trailer is used twice, and each fits the hitch ahead.
+spec fn can_start(fleet: Fleet, order: [Link]) -> Bool {
+  (every i in 0..order.size {
+    every j in 0..i { order[j].trailer != order[i].trailer }
+  }) and every i in 0..order.size { can_tow(fleet, hitch_ahead(fleet, order, i), order[i]) }
 }
 
-pub spec fn is_permitted(fleet: Fleet, order: [Int]) -> Bool {
+pub spec fn is_permitted(fleet: Fleet, order: [Link]) -> Bool {
   order.size == fleet.trailers.size and can_start(fleet, order)
 }
 
-// Returns how the trailer joins the hitch, or none if it can't.
-pub fn coupling(hitch: Hitch, trailer: Trailer, dollies: [Dolly]) -> Coupling? {
-  claim (result is not none) == can_tow(hitch, trailer, dollies)
-  claim if result is some(:direct) { is_fifth_wheel_for(hitch, trailer) }
-  claim if result is some(:through(dolly)) { dolly_joins(hitch, dolly, trailer) }
-  claim if result is some(:through(dolly)) {
-    first_dolly(hitch, trailer, dollies) is some(first) and identical(dolly, first)
+// Returns the ways that the trailer fits behind `start`.
+fn couplings(fleet: Fleet, start: [Link], trailer: Int) -> List<Link> {
+  require 0 <= trailer < fleet.trailers.size
+  claim every link: Link {
+    result.has(link)
+      == (link.trailer == trailer and can_tow(fleet, hitch_ahead(fleet, start, start.size), link))
   }
 
-  match hitch.kind {
-    :fifth_wheel => if hitch.size == trailer.kingpin { :direct } else { none }
-    :drawbar => :through(
-      try dollies.first_where(
-        dolly => dolly.eye == hitch.size and dolly.hitch.size == trailer.kingpin
-      )
-    )
-  }
-}
-
-fn can_follow(fleet: Fleet, start: [Int], next: Int) -> Bool {
-  require 0 <= next < fleet.trailers.size
-  proved require can_start(fleet, start)
-  claim result == can_start(fleet, start + [next])
-
-  hitch: Hitch? = if start.last() is some(last) {
-    fleet.trailers[last].hitch
+  kingpin = fleet.trailers[trailer].kingpin
+  hitch = if start.last() is some(last) {
+    fleet.trailers[last.trailer].hitch else return []
   } else {
     fleet.truck.hitch
   }
 
-  not start.has(next)
-    and hitch is some(tow)
-    and coupling(tow, fleet.trailers[next], fleet.dollies) is not none
+  if hitch.kind == :fifth_wheel {
+    return if hitch.size == kingpin { [Link { trailer, dolly: none }] } else { [] }
+  }
+
+  for index, dolly in fleet.dollies {
+    if dolly.eye == hitch.size and dolly.hitch.size == kingpin {
+      return [Link { trailer, dolly: index }]
+    }
+  }
+
+  []
+}
+
+fn has_trailer(order: [Link], trailer: Int) -> Bool { order.any(link => link.trailer == trailer) }
+
+fn next_links(fleet: Fleet, start: [Link]) -> List<Link> {
+  proved require can_start(fleet, start)
+  claim every link: Link { result.has(link) == can_start(fleet, start + [link]) }
+
+  var links = List<Link>()
+  for trailer in 0..fleet.trailers.size {
+    if not has_trailer(start, trailer) { links.append(couplings(fleet, start, trailer)) }
+  }
+
+  links
 }
 
 // Returns every permitted order that begins with `start`.
-fn completions(fleet: Fleet, start: [Int]) -> List<Order> {
+fn completions(fleet: Fleet, start: [Link]) -> List<Order> {
   proved require can_start(fleet, start)
   claim every order in result { is_permitted(fleet, order) }
   claim every order: Order {
@@ -86,16 +96,7 @@ fn completions(fleet: Fleet, start: [Int]) -> List<Order> {
   if start.size == fleet.trailers.size { return [copy start] }
 
   var found = List<Order>()
-  for next in 0..fleet.trailers.size {
-    invariant every order: Order {
-      if is_permitted(fleet, order) and start.is_prefix_of(order) and order[start.size] < next {
-        found.has(order)
-      }
-    }
-
-    if can_follow(fleet, start, next) { found.append(completions(fleet, start + [next])) }
-  }
-
+  for link in next_links(fleet, start) { found.append(completions(fleet, start + [link])) }
   found
 }
 
@@ -109,16 +110,16 @@ pub fn permitted(fleet: Fleet) -> List<Order> {
 }
 
 // No trailer is left in the yard, or needed in two places.
-pub proof fn uses_each_trailer_once(fleet: Fleet, order: [Int], trailer: Int) {
+pub proof fn uses_each_trailer_once(fleet: Fleet, order: [Link], trailer: Int) {
   require is_permitted(fleet, order), 0 <= trailer < fleet.trailers.size
-  claim order.count_of(trailer) == 1
+  claim order.map(link => link.trailer).count_of(trailer) == 1
 
-  pigeonhole_in_range(order, index => index, 0, fleet.trailers.size)
+  pigeonhole_in_range(order.map(link => link.trailer), index => index, 0, fleet.trailers.size)
 }
 
-pub spec fn has_names(fleet: Fleet, order: [Int], names: [Str]) -> Bool {
-  order.size == names.size and every place, index in order {
-    fleet.trailers.get(index) is some(trailer) and trailer.name == names[place]
+pub spec fn has_names(fleet: Fleet, order: [Link], names: [Str]) -> Bool {
+  order.size == names.size and every place, link in order {
+    fleet.trailers.get(link.trailer) is some(trailer) and trailer.name == names[place]
   }
 }
 
@@ -132,15 +133,14 @@ pub fn named(fleet: Fleet, names: [Str]) -> Order {
 
   var order = Order()
   for name in names {
-    next = fleet.trailers.find_where(trailer => trailer.name == name)
+    trailer = fleet.trailers.find_where(known => known.name == name)
       else fail Refusal { message: "there's no trailer named \"{name}\"" }
-    if order.has(next) { fail Refusal { message: "{name} is in the order twice" } }
-    if not can_follow(fleet, order, next) {
-      ahead = if order.last() is some(last) { "{fleet.trailers[last].name}" } else { "the truck" }
-      fail Refusal { message: "{name} can't be coupled behind {ahead}" }
-    }
+    if has_trailer(order, trailer) { fail Refusal { message: "{name} is in the order twice" } }
 
-    order.push(next)
+    fitting = couplings(fleet, order, trailer)
+    link = fitting.first()
+      else fail Refusal { message: "{name} can't be coupled behind {last_name(fleet, order)}" }
+    order.push(link)
   }
 
   if order.size != fleet.trailers.size {
@@ -150,7 +150,11 @@ pub fn named(fleet: Fleet, names: [Str]) -> Order {
   order
 }
 
+fn last_name(fleet: Fleet, start: [Link]) -> Text {
+  if start.last() is some(last) { "{fleet.trailers[last.trailer].name}" } else { "the truck" }
+}
+
 // Spells an order as `named` reads it, with commas.
-pub fn spell(fleet: Fleet, order: [Int]) -> Text {
-  order.map(index => fleet.trailers[index].name).join(",")
+pub fn spell(fleet: Fleet, order: [Link]) -> Text {
+  order.map(link => fleet.trailers[link.trailer].name).join(",")
 }

@@ -3,7 +3,7 @@ import ./samples
 fn spelled_orders(given: Fleet) -> List<Text> { permitted(given).map(order => spell(given, order)) }
 
 test "trailers with the same couplings go in any order, each listed once" {
-  expect permitted(samples.triple().fleet())
+  expect permitted(samples.triple().fleet()).map(order => samples.trailers_of(order))
     == [[0, 1, 2], [0, 2, 1], [1, 0, 2], [1, 2, 0], [2, 0, 1], [2, 1, 0]]
 }
 
@@ -35,21 +35,24 @@ test "a drawbar hitch needs a dolly whose eye fits" {
 }
 
 test "of several dollies that fit, the first is used" {
-  given = samples.triple().fleet()
+  var given = samples.triple().fleet()
   usual = given.dollies[0]
   wrong_eye = Dolly { ..usual, eye: "40mm" }
   wrong_plate = Dolly { ..usual, hitch: Hitch { ..usual.hitch, size: "50mm" } }
   long = Dolly { ..usual, axles_m: [6.0] }
-  drawbar = Hitch { kind: :drawbar, size: "50mm", at_m: 12.0 }
   (first, second) = each((usual, long), (long, usual))
-  expect coupling(drawbar, given.trailers[0], [wrong_eye, wrong_plate, first, second])
-    == Coupling.through(first)
+  given.dollies = [wrong_eye, wrong_plate, first, second]
+  expect couplings(given, [Link { trailer: 1, dolly: none }], 0) == [Link { trailer: 0, dolly: 2 }]
 }
 
 test "an order that's spelled out is checked" {
   var given = samples.triple().fleet()
   given.trailers[0].hitch = none
-  expect named(given, ["hay", "steel", "cattle"]) == [2, 1, 0]
+  expect named(given, ["hay", "steel", "cattle"]) == [
+    Link { trailer: 2, dolly: none },
+    Link { trailer: 1, dolly: 0 },
+    Link { trailer: 0, dolly: 0 },
+  ]
   expect named(given, ["hay", "steel"]) fails Refusal {
     message: "the order has to name all 3 trailers",
   }
@@ -96,9 +99,12 @@ test "an order can be named just if it's listed, and the list is sorted, with no
   given = with_ends(ends)
   var accepted = List<Order>()
   for number in 0..27 {
-    order: Order = [number / 9, number / 3 % 3, number % 3]
-    accepted.push(named(given, spell(given, order).split(',').list()) catch _ { continue })
+    names = [number / 9, number / 3 % 3, number % 3].map(index => given.trailers[index].name[..])
+    accepted.push(named(given, names) catch _ { continue })
   }
 
   expect accepted == permitted(given)
+  for order in accepted {
+    expect named(given, spell(given, order).split(',').list()) == order
+  }
 }

@@ -1,6 +1,5 @@
 import ./samples
 import ./moves
-import ./rig
 
 fn plan(
   speeds_kmh: List<Speed>,
@@ -24,7 +23,7 @@ test "the low load goes last" {
   given = samples.triple().fleet()
   ranking = compare(given, plan([60, 70, 75, 80, 90]))
   expect ranking.assessments.size == 6
-  expect given.trailers[ranking.assessments[0].order[2]].name == "steel"
+  expect given.trailers[ranking.assessments[0].order[2].trailer].name == "steel"
   expect ranking.assessments[0].suggested_kmh == ranking.at_kmh
 }
 
@@ -90,14 +89,15 @@ test "speed counts most, then the last trailer's load transfer, then swing, and 
 test "orders that tie in everything go by their trailers' places in the file" {
   given = samples.triple().fleet()
   same = Fleet { ..given, trailers: List.filled(3, given.trailers[1]) }
-  expect compare(same, plan([60])).assessments.map(assessment => assessment.order)
+  expect compare(same, plan([60])).assessments
+      .map(assessment => samples.trailers_of(assessment.order))
     == [[0, 1, 2], [0, 2, 1], [1, 0, 2], [1, 2, 0], [2, 0, 1], [2, 1, 0]]
 }
 
 // The last trailer's peak load transfer, straight from the frames, or none if the order isn't good
 // for this speed: if a run at or below it fails, or goes over a margin.
 fn plain_last_transfer(given: Fleet, order: [Int], tried: Plan, speed_kmh: Speed) -> F64? {
-  train = rig.assemble(given, order)
+  train = samples.train(given, order)
   var last = 0.0
   for slower_kmh in tried.speeds_kmh.filter(other => other <= speed_kmh) {
     for move in tried.moves {
@@ -147,7 +147,7 @@ test "no order is good for a higher speed than the best, or safer at the same on
       transfer = plain_last_transfer(given, order, tried, speed_kmh)
       if best.suggested_kmh != speed_kmh {
         expect transfer is none or speed_kmh < (best.suggested_kmh else 0)
-      } else if order[0] == best.order[0] {
+      } else if order[0] == best.order[0].trailer {
         expect transfer is some(own)
           and best.worst_at(speed_kmh) is some(worst)
           and own.is_near(worst.last_transfer, 1e-9)

@@ -1,8 +1,8 @@
 // A coupled train: a chain of rigid bodies, and the load on each axle while it stands still.
 part rig_layout
 
-import ./fleet { AxlePosition, Dolly, Fleet, Hitch, Trailer, Truck, Weight, Wheels }
-import ./orders
+import ./fleet { AxlePosition, Dolly, Fleet, Trailer, Truck, Weight, Wheels }
+import ./orders { Link }
 
 pub const gravity = 9.80665
 
@@ -41,35 +41,24 @@ pub fn Rig.length_m(self) -> F64 {
   @bodies[..@bodies.size - 1].sum(body => body.hitch_m) + @last().length_m
 }
 
-pub fn assemble(fleet: Fleet, order: [Int]) -> Rig {
+pub fn assemble(fleet: Fleet, order: [Link]) -> Rig {
   require not order.is_empty()
   proved require orders.is_permitted(fleet, order)
   claim is_train_of(result, fleet, order)
 
   var bodies: List<Body> = [truck_body(fleet.truck)]
-  var hitch: Hitch? = fleet.truck.hitch, lean_group = 0
-  for place, index in order {
-    invariant lean_group == dolly_count(fleet, order, place)
-      and bodies.size == 1 + place + lean_group
-    invariant if place == 0 {
-      identical(hitch, some(fleet.truck.hitch))
-    } else {
-      identical(hitch, fleet.trailers[order[place - 1]].hitch)
-    }
-
+  var lean_group = 0
+  for place, link in order {
+    invariant lean_group == dolly_count(order, place) and bodies.size == 1 + place + lean_group
     invariant every done in 0..place { is_in_place(bodies, fleet, order, done) }
 
-    trailer = fleet.trailers[index]
-    tow = hitch else panic("a permitted order has a hitch ahead of each trailer")
-    coupling =
-      orders.coupling(tow, trailer, fleet.dollies) else panic("a permitted order's couplings fit")
-    if coupling is :through(dolly) {
+    trailer = fleet.trailers[link.trailer]
+    if link.dolly is some(index) {
       lean_group += 1
-      bodies.push(dolly_body(dolly, trailer.name, lean_group))
+      bodies.push(dolly_body(fleet.dollies[index], trailer.name, lean_group))
     }
 
     bodies.push(trailer_body(trailer, lean_group))
-    hitch = trailer.hitch
   }
 
   steer_load_n = load_axles(edit bodies)
@@ -79,7 +68,7 @@ pub fn assemble(fleet: Fleet, order: [Int]) -> Rig {
     load_n: steer_load_n,
   })
 
-  Rig { bodies, tail_width_m: fleet.trailers[order[order.size - 1]].width_m }
+  Rig { bodies, tail_width_m: fleet.trailers[order[order.size - 1].trailer].width_m }
 }
 
 spec fn differs_only_in_loads(body: Body, other: Body) -> Bool {

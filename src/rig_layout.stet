@@ -31,48 +31,36 @@ spec fn is_trailer(body: Body, trailer: Trailer) -> Bool {
     and has_axles(body.axles, trailer.axles_m, trailer.wheels)
 }
 
-spec fn trailer_at(fleet: Fleet, order: [Int], place: Int) -> Trailer? {
-  fleet.trailers.get(try order.get(place))
+spec fn trailer_at(fleet: Fleet, order: [Link], place: Int) -> Trailer? {
+  fleet.trailers.get(try order.get(place)?.trailer)
 }
 
-// The hitch that tows the trailer at this place, if it's a drawbar.
-spec fn drawbar_ahead(fleet: Fleet, order: [Int], place: Int) -> Hitch? {
-  hitch = if place == 0 {
-    fleet.truck.hitch
-  } else {
-    try trailer_at(fleet, order, place - 1)?.hitch
-  }
-
-  if hitch.kind == :drawbar { hitch } else { none }
-}
-
-// How many dollies the first `count` trailers need.
-spec fn dolly_count(fleet: Fleet, order: [Int], count: Int) -> Int {
+// How many dollies the order has under its first `count` trailers.
+spec fn dolly_count(order: [Link], count: Int) -> Int {
   claim result >= 0
 
   if count <= 0 { return 0 }
-  dolly_count(fleet, order, count - 1)
-    + if drawbar_ahead(fleet, order, count - 1) is none { 0 } else { 1 }
+  dolly_count(order, count - 1) + if order.get(count - 1)?.dolly is none { 0 } else { 1 }
 }
 
-// Whether the trailer is in its place, and behind a drawbar, has its dolly just ahead of it.
-spec fn is_in_place(bodies: [Body], fleet: Fleet, order: [Int], place: Int) -> Bool {
-  dollies = dolly_count(fleet, order, place + 1)
+// Whether the trailer is in its place, with the dolly that the order gives it just ahead.
+spec fn is_in_place(bodies: [Body], fleet: Fleet, order: [Link], place: Int) -> Bool {
+  dollies = dolly_count(order, place + 1)
   at = 1 + place + dollies
   1 <= at < bodies.size
     and trailer_at(fleet, order, place) is some(trailer)
     and is_trailer(bodies[at], trailer)
     and bodies[at].lean_group == dollies
-    and if drawbar_ahead(fleet, order, place) is some(hitch) {
-      orders.first_dolly(hitch, trailer, fleet.dollies) is some(dolly)
+    and if order[place].dolly is some(index) {
+      fleet.dollies.get(index) is some(dolly)
         and is_dolly(bodies[at - 1], dolly)
         and bodies[at - 1].lean_group == dollies
     }
 }
 
 // Whether the rig is the truck, then the order's trailers and their dollies, and nothing else.
-pub spec fn is_train_of(rig: Rig, fleet: Fleet, order: [Int]) -> Bool {
-  rig.bodies.size == 1 + order.size + dolly_count(fleet, order, order.size)
+pub spec fn is_train_of(rig: Rig, fleet: Fleet, order: [Link]) -> Bool {
+  rig.bodies.size == 1 + order.size + dolly_count(order, order.size)
     and is_truck(rig.bodies[0], fleet.truck)
     and (every place in 0..order.size { is_in_place(rig.bodies, fleet, order, place) })
     and trailer_at(fleet, order, order.size - 1) is some(last)

@@ -3,7 +3,7 @@ import ./moves
 import ./samples
 
 fn semi() -> Rig {
-  rig.assemble(
+  samples.train(
     fleet.Fleet { ..samples.triple().fleet(), trailers: [samples.triple().trailers[0]] },
     [0],
   )

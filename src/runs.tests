@@ -4,10 +4,10 @@ import ./samples
 
 const lane_change = moves.standard[0]
 
-fn triple() -> Rig { rig.assemble(samples.triple().fleet(), [1, 2, 0]) }
+fn triple() -> Rig { samples.train(samples.triple().fleet(), [1, 2, 0]) }
 
 fn semi(trailer: Trailer) -> Rig {
-  rig.assemble(Fleet { ..samples.triple().fleet(), trailers: [trailer] }, [0])
+  samples.train(Fleet { ..samples.triple().fleet(), trailers: [trailer] }, [0])
 }
 
 fn steer(points: List<(F64, F64)>) -> Move { Move { name: "test", kind: :steer, points } }
@@ -87,7 +87,7 @@ test "a lift is reported before any other failure, and the axle nearest the fron
 test "a hitch far behind the drive axles lifts the steer axle before the train moves" {
   var given = samples.triple().fleet()
   given.truck.hitch.at_m = 9.0
-  run = drive(rig.assemble(given, [0, 1, 2]), 0.8, lane_change, 60)
+  run = drive(samples.train(given, [0, 1, 2]), 0.8, lane_change, 60)
   expect run.failure == Failure { cause: :lift, body: 0, time_s: 0.0 }
 }
 
@@ -133,7 +133,7 @@ test "full lock folds the train" {
 test "a load too tall for its springs falls over after the slightest touch" {
   var trailer = samples.triple().trailers[0]
   trailer.wheels.roll_stiffness_knm_per_deg = 1.0
-  train = rig.assemble(
+  train = samples.train(
     Fleet {
       ..samples.triple().fleet(),
       dollies: [fleet.Dolly { ..samples.triple().dollies[0], wheels: trailer.wheels }],
@@ -202,7 +202,7 @@ test "a train that's still swaying when its time is up passes only if it's under
 // Above 96 km/h this truck doesn't straighten out by itself.
 test "a motion that's still growing when the time is up fails, however small it is" {
   (speed_kmh, cause) = each((96, none), (97, some(Cause.sway)))
-  run = drive(rig.assemble(samples.steel_semi(26_000.0, 3.9), [0]), 0.8, nudge, speed_kmh)
+  run = drive(samples.train(samples.steel_semi(26_000.0, 3.9), [0]), 0.8, nudge, speed_kmh)
   peak = run.frames.map(frame => frame.unrest).max() else panic("no frames")
   expect run.last().time_s > 120.0 and run.last().unrest < peak / 1000.0
   expect run.failure?.cause == cause
@@ -282,7 +282,7 @@ test "a run that has passed would come no closer to tipping if it went on" (
   is_held: Bool,
 ) {
   set_time_limit(120s)
-  train = rig.assemble(samples.steel_semi(F64(tonnes) * 1000.0, F64(cornering) / 10.0), [0])
+  train = samples.train(samples.steel_semi(F64(tonnes) * 1000.0, F64(cornering) / 10.0), [0])
   rise_s = F64(rise) / 50.0
   degrees = F64(angle) / 10.0
   move = steer([(0.0, 0.0), (rise_s, degrees), (2.0 * rise_s, if is_held { degrees } else { 0.0 })])

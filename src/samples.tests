@@ -1,5 +1,7 @@
 // Vehicles that several modules' tests share.
 import ./fleet
+import ./orders { Order }
+import ./rig { Rig }
 import ./study { Study }
 
 pub const triple_json: Str = embed "../examples/triple.json"
@@ -16,4 +18,16 @@ pub fn steel_semi(load_kg: fleet.Mass, drive_cornering: fleet.Cornering) -> flee
   semi.trailers[0].load.mass_kg = load_kg
   semi.truck.wheels.cornering_per_rad = drive_cornering
   semi
+}
+
+// The trailers at these places in the file, on the dollies that a file without dolly names gets.
+pub fn order(given: fleet.Fleet, trailers: [Int]) -> Order {
+  orders.permitted(given).first_where(found => trailers_of(found) == trailers)
+    else panic("those trailers don't couple")
+}
+
+pub fn trailers_of(links: [orders.Link]) -> List<Int> { links.map(link => link.trailer) }
+
+pub fn train(given: fleet.Fleet, trailers: [Int]) -> Rig {
+  rig.assemble(given, order(given, trailers))
 }

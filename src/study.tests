@@ -1,4 +1,3 @@
-import ./rig
 import ./run_report
 import ./runs
 import ./samples { triple_json }
@@ -137,7 +136,7 @@ test "a trailer can't be named truck" {
 
 // Each body's name as a summary shows it, and then as the CSV's headings do.
 fn shown_names(given: Study) -> List<List<Text>> {
-  train = rig.assemble(given.fleet(), [0, 1, 2])
+  train = samples.train(given.fleet(), [0, 1, 2])
   trace = run_report.csv(runs.drive(train, 0.8, moves.standard[2], 60), train, 60)
   headings = trace.lines()[0].split(',').list()
   [

@@ -69,7 +69,12 @@ test "each measure at a speed comes from its own worst move" {
     passed(70, 0.9),
     failed(70),
   ]
-  assessment = Assessment { order: [0], trials, suggested_kmh: 50 }
+  assessment = Assessment {
+    order: [orders.Link { trailer: 0, dolly: none }],
+    trials,
+    suggested_kmh: 50,
+  }
+
   expect assessment.worst_at(50) == Measures {
     growth: 2.0,
     swing_m: 1.0,
@@ -93,11 +98,11 @@ test "an order is tried at every speed with every move, and fails where its runs
     margins: margins(60),
   }
 
-  assessment = assess(given, [1, 2, 0], plan)
+  assessment = assess(given, samples.order(given, [1, 2, 0]), plan)
   expect assessment.trials.size == 9 and assessment.suggested_kmh == 60
   for speed_kmh in plan.speeds_kmh {
     for move in plan.moves {
-      run = runs.drive(rig.assemble(given, [1, 2, 0]), 0.8, move, speed_kmh)
+      run = runs.drive(samples.train(given, [1, 2, 0]), 0.8, move, speed_kmh)
       expect assessment.trials.any(
         trial => trial.speed_kmh == speed_kmh
           and trial.move == move.name
@@ -117,7 +122,7 @@ test "the plan's own grip and lane are the ones that are tried" {
     margins: margins(100),
   }
 
-  assessment = assess(given, [1, 2, 0], plan)
+  assessment = assess(given, samples.order(given, [1, 2, 0]), plan)
   expect assessment.first_failure() is some((trial, failure))
     and trial.speed_kmh == 100
     and failure.cause == :slide
