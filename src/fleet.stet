@@ -13,11 +13,12 @@ pub type Width = F64 where 1.0 <= it <= 5.0, "must be 1 to 5 m"
 pub type RollStiffness = F64 where 1.0 <= it <= 200.0, "must be 1 to 200 kN m per degree"
 pub type Cornering = F64 where 1.0 <= it <= 20.0, "must be 1 to 20 per radian"
 pub type TireCount = Int where 1 <= it <= 4
+pub type DollyCount = Int where 0 <= it <= 99
 
 // The positions of axles that share their load equally.
 pub type AxleGroup = List<AxlePosition> where not it.is_empty(), "must have an axle"
 
-// Names are typed on the command line, between commas.
+// Names are typed on the command line, between commas and plus signs.
 pub type Name = Text where is_name(it), "must be letters, digits, - or _"
 
 const name_bytes = ascii_set_where(c => c is 'a'..='z' | 'A'..='Z' | '0'..='9' | '-' | '_')
@@ -71,13 +72,22 @@ pub data Truck is Json {
 }
 
 // A converter dolly, which turns a drawbar hitch into a fifth wheel.
-pub data Dolly is Json {
+pub data Dolly {
+  name: Name?,
+  count: DollyCount?,
   eye: Name,
   axles_m: AxleGroup,
   tare: Tare,
   hitch: Hitch,
   wheels: Wheels = dual_wheels,
-} where hitch.kind == :fifth_wheel, "a dolly's hitch must be a fifth_wheel"
+}
+  where hitch.kind == :fifth_wheel, "a dolly's hitch must be a fifth_wheel",
+    name is not none or count is none, "a dolly needs a name to have a count"
+
+Dolly is Json { null_is_none = false }
+
+// How many of a named dolly the operator has.
+pub fn Dolly.stock(self) -> DollyCount { @count else 1 }
 
 // As floats, two positions that are exactly 1 m apart can differ by more, as 16.1 and 15.1 do.
 const rounding_m = 1e-14
@@ -100,5 +110,8 @@ pub data Trailer is Json {
     if hitch is some(tow) and tow.kind == :drawbar { axles_m.any(at => at <= tow.at_m) },
     "its drawbar hitch can't be ahead of its foremost axle"
 
-// `dollies` lists kinds of dolly, and there are as many of each as an order needs.
 pub data Fleet { truck: Truck, dollies: List<Dolly>, trailers: List<Trailer> }
+
+// Named dollies are the stock of a yard. Without names, there are as many of each as an order
+// needs.
+pub fn Fleet.has_yard(self) -> Bool { @dollies.any(dolly => dolly.name is not none) }

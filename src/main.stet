@@ -23,7 +23,7 @@ data CompareOptions {
 type Rows = Int where it >= 1
 
 data RunOptions {
-  order: Text,                 // every trailer's name, front to back, with commas between
+  order: Text,                 // the trailers from the front, as compare spells them: a,dolly+b
   speed: Speed,                // in km/h
   move: Text = "lane-change",  // a standard move, or one from the file
   csv: Bool,                   // print every instant, in place of the summary

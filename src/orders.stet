@@ -16,14 +16,15 @@ spec fn dolly_joins(hitch: Hitch, dolly: Dolly, trailer: Trailer) -> Bool {
   hitch.kind == :drawbar and hitch.size == dolly.eye and is_fifth_wheel_for(dolly.hitch, trailer)
 }
 
-// If several dollies fit, the first in the file is used.
+// Any of a yard's dollies that fits may be used. Of dollies without names, only the first is.
 spec fn can_tow(fleet: Fleet, hitch: Hitch?, link: Link) -> Bool {
   tow = hitch else return false
   trailer = fleet.trailers.get(link.trailer) else return false
   index = link.dolly else return is_fifth_wheel_for(tow, trailer)
   fleet.dollies.get(index) is some(dolly)
     and dolly_joins(tow, dolly, trailer)
-    and every earlier in 0..index { not dolly_joins(tow, fleet.dollies[earlier], trailer) }
+    and (fleet.has_yard()
+      or every earlier in 0..index { not dolly_joins(tow, fleet.dollies[earlier], trailer) })
 }
 
 spec fn hitch_ahead(fleet: Fleet, order: [Link], place: Int) -> Hitch? {
@@ -32,18 +33,28 @@ spec fn hitch_ahead(fleet: Fleet, order: [Link], place: Int) -> Hitch? {
   fleet.trailers.get(ahead.trailer)?.hitch
 }
 
-// Whether these links can start a train: no trailer is used twice, and each fits the hitch ahead.
+spec fn is_in_stock(fleet: Fleet, order: [Link]) -> Bool {
+  not fleet.has_yard() or every index, dolly in fleet.dollies {
+    order.count(link => link.dolly == index) <= (dolly.count else 1)
+  }
+}
+
+// Whether these links can start a train: no trailer is used twice, each fits the hitch ahead, and
+// there are enough dollies.
 spec fn can_start(fleet: Fleet, order: [Link]) -> Bool {
   (every i in 0..order.size {
     every j in 0..i { order[j].trailer != order[i].trailer }
-  }) and every i in 0..order.size { can_tow(fleet, hitch_ahead(fleet, order, i), order[i]) }
+  })
+    and every i in 0..order.size { can_tow(fleet, hitch_ahead(fleet, order, i), order[i]) }
+    and is_in_stock(fleet, order)
 }
 
+// Whether the order can be coupled, whatever its loads.
 pub spec fn is_permitted(fleet: Fleet, order: [Link]) -> Bool {
   order.size == fleet.trailers.size and can_start(fleet, order)
 }
 
-// Returns the ways that the trailer fits behind `start`.
+// Returns the ways that the trailer fits behind `start`, whether or not their dollies are in stock.
 fn couplings(fleet: Fleet, start: [Link], trailer: Int) -> List<Link> {
   require 0 <= trailer < fleet.trailers.size
   claim every link: Link {
@@ -62,16 +73,25 @@ fn couplings(fleet: Fleet, start: [Link], trailer: Int) -> List<Link> {
     return if hitch.size == kingpin { [Link { trailer, dolly: none }] } else { [] }
   }
 
+  var links = List<Link>()
   for index, dolly in fleet.dollies {
     if dolly.eye == hitch.size and dolly.hitch.size == kingpin {
-      return [Link { trailer, dolly: index }]
+      links.push(Link { trailer, dolly: index })
+      if not fleet.has_yard() { break }
     }
   }
 
-  []
+  links
 }
 
 fn has_trailer(order: [Link], trailer: Int) -> Bool { order.any(link => link.trailer == trailer) }
+
+// Whether the link needs another of a dolly that `start` has used up.
+fn is_short(fleet: Fleet, start: [Link], link: Link) -> Bool {
+  fleet.has_yard()
+    and link.dolly is some(index)
+    and start.count(used => used.dolly == index) >= fleet.dollies[index].stock()
+}
 
 fn next_links(fleet: Fleet, start: [Link]) -> List<Link> {
   proved require can_start(fleet, start)
@@ -82,7 +102,7 @@ fn next_links(fleet: Fleet, start: [Link]) -> List<Link> {
     if not has_trailer(start, trailer) { links.append(couplings(fleet, start, trailer)) }
   }
 
-  links
+  links.filter(link => not is_short(fleet, start, link))
 }
 
 // Returns every permitted order that begins with `start`.
@@ -100,6 +120,7 @@ fn completions(fleet: Fleet, start: [Link]) -> List<Order> {
   found
 }
 
+// They're sorted by all of their trailers' places in the file, and then by their dollies'.
 pub fn permitted(fleet: Fleet) -> List<Order> {
   claim every order in result { is_permitted(fleet, order) }
   claim every order: Order {
@@ -107,6 +128,7 @@ pub fn permitted(fleet: Fleet) -> List<Order> {
   }
 
   completions(fleet, [])
+    .sorted_by(order => (order.map(link => link.trailer), order.filter_map(link => link.dolly)))
 }
 
 // No trailer is left in the yard, or needed in two places.
@@ -117,32 +139,30 @@ pub proof fn uses_each_trailer_once(fleet: Fleet, order: [Link], trailer: Int) {
   pigeonhole_in_range(order.map(link => link.trailer), index => index, 0, fleet.trailers.size)
 }
 
-pub spec fn has_names(fleet: Fleet, order: [Link], names: [Str]) -> Bool {
-  order.size == names.size and every place, link in order {
-    fleet.trailers.get(link.trailer) is some(trailer) and trailer.name == names[place]
-  }
+// Whether the word is the link's trailer, after its dolly and a plus sign if that has a name.
+spec fn spells(fleet: Fleet, link: Link, word: Str) -> Bool {
+  fleet.trailers.get(link.trailer) is some(trailer)
+    and if link.dolly is some(index) and fleet.dollies.get(index)?.name is some(dolly_name) {
+      word == "{dolly_name}+{trailer.name}"
+    } else {
+      word == trailer.name
+    }
+}
+
+pub spec fn has_names(fleet: Fleet, order: [Link], words: [Str]) -> Bool {
+  order.size == words.size and every place, link in order { spells(fleet, link, words[place]) }
 }
 
 pub data Refusal { message: Text }
 
 // Returns the order that the operator spelled out, if it's permitted.
-pub fn named(fleet: Fleet, names: [Str]) -> Order {
+pub fn named(fleet: Fleet, words: [Str]) -> Order {
   claim if succeeds {
-    is_permitted(fleet, result) and has_names(fleet, result, names)
+    is_permitted(fleet, result) and has_names(fleet, result, words)
   }
 
   var order = Order()
-  for name in names {
-    trailer = fleet.trailers.find_where(known => known.name == name)
-      else fail Refusal { message: "there's no trailer named \"{name}\"" }
-    if has_trailer(order, trailer) { fail Refusal { message: "{name} is in the order twice" } }
-
-    fitting = couplings(fleet, order, trailer)
-    link = fitting.first()
-      else fail Refusal { message: "{name} can't be coupled behind {last_name(fleet, order)}" }
-    order.push(link)
-  }
-
+  for word in words { order.push(named_link(fleet, order, word)) }
   if order.size != fleet.trailers.size {
     fail Refusal { message: "the order has to name all {fleet.trailers.size} trailers" }
   }
@@ -150,11 +170,73 @@ pub fn named(fleet: Fleet, names: [Str]) -> Order {
   order
 }
 
-fn last_name(fleet: Fleet, start: [Link]) -> Text {
-  if start.last() is some(last) { "{fleet.trailers[last.trailer].name}" } else { "the truck" }
+fn named_link(fleet: Fleet, start: [Link], word: Str) -> Link {
+  proved require can_start(fleet, start)
+  claim if succeeds {
+    can_start(fleet, start + [result]) and spells(fleet, result, word)
+  }
+
+  (dolly_name, name) = split_names(fleet, word)
+  trailer = fleet.trailers.find_where(known => known.name == name)
+    else fail Refusal { message: "there's no trailer named \"{name}\"" }
+  if has_trailer(start, trailer) { fail Refusal { message: "{name} is in the order twice" } }
+
+  fitting = couplings(fleet, start, trailer)
+  link = fitting.first_where(way => spell_link(fleet, way) == word)
+    else fail Refusal { message: misfit(fleet, start, fitting, dolly_name, name) }
+  if is_short(fleet, start, link) {
+    dolly = fleet.dollies[link.dolly else panic("only a dolly can run short")]
+    fail Refusal {
+      message: "dolly {dolly_name else panic("a yard's dollies have names")} is used more often than its count of {dolly.stock()}",
+    }
+  }
+
+  link
+}
+
+// Returns the dolly's name and the trailer's.
+fn split_names(fleet: Fleet, word: Str) -> (Str?, Str) {
+  if fleet.has_yard() and word.cut_last('+') is (dolly_name, some(name)) {
+    return (dolly_name, name)
+  }
+
+  (none, word)
+}
+
+// Says why the trailer can't follow `start` as it was spelled. It only fits in these ways.
+fn misfit(fleet: Fleet, start: [Link], fitting: [Link], dolly_name: Str?, name: Str) -> Text {
+  ahead = if start.last() is some(last) {
+    "{fleet.trailers[last.trailer].name}"
+  } else {
+    "the truck"
+  }
+
+  given = dolly_name else {
+    way = fitting.first() else return "{name} can't be coupled behind {ahead}"
+    return "{name} needs a dolly behind {ahead}, as in {spell_link(fleet, way)}"
+  }
+
+  if not fleet.dollies.any(dolly => dolly.name == given) {
+    "there's no dolly named \"{given}\""
+  } else if fitting.any(way => way.dolly is none) {
+    "{name} couples directly behind {ahead}, without dolly {given}"
+  } else {
+    "dolly {given} doesn't fit between {ahead} and {name}"
+  }
+}
+
+fn spell_link(fleet: Fleet, link: Link) -> Text {
+  claim spells(fleet, link, result)
+
+  name = fleet.trailers[link.trailer].name
+  if link.dolly is some(index) and fleet.dollies[index].name is some(dolly_name) {
+    return "{dolly_name}+{name}"
+  }
+
+  name
 }
 
 // Spells an order as `named` reads it, with commas.
 pub fn spell(fleet: Fleet, order: [Link]) -> Text {
-  order.map(link => fleet.trailers[link.trailer].name).join(",")
+  order.map(link => spell_link(fleet, link)).join(",")
 }

@@ -108,3 +108,125 @@ test "an order can be named just if it's listed, and the list is sorted, with no
     expect named(given, spell(given, order).split(',').list()) == order
   }
 }
+
+test "a yard's dollies go every way that their counts allow, sorted by trailers and then dollies" {
+  expect spelled_orders(samples.yard([("y", none), ("none", 0), ("x", 2)])).first_items(4) == [
+    "cattle,y+steel,x+hay",
+    "cattle,x+steel,y+hay",
+    "cattle,x+steel,x+hay",
+    "cattle,y+hay,x+steel",
+  ]
+}
+
+test "dollies of one name are alike, and one is too few for three trailers" {
+  expect permitted(samples.yard([("long", each(2, 99))])).size == 6
+  expect permitted(samples.yard([("long", none)])).is_empty()
+}
+
+fn refusal(given: Fleet, spelled: Str) -> Text {
+  _ = named(given, spelled.split(',').list()) catch e { return e.message }
+  "accepted"
+}
+
+test "a wrong dolly is refused by its name, and a missing one by its trailer's" {
+  var given = samples.yard([("long", none), ("spare", 0), ("eye", 2), ("plate", 2), ("hay", 1)])
+  given.dollies[2].eye = "40mm"
+  given.dollies[3].hitch.size = "50mm"
+  given.trailers[2].hitch = none
+  (spelled, message) = each(
+    ("cattle,long+steel,hay+hay", "accepted"),
+    ("cattle,tri+steel", `there's no dolly named "tri"`),
+    ("cattle,+steel", `there's no dolly named ""`),
+    ("cattle,long+long+steel", `there's no dolly named "long+long"`),
+    ("cattle,long+", `there's no trailer named ""`),
+    ("cattle,long,steel", `there's no trailer named "long"`),
+    ("cattle,long+cattle", "cattle is in the order twice"),
+    ("cattle,eye+steel", "dolly eye doesn't fit between cattle and steel"),
+    ("cattle,plate+steel", "dolly plate doesn't fit between cattle and steel"),
+    ("hay,long+steel", "dolly long doesn't fit between hay and steel"),
+    ("hay,steel", "steel can't be coupled behind hay"),
+    ("cattle,long+steel,long+hay", "dolly long is used more often than its count of 1"),
+    ("cattle,spare+steel", "dolly spare is used more often than its count of 0"),
+    ("long+cattle", "cattle couples directly behind the truck, without dolly long"),
+    ("cattle,steel", "steel needs a dolly behind cattle, as in long+steel"),
+    ("cattle,long+steel", "the order has to name all 3 trailers"),
+  )
+
+  expect refusal(given, spelled) == message
+}
+
+test "without dolly names, a plus sign is just part of a wrong name" {
+  expect refusal(samples.triple().fleet(), "cattle,long+hay,long+steel")
+    == `there's no trailer named "long+hay"`
+}
+
+type Few = Int where 0 <= it <= 3
+data Stocked { eye: Fitting, plate: Fitting, count: Few }
+
+// Three trailers with these ends, and a yard of dollies that are named a, b and c.
+fn with_yard(truck: fleet.HitchKind, ends: [Ends], stock: [Stocked; 3]) -> Fleet {
+  var given = with_ends(ends)
+  given.truck.hitch.kind = truck
+  given.dollies = samples.yard([("a", 0), ("b", 0), ("c", 0)]).dollies
+  for index, stocked in stock {
+    given.dollies[index].eye = stocked.eye.name
+    given.dollies[index].hitch.size = stocked.plate.name
+    given.dollies[index].count = stocked.count
+  }
+
+  given
+}
+
+// Every way to line up three trailers, each with one of three dollies or none, in the order of
+// ties.
+fn lineups() -> List<Order> {
+  var all = List<Order>()
+  for trailers in [[0, 1, 2], [0, 2, 1], [1, 0, 2], [1, 2, 0], [2, 0, 1], [2, 1, 0]] {
+    for number in 0..64 {
+      picks = [number / 16, number / 4 % 4, number % 4]
+      all.push(List.filled_by(3, at => Link {
+        trailer: trailers[at],
+        dolly: if picks[at] < 3 { picks[at] } else { none },
+      }))
+    }
+  }
+
+  all
+}
+
+// Couples the train as a driver would, taking each dolly out of the yard.
+fn can_be_coupled(given: Fleet, order: [Link]) -> Bool {
+  var hitch: Hitch? = given.truck.hitch, left = given.dollies.map(dolly => Int(dolly.count else 1))
+  for link in order {
+    var tow = hitch else return false
+    if link.dolly is some(index) {
+      dolly = given.dollies[index]
+      if left[index] == 0 or tow.kind != :drawbar or tow.size != dolly.eye { return false }
+      left[index] -= 1
+      tow = dolly.hitch
+    }
+
+    trailer = given.trailers[link.trailer]
+    if tow.kind != :fifth_wheel or tow.size != trailer.kingpin { return false }
+    hitch = trailer.hitch
+  }
+
+  true
+}
+
+test "a yard's orders are just those that a driver could couple, and just those can be named" (
+  truck: fleet.HitchKind,
+  ends: [Ends; 3],
+  stock: [Stocked; 3],
+) {
+  given = with_yard(truck, ends, stock)
+  expected = lineups().filter(order => can_be_coupled(given, order))
+  expect permitted(given) == expected
+
+  var accepted = List<Order>()
+  for order in lineups() {
+    accepted.push(named(given, spell(given, order).split(',').list()) catch _ { continue })
+  }
+
+  expect accepted == expected
+}

@@ -62,3 +62,17 @@ test "the road balances the whole train's weight, and its moment" {
     expect force.abs() < 1e-6 and moment.abs() < 1e-6
   }
 }
+
+test "each trailer rides on the dolly that its order names" {
+  var given = samples.yard([("long", 1), ("spare", 1), ("single", 1)])
+  given.dollies[2].axles_m = [2.8]
+  train = assemble(given, orders.named(given, ["cattle", "single+hay", "long+steel"]))
+  expect train.bodies.map(body => (body.name[..], body.axles.size)) == [
+    ("truck", 3),
+    ("cattle", 3),
+    ("hay's dolly", 1),
+    ("hay", 3),
+    ("steel's dolly", 2),
+    ("steel", 3),
+  ]
+}

@@ -20,6 +20,15 @@ pub fn steel_semi(load_kg: fleet.Mass, drive_cornering: fleet.Cornering) -> flee
   semi
 }
 
+// The example, with a yard of dollies that are like its own but for these names and counts.
+pub fn yard(stock: [(fleet.Name, fleet.DollyCount?)]) -> fleet.Fleet {
+  given = triple().fleet()
+  fleet.Fleet {
+    ..given,
+    dollies: stock.map(((name, count)) => fleet.Dolly { ..given.dollies[0], name, count }),
+  }
+}
+
 // The trailers at these places in the file, on the dollies that a file without dolly names gets.
 pub fn order(given: fleet.Fleet, trailers: [Int]) -> Order {
   orders.permitted(given).first_where(found => trailers_of(found) == trailers)

@@ -36,6 +36,16 @@ pub fn parse(source: [u8]) -> Study {
     }
   }
 
+  dolly_names = study.dollies.filter_map(dolly => dolly.name)
+  if not dolly_names.is_empty()
+      and study.dollies.find_where(dolly => dolly.name is none) is some(at) {
+    fail Invalid { message: "\"dollies[{at}]\": needs a name, since another dolly has one" }
+  }
+
+  if first_repeat(dolly_names) is some(name) {
+    fail Invalid { message: "two dollies are named {name}" }
+  }
+
   if first_repeat(study.all_moves().map(move => move.name)) is some(name) {
     fail Invalid { message: "there's already a move named {name}" }
   }

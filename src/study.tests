@@ -48,6 +48,7 @@ test "each number is accepted at the ends of its range, and refused just outside
     (`"height_m": 2.7`, `"height_m": #`, 0.09, 0.1, 6.0, 6.1),
     (`"at_m": 5.1`, `"at_m": #`, -0.1, 0.0, 30.0, 30.1),
     ("[3.9, 5.2]", "[#]", 0.9, 1.0, 30.0, 30.1),
+    (`"eye"`, `"name": "long", "count": #, "eye"`, -1.0, 0.0, 99.0, 100.0),
     (hay, `"name": "hay", "width_m": #`, 0.9, 1.0, 5.0, 5.1),
     (hay, wheels.replace(`_m": 2`, `_m": #`), 0.9, 1.0, 5.0, 5.1),
     (hay, wheels.replace(`side": 2`, `side": #`), 0.0, 1.0, 4.0, 5.0),
@@ -128,6 +129,30 @@ test "a study needs a trailer, a name for each, and a fifth wheel on each dolly"
     `"fifth_wheel", "size": "90mm", "at_m": 4.5`,
     `"drawbar", "size": "90mm", "at_m": 4.5`,
   ) == `"dollies[0]": a dolly's hitch must be a fifth_wheel`
+}
+
+// Returns why the example is refused with a copy of its dolly for each of these sets of fields.
+fn yard_refusal(fields: [Str]) -> Text {
+  (_, some(rest)) = triple_json.cut_text("\"dollies\": [\n    \{") else panic("no dollies")
+  (dolly, _) = rest.cut_text("\n  ],")
+  refusal(dolly, fields.map(extra => extra + dolly).join(", \{"))
+}
+
+test "every dolly has a name of its own, or none has a name or a count" {
+  expect yard_refusal([`"name": "hay",`, `"name": "truck", "count": 0,`]) == "accepted"
+  expect yard_refusal(["", ""]) == "accepted"
+  expect yard_refusal([`"name": "a",`, `"name": "a",`]) == "two dollies are named a"
+  expect yard_refusal([`"name": "a",`, ""])
+    == `"dollies[1]": needs a name, since another dolly has one`
+  expect yard_refusal(["", `"name": "a",`])
+    == `"dollies[0]": needs a name, since another dolly has one`
+  expect yard_refusal([`"name": "a+b",`]) == `"dollies[0].name": must be letters, digits, - or _`
+  expect yard_refusal([`"count": 1,`]) == `"dollies[0]": a dolly needs a name to have a count`
+}
+
+test "a count has to be a whole number" {
+  value = each("1.5", `"1"`, "null", "true")
+  expect yard_refusal([`"name": "a", "count": ` + value + ","]).starts_with(`"dollies[0].count": `)
 }
 
 test "a trailer can't be named truck" {
