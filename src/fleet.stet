@@ -75,6 +75,7 @@ pub data Truck is Json {
 pub data Dolly {
   name: Name?,
   count: DollyCount?,
+  max_load_kg: Mass?,  // the most that its fifth wheel may carry
   eye: Name,
   axles_m: AxleGroup,
   tare: Tare,
@@ -82,7 +83,8 @@ pub data Dolly {
   wheels: Wheels = dual_wheels,
 }
   where hitch.kind == :fifth_wheel, "a dolly's hitch must be a fifth_wheel",
-    name is not none or count is none, "a dolly needs a name to have a count"
+    name is not none or count is none, "a dolly needs a name to have a count",
+    name is not none or max_load_kg is none, "a dolly needs a name to have a max_load_kg"
 
 Dolly is Json { null_is_none = false }
 

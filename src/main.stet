@@ -9,6 +9,7 @@ import ./rig
 import ./run_report
 import ./runs { Speed }
 import ./study { Study }
+import ./yard
 
 // Simulates a swerve rippling back through a road train.
 type Command =
@@ -61,7 +62,9 @@ fn run_one(given: Study, options: RunOptions) -> Answer {
       and speed_kmh == options.speed
       and given.has_move(move, options.move)
       and any orders.named(vehicles, _) returned checked {
-        given.has_fleet(vehicles) and rig.is_train_of(driven, vehicles, checked)
+        given.has_fleet(vehicles)
+          and rig.is_train_of(driven, vehicles, checked)
+          and yard.is_within_limits(driven, vehicles, checked)
       }
   }
 
@@ -71,6 +74,7 @@ fn run_one(given: Study, options: RunOptions) -> Answer {
 
   fleet = given.fleet()
   order = orders.named(fleet, options.order.split(',').list())
+  yard.refuse_overload(fleet, order)
   train = rig.assemble(fleet, order)
   run = runs.drive(train, given.grip, given.move_named(options.move), options.speed)
   output = if options.csv {

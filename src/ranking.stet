@@ -1,14 +1,17 @@
-// Every permitted order, assessed and ranked.
+// Every permitted order that overloads no dolly, assessed and ranked.
 import parallel
 import ./fleet { Fleet }
 import ./measures { Measures }
 import ./orders { Order }
+import ./rig
 import ./runs { Speed }
 import ./trials { Assessment, Plan }
+import ./yard
 
 // The best order is first. Orders are measured against each other at one speed, `at_kmh`: the
-// highest that's suggested for any of them, or else the slowest that was tested.
-pub data Ranking { at_kmh: Speed, assessments: List<Assessment> }
+// highest that's suggested for any of them, or else the slowest that was tested. `overloaded`
+// counts the orders that were left out.
+pub data Ranking { at_kmh: Speed, assessments: List<Assessment>, overloaded: Int }
 
 spec fn is_better(one: Assessment, other: Assessment, at_kmh: Speed) -> Bool {
   if one.suggested_kmh != other.suggested_kmh {
@@ -49,8 +52,13 @@ pub spec fn has_safest_first(assessments: [Assessment]) -> Bool {
 
 pub fn compare(fleet: Fleet, plan: Plan) -> Ranking {
   claim every assessment in result.assessments { orders.is_permitted(fleet, assessment.order) }
+  claim every assessment in result.assessments {
+    yard.is_within_limits(rig.assemble(fleet, assessment.order), fleet, assessment.order)
+  }
+
   claim every order: Order {
-    if orders.is_permitted(fleet, order) {
+    if orders.is_permitted(fleet, order)
+        and yard.is_within_limits(rig.assemble(fleet, order), fleet, order) {
       result.assessments.any(assessment => assessment.order == order)
     }
   }
@@ -66,10 +74,12 @@ pub fn compare(fleet: Fleet, plan: Plan) -> Ranking {
 
   slowest_kmh = plan.speeds_kmh.min() else panic("a plan has a speed")
   permitted = orders.permitted(fleet)
-  rank(parallel.map(permitted, order => trials.assess(fleet, order, plan)), slowest_kmh)
+  usable = permitted.filter(order => yard.overload(fleet, order) is none)
+  assessments = parallel.map(usable, order => trials.assess(fleet, order, plan))
+  rank(assessments, slowest_kmh, permitted.size - usable.size)
 }
 
-fn rank(assessments: [Assessment], slowest_kmh: Speed) -> Ranking {
+fn rank(assessments: [Assessment], slowest_kmh: Speed, overloaded: Int) -> Ranking {
   claim is_permutation(result.assessments, assessments)
   claim is_ranked(result)
   claim has_safest_first(result.assessments)
@@ -81,6 +91,7 @@ fn rank(assessments: [Assessment], slowest_kmh: Speed) -> Ranking {
     assessments: assessments.sorted_by(
       assessment => standing(assessment.suggested_kmh, assessment.worst_at(at_kmh))
     ),
+    overloaded,
   }
 }
 

@@ -157,3 +157,18 @@ test "no order is good for a higher speed than the best, or safer at the same on
     }
   }
 }
+
+// Only the hay is light enough for the small dolly, so it can't be the trailer without one.
+test "orders that overload a dolly are counted, and not ranked" {
+  var given = samples.yard([("small", 1), ("long", 1)])
+  given.dollies[0].max_load_kg = 9000.0
+  ranking = compare(given, plan([60]))
+  spelled = ranking.assessments.map(assessment => orders.spell(given, assessment.order))
+  expect ranking.overloaded == 8
+  expect spelled.sorted() == [
+    "cattle,long+steel,small+hay",
+    "cattle,small+hay,long+steel",
+    "steel,long+cattle,small+hay",
+    "steel,small+hay,long+cattle",
+  ]
+}

@@ -18,7 +18,7 @@ pub fn report(ranking: Ranking, fleet: Fleet, plan: Plan, top: Int) -> Text {
   // The first is the one that's suggested.
   proved require has_safest_first(ranking.assessments)
 
-  best = ranking.assessments.first() else return "No order couples all of the trailers.\n"
+  best = ranking.assessments.first() else return no_orders(ranking)
   shown = ranking.assessments.first_items(top)
 
   var rows: List<List<Text>> = [
@@ -32,13 +32,23 @@ pub fn report(ranking: Ranking, fleet: Fleet, plan: Plan, top: Int) -> Text {
 
     Showing {shown.size} of {count}, measured at {ranking.at_kmh} km/h.
     Each measure is the worst of: {plan.moves.map(move => move.name).join(", ")}.
-
+    {left_out(ranking.overloaded)}
     {unicode.format_table(rows, [:left, :right, :right, :right, :right, :right, :right, :right])}
     Speed is the order's own suggested km/h. Last and Worst are the load transfer of the last
     trailer and of any axle. At 100% a wheel lifts.
     Grip is the most of its grip that any axle uses. At 90% it slides.
 
     """
+}
+
+fn no_orders(ranking: Ranking) -> Text {
+  if ranking.overloaded > 0 { return "Every order overloads a dolly.\n" }
+  "No order couples all of the trailers.\n"
+}
+
+fn left_out(overloaded: Int) -> Text {
+  if overloaded == 0 { return "" }
+  "Left out {overloaded.with_noun("order that overloads", "orders that overload")} a dolly.\n"
 }
 
 fn advice(best: Assessment, fleet: Fleet, plan: Plan) -> Text {

@@ -18,6 +18,7 @@ pub data Body {
   name: Text,
   length_m: F64,
   hitch_m: F64,
+  hitch_load_n: F64 = 0.0,  // what the bodies behind press down with
   weights: List<Weight>,
   axles: List<Axle>,
   // A fifth wheel makes two bodies lean together, and a drawbar doesn't. So each dolly starts a new
@@ -72,7 +73,7 @@ pub fn assemble(fleet: Fleet, order: [Link]) -> Rig {
 }
 
 spec fn differs_only_in_loads(body: Body, other: Body) -> Bool {
-  identical(body, Body { ..other, axles: body.axles })
+  identical(body, Body { ..other, axles: body.axles, hitch_load_n: body.hitch_load_n })
     and body.axles.size == other.axles.size
     and every at, axle in body.axles {
       identical(axle, Axle { ..other.axles[at], load_n: axle.load_n })
@@ -80,7 +81,8 @@ spec fn differs_only_in_loads(body: Body, other: Body) -> Bool {
 }
 
 // Each body is a beam that rests on its front pivot and on the middle of its axle group. Working
-// from the tail, this loads each group, and returns what's left for the truck's steer axle.
+// from the tail, this loads each hitch and group, and returns what's left for the truck's steer
+// axle.
 fn load_axles(edit bodies: List<Body>) -> F64 {
   claim bodies.size == old bodies.size
   claim every at, body in bodies { differs_only_in_loads(body, (old bodies)[at]) }
@@ -88,6 +90,7 @@ fn load_axles(edit bodies: List<Body>) -> F64 {
   var on_hitch_n = 0.0
   for index in reverse 0..bodies.size {
     edit body = bodies[index]
+    body.hitch_load_n = on_hitch_n
     moment =
       gravity * body.weights.sum(weight => weight.mass_kg * weight.at_m) + on_hitch_n * body.hitch_m
     each_n = moment / body.axles.sum(axle => axle.at_m)

@@ -36,7 +36,7 @@ spec fn trailer_at(fleet: Fleet, order: [Link], place: Int) -> Trailer? {
 }
 
 // How many dollies the order has under its first `count` trailers.
-spec fn dolly_count(order: [Link], count: Int) -> Int {
+pub spec fn dolly_count(order: [Link], count: Int) -> Int {
   claim result >= 0
 
   if count <= 0 { return 0 }

@@ -49,6 +49,7 @@ test "each number is accepted at the ends of its range, and refused just outside
     (`"at_m": 5.1`, `"at_m": #`, -0.1, 0.0, 30.0, 30.1),
     ("[3.9, 5.2]", "[#]", 0.9, 1.0, 30.0, 30.1),
     (`"eye"`, `"name": "long", "count": #, "eye"`, -1.0, 0.0, 99.0, 100.0),
+    (`"eye"`, `"name": "long", "max_load_kg": #, "eye"`, -0.1, 0.0, 200_000.0, 200_000.1),
     (hay, `"name": "hay", "width_m": #`, 0.9, 1.0, 5.0, 5.1),
     (hay, wheels.replace(`_m": 2`, `_m": #`), 0.9, 1.0, 5.0, 5.1),
     (hay, wheels.replace(`side": 2`, `side": #`), 0.0, 1.0, 4.0, 5.0),
@@ -138,7 +139,7 @@ fn yard_refusal(fields: [Str]) -> Text {
   refusal(dolly, fields.map(extra => extra + dolly).join(", \{"))
 }
 
-test "every dolly has a name of its own, or none has a name or a count" {
+test "every dolly has a name of its own, or none has a name, a count or a limit" {
   expect yard_refusal([`"name": "hay",`, `"name": "truck", "count": 0,`]) == "accepted"
   expect yard_refusal(["", ""]) == "accepted"
   expect yard_refusal([`"name": "a",`, `"name": "a",`]) == "two dollies are named a"
@@ -148,6 +149,8 @@ test "every dolly has a name of its own, or none has a name or a count" {
     == `"dollies[0]": needs a name, since another dolly has one`
   expect yard_refusal([`"name": "a+b",`]) == `"dollies[0].name": must be letters, digits, - or _`
   expect yard_refusal([`"count": 1,`]) == `"dollies[0]": a dolly needs a name to have a count`
+  expect yard_refusal([`"max_load_kg": 9000,`])
+    == `"dollies[0]": a dolly needs a name to have a max_load_kg`
 }
 
 test "a count has to be a whole number" {
