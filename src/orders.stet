@@ -1,5 +1,5 @@
 // Which orders the trailers and their dollies can be coupled in.
-import ./fleet { Dolly, Fleet, Hitch, Trailer }
+import ./fleet { Dolly, Fleet, Hitch, HitchKind, Trailer }
 
 // A trailer and the dolly that carries it, as indexes into a fleet's lists. A trailer that couples
 // directly has no dolly.
@@ -129,6 +129,32 @@ pub fn permitted(fleet: Fleet) -> List<Order> {
 
   completions(fleet, [])
     .sorted_by(order => (order.map(link => link.trailer), order.filter_map(link => link.dolly)))
+}
+
+// Returns the fewest dollies that the yard would need besides its stock to couple some order, loads
+// aside. It's none if higher counts wouldn't do.
+pub fn fewest_extra(fleet: Fleet, start: [Link] = []) -> Int? {
+  if start.size == fleet.trailers.size { return 0 }
+
+  var tried = List<(Text, (HitchKind, Text)?)>(), totals = List<Int>()
+  for trailer in 0..fleet.trailers.size {
+    // Trailers with the same ends need the same dollies, so it's enough to try one of them.
+    ends = ends_of(fleet.trailers[trailer])
+    if has_trailer(start, trailer) or tried.has(ends) { continue }
+    tried.push(ends)
+
+    // Dollies that fit the same coupling fit all the same ones, so any that's left is as good.
+    fitting = couplings(fleet, start, trailer)
+    link = fitting.min_by(way => is_short(fleet, start, way)) else continue
+    behind = fewest_extra(fleet, start + [link]) else continue
+    totals.push(behind + Int(is_short(fleet, start, link)))
+  }
+
+  totals.min()
+}
+
+fn ends_of(trailer: Trailer) -> (Text, (HitchKind, Text)?) {
+  (trailer.kingpin, trailer.hitch.map(hitch => (hitch.kind, hitch.size)))
 }
 
 // No trailer is left in the yard, or needed in two places.

@@ -18,7 +18,7 @@ pub fn report(ranking: Ranking, fleet: Fleet, plan: Plan, top: Int) -> Text {
   // The first is the one that's suggested.
   proved require has_safest_first(ranking.assessments)
 
-  best = ranking.assessments.first() else return no_orders(ranking)
+  best = ranking.assessments.first() else return no_orders(ranking, fleet)
   shown = ranking.assessments.first_items(top)
 
   var rows: List<List<Text>> = [
@@ -41,9 +41,15 @@ pub fn report(ranking: Ranking, fleet: Fleet, plan: Plan, top: Int) -> Text {
     """
 }
 
-fn no_orders(ranking: Ranking) -> Text {
+fn no_orders(ranking: Ranking, fleet: Fleet) -> Text {
   if ranking.overloaded > 0 { return "Every order overloads a dolly.\n" }
-  "No order couples all of the trailers.\n"
+
+  var text = "No order couples all of the trailers.\n"
+  if fleet.has_yard() and orders.fewest_extra(fleet) is some(extra) {
+    text.add("The yard is {extra.with_noun("dolly", "dollies")} short.\n")
+  }
+
+  text
 }
 
 fn left_out(overloaded: Int) -> Text {
