@@ -1,5 +1,7 @@
 // These tests run the real main on a simulated machine.
+import json
 import server/scenarios { CommandResult, run_command }
+import ./fleet
 import ./samples { triple_json }
 
 fn with_study(source: Str, scene: fn()) {
@@ -357,5 +359,191 @@ test "both commands refuse a margin for grip that's over 90" with scenarios {
     expect run_command(
       each("compare study.json", "run study.json --order hay,cattle,steel --speed 80")
     ) == refused(`"max_grip_percent": must be 1 to 90`)
+  })
+}
+
+// Returns a dolly's JSON. `stock` has its name, and any count or limit.
+fn dolly(stock: Str, axles_m: Str, mass_kg: Int, at_m: F64, hitch_m: F64) -> Text {
+  """
+    \{{stock}, "eye": "50mm", "axles_m": {axles_m},
+    "tare": \{"mass_kg": {mass_kg}, "at_m": {at_m}, "height_m": 0.8},
+    "hitch": \{"kind": "fifth_wheel", "size": "90mm", "at_m": {hitch_m}}}
+    """
+}
+
+fn long(more: Str = "") -> Text { dolly(`"name": "long"` + more, "[3.9, 5.2]", 2600, 4.2, 4.5) }
+
+fn single(more: Str = "") -> Text { dolly(`"name": "single"` + more, "[2.8]", 1500, 2.5, 2.75) }
+
+fn tri(more: Str = "") -> Text {
+  dolly(`"name": "tri"` + more, "[3.5, 4.8, 6.1]", 3400, 4.4, 4.75)
+}
+
+fn with_dollies(source: Str, dollies: [Text]) -> Text {
+  (before, _) = source.cut_text(`"dollies"`)
+  (_, some(after)) = source.cut_text(`"trailers"`) else panic("no trailers")
+  before + `"dollies": [` + dollies.join(", ") + `], "trailers"` + after
+}
+
+fn at_speeds(speeds: Str) -> Text { with_settings(`"grip": 0.8, "speeds_kmh": ` + speeds) }
+
+test "with one tandem and one single, the best train is good for 75 km/h" with scenarios {
+  expected = """
+    Suggested: cattle,single+hay,long+steel at up to 75 km/h, with load transfer within 60% and grip used within 60%.
+    At that speed its tail can swing 0.11 m out of its lane.
+
+    Showing 4 of 12 orders, measured at 75 km/h.
+    Each measure is the worst of: swerve.
+
+    Order                         Speed  Growth   Swing  Off lane  Last  Worst  Grip  First failure
+    cattle,single+hay,long+steel     75   1.99x  0.61 m    0.11 m   40%    57%   35%  none
+    cattle,long+hay,single+steel     75   1.99x  0.61 m    0.11 m   51%    51%   35%  90 km/h, swerve: steel lifts a wheel
+    hay,long+cattle,single+steel     75   2.00x  0.62 m    0.12 m   51%    51%   36%  90 km/h, swerve: steel lifts a wheel
+    cattle,single+steel,long+hay     75   2.00x  0.61 m    0.11 m   58%    58%   36%  90 km/h, swerve: hay lifts a wheel
+
+    {footnote}
+    """
+  with_study(with_dollies(at_speeds("[70, 75, 80, 90]"), [long(), single()]), () => {
+    expect run_command("compare study.json --move swerve --top 4")
+      == CommandResult { stdout: expected }
+  })
+}
+
+test "compare counts the orders that it left out for overloading a dolly" with scenarios {
+  expected = """
+    Suggested: cattle,long+hay,tri+steel at up to 80 km/h, with load transfer within 60% and grip used within 60%.
+    At that speed its tail can swing 0.37 m out of its lane.
+
+    Showing 3 of 26 orders, measured at 80 km/h.
+    Each measure is the worst of: lane-change.
+    Left out 16 orders that overload a dolly.
+
+    Order                      Speed  Growth   Swing  Off lane  Last  Worst  Grip  First failure
+    cattle,long+hay,tri+steel     80   2.22x  0.87 m    0.37 m   42%    52%   44%  none
+    hay,long+cattle,tri+steel     80   2.23x  0.87 m    0.37 m   42%    59%   44%  none
+    cattle,tri+hay,long+steel     80   2.22x  0.86 m    0.36 m   51%    56%   44%  none
+
+    {footnote}
+    """
+  short = dolly(`"name": "short", "count": 0`, "[2.2, 3.5]", 2400, 2.6, 2.8)
+  dollies = [single(`, "max_load_kg": 9000`), long(`, "count": 2`), tri(), short]
+  with_study(with_dollies(at_speeds("[75, 80, 85]"), dollies), () => {
+    expect run_command("compare study.json --move lane-change --top 3")
+      == CommandResult { stdout: expected }
+  })
+}
+
+// Gives the study just these of the example's trailers, by their places there and their new names.
+fn with_trailers(source: Str, names: [(Int, Str)]) -> Text {
+  given = samples.triple().trailers
+  trailers = names.map(((index, name)) => fleet.Trailer { ..given[index], name })
+  (before, _) = source.cut_text(`"trailers"`)
+  before + `"trailers": ` + json.encode(trailers) + "}"
+}
+
+test "orders that tie go by their trailers, and then by their dollies from the front"
+    with scenarios {
+  expected = """
+    Suggested: y+b,x+a at up to 80 km/h, with load transfer within 60% and grip used within 60%.
+    At that speed its tail can swing 0.22 m out of its lane.
+
+    Showing 4 of 4 orders, measured at 80 km/h.
+    Each measure is the worst of: lane-change.
+
+    Order    Speed  Growth   Swing  Off lane  Last  Worst  Grip  First failure
+    y+b,x+a     80   2.11x  0.72 m    0.22 m   49%    49%   42%  none
+    x+b,y+a     80   2.11x  0.72 m    0.22 m   49%    49%   42%  none
+    y+a,x+b     80   2.11x  0.72 m    0.22 m   49%    49%   42%  none
+    x+a,y+b     80   2.11x  0.72 m    0.22 m   49%    49%   42%  none
+
+    {footnote}
+    """
+  rigid = at_speeds("[70, 80]")
+    .replace(`10500, "at_m": 2.4, "height_m": 1.1`, `22000, "at_m": 3.8, "height_m": 1.5`)
+    .replace(`"fifth_wheel", "size": "90mm", "at_m": 5.1`, `"drawbar", "size": "50mm", "at_m": 7.2`)
+  dollies = [long().replace("long", "y"), long().replace("long", "x")]
+  with_study(with_trailers(with_dollies(rigid, dollies), [(1, "b"), (1, "a")]), () => {
+    expect run_command("compare study.json --move lane-change")
+      == CommandResult { stdout: expected }
+  })
+}
+
+test "one order that's left out is counted even if there's no suggestion" with scenarios {
+  source = with_dollies(at_speeds("[150]"), [single(`, "max_load_kg": 9000`)])
+  with_study(with_trailers(source, [(1, "steel"), (2, "hay")]), () => {
+    result = run_command("compare study.json --move swerve")
+    expect result.exit_code == 1 and result.stdout.starts_with("No suggestion: ")
+    expect result.stdout.contains(
+      "Showing 1 of 1 order, measured at 150 km/h.\nEach measure is the worst of: swerve.\n"
+        + "Left out 1 order that overloads a dolly.\n\nOrder "
+    )
+  })
+}
+
+const quad_run = "run study.json --order steel,tri+lead,tanker,long+hay --speed 72"
+
+test "run takes a dolly that's exactly at its limit, and names it after its trailer"
+    with scenarios {
+  expected = """
+    steel,tri+lead,tanker,long+hay: lane-change at 72 km/h
+
+    Peaks         Sideways  Lean  Load transfer
+    truck           0.10 g  0.5°            15%  |##                  |
+    steel           0.10 g  0.5°            19%  |###                 |
+    lead's dolly    0.14 g  0.6°            31%  |######              |
+    lead            0.12 g  0.6°            20%  |###                 |
+    tanker          0.13 g  0.6°            24%  |####                |
+    hay's dolly     0.17 g  0.9°            39%  |#######             |
+    hay             0.16 g  0.9°            43%  |########            |
+
+    Passed. The last trailer feels 1.62 times the cab's swerve.
+    Its tail swings 0.46 m from the cab's path, within its lane.
+
+    """
+  with_study(with_dollies(quad_json, [long(), tri(`, "max_load_kg": 11100`)]), () => {
+    expect run_command(quad_run) == CommandResult { stdout: expected }
+    expect run_command("{quad_run} --csv").stdout.contains(",lead.dolly.heading_deg,")
+  })
+}
+
+test "run refuses a dolly that's overloaded by what the vehicles behind pass forward"
+    with scenarios {
+  limit = each(11_050, 11_099)
+  with_study(with_dollies(quad_json, [long(), tri(", \"max_load_kg\": {limit}")]), () => {
+    expect run_command(each(quad_run, "{quad_run} --csv"))
+      == refused("dolly tri carries 11100 kg under lead, which is over its limit of {limit} kg")
+  })
+}
+
+test "run refuses more of a dolly than the yard has" with scenarios {
+  with_study(with_dollies(triple_json, [long(), single()]), () => {
+    expect run_command("run study.json --order cattle,long+hay,long+steel --speed 80")
+      == refused("dolly long is used more often than its count of 1")
+  })
+}
+
+test "compare says why the yard has no order" with scenarios {
+  uncoupled = "No order couples all of the trailers.\n"
+  misfit = tri(`, "count": 3`).replace("50mm", "40mm")
+  (first, second, expected) = each(
+    (long(), misfit, uncoupled + "The yard is 1 dolly short.\n"),
+    (long(`, "count": 0, "max_load_kg": 0`), misfit, uncoupled + "The yard is 2 dollies short.\n"),
+    (long().replace("90mm", "50mm"), misfit, uncoupled),
+    (
+      single(`, "count": 2, "max_load_kg": 9000`),
+      long(`, "count": 0`),
+      "Every order overloads a dolly.\n",
+    ),
+  )
+
+  with_study(with_dollies(triple_json, [first, second]), () => {
+    expect run_command("compare study.json") == CommandResult { exit_code: 1, stdout: expected }
+  })
+}
+
+test "both commands refuse two dollies of one name" with scenarios {
+  with_study(with_dollies(triple_json, [long(), long()]), () => {
+    expect run_command(each("compare study.json", quad_run))
+      == refused("two dollies are named long")
   })
 }

@@ -31,6 +31,15 @@ expect_text out 'FAILED: cattle lifts a wheel at 3.05 s.'
 expect_exit 0 "$PROGRAM" compare "$here/../examples/quad.json"
 expect_text out 'Showing 2 of 2 orders'
 
+# The order that's suggested for the yard can be given to run as it's spelled.
+yard=$here/../examples/yard.json
+expect_exit 0 "$PROGRAM" compare "$yard" --top 3
+expect_text out 'Suggested: cattle,long+hay,tri+steel at up to 80 km/h'
+expect_text out 'Left out 16 orders that overload a dolly.'
+expect_exit 0 "$PROGRAM" run "$yard" --order cattle,long+hay,tri+steel --speed 80
+expect_exit 2 "$PROGRAM" run "$yard" --order cattle,long+hay,single+steel --speed 80
+expect_text err 'dolly single carries 12779 kg under steel, which is over its limit of 9000 kg'
+
 # The longest move, at the slowest speed.
 sed 's/\[125, 0\]/[5000, 0]/' "$triple" > long.json
 expect_exit 0 "$PROGRAM" run long.json --order cattle,hay,steel --speed 10 --move kangaroo
