@@ -116,4 +116,8 @@ pub data Fleet { truck: Truck, dollies: List<Dolly>, trailers: List<Trailer> }
 
 // Named dollies are the stock of a yard. Without names, there are as many of each as an order
 // needs.
-pub fn Fleet.has_yard(self) -> Bool { @dollies.any(dolly => dolly.name is not none) }
+pub fn Fleet.has_yard(self) -> Bool {
+  claim result == not every dolly in @dollies { dolly.name is none }
+
+  @dollies.any(dolly => dolly.name is not none)
+}

@@ -61,8 +61,10 @@ fn run_one(given: Study, options: RunOptions) -> Answer {
     grip == given.grip
       and speed_kmh == options.speed
       and given.has_move(move, options.move)
-      and any orders.named(vehicles, _) returned checked {
+      and any orders.named(vehicles, words) returned checked {
         given.has_fleet(vehicles)
+          and words == options.order.parts(',')
+          and orders.has_names(vehicles, checked, words)
           and rig.is_train_of(driven, vehicles, checked)
           and yard.is_within_limits(driven, vehicles, checked)
       }

@@ -33,10 +33,11 @@ spec fn hitch_ahead(fleet: Fleet, order: [Link], place: Int) -> Hitch? {
   fleet.trailers.get(ahead.trailer)?.hitch
 }
 
+spec fn uses(order: [Link], dolly: Int) -> Int { order.count(link => link.dolly == dolly) }
+
 spec fn is_in_stock(fleet: Fleet, order: [Link]) -> Bool {
-  not fleet.has_yard() or every index, dolly in fleet.dollies {
-    order.count(link => link.dolly == index) <= (dolly.count else 1)
-  }
+  not fleet.has_yard()
+    or every index, dolly in fleet.dollies { uses(order, index) <= (dolly.count else 1) }
 }
 
 // Whether these links can start a train: no trailer is used twice, each fits the hitch ahead, and
@@ -75,6 +76,18 @@ fn couplings(fleet: Fleet, start: [Link], trailer: Int) -> List<Link> {
 
   var links = List<Link>()
   for index, dolly in fleet.dollies {
+    invariant fleet.has_yard() or every earlier in 0..index {
+      not dolly_joins(hitch, fleet.dollies[earlier], fleet.trailers[trailer])
+    }
+
+    invariant every link: Link {
+      links.has(link)
+        == (link.trailer == trailer
+          and link.dolly is some(used)
+          and used < index
+          and can_tow(fleet, hitch, link))
+    }
+
     if dolly.eye == hitch.size and dolly.hitch.size == kingpin {
       links.push(Link { trailer, dolly: index })
       if not fleet.has_yard() { break }
@@ -93,12 +106,57 @@ fn is_short(fleet: Fleet, start: [Link], link: Link) -> Bool {
     and start.count(used => used.dolly == index) >= fleet.dollies[index].stock()
 }
 
+// A link can be added to the start of a train just if it can follow that.
+proof fn one_more(fleet: Fleet, start: [Link], link: Link) {
+  require can_start(fleet, start)
+  claim can_start(fleet, start + [link]) == can_follow(fleet, start, link)
+
+  spec longer = start + [link]
+  prove every i in 0..=start.size {
+    identical(hitch_ahead(fleet, longer, i), hitch_ahead(fleet, start, i))
+  }
+
+  prove longer[start.size] == link
+  prove every i in 0..start.size { longer[i] == start[i] }
+  prove every index in 0..fleet.dollies.size {
+    uses(longer, index) == uses(start, index) + Int(link.dolly == index)
+  }
+}
+
+spec fn can_follow(fleet: Fleet, start: [Link], link: Link) -> Bool {
+  (every used in start { used.trailer != link.trailer })
+    and can_tow(fleet, hitch_ahead(fleet, start, start.size), link)
+    and if fleet.has_yard() and link.dolly is some(index) {
+      uses(start, index) < (fleet.dollies[index].count else 1)
+    }
+}
+
+proof fn prefix_can_start(fleet: Fleet, order: [Link], start: [Link]) {
+  require can_start(fleet, order), start.is_prefix_of(order)
+  claim can_start(fleet, start)
+
+  prove order == start + order[start.size..]
+  prove every i in 0..start.size {
+    identical(hitch_ahead(fleet, order, i), hitch_ahead(fleet, start, i))
+  }
+
+  prove every index in 0..fleet.dollies.size { uses(start, index) <= uses(order, index) } by {
+    count_join(start, order[start.size..], link => link.dolly == index)
+  }
+}
+
 fn next_links(fleet: Fleet, start: [Link]) -> List<Link> {
-  proved require can_start(fleet, start)
-  claim every link: Link { result.has(link) == can_start(fleet, start + [link]) }
+  claim every link: Link { result.has(link) == can_follow(fleet, start, link) }
 
   var links = List<Link>()
   for trailer in 0..fleet.trailers.size {
+    invariant every link: Link {
+      links.has(link)
+        == (link.trailer < trailer
+          and not has_trailer(start, link.trailer)
+          and can_tow(fleet, hitch_ahead(fleet, start, start.size), link))
+    }
+
     if not has_trailer(start, trailer) { links.append(couplings(fleet, start, trailer)) }
   }
 
@@ -116,7 +174,27 @@ fn completions(fleet: Fleet, start: [Link]) -> List<Order> {
   if start.size == fleet.trailers.size { return [copy start] }
 
   var found = List<Order>()
-  for link in next_links(fleet, start) { found.append(completions(fleet, start + [link])) }
+  links = next_links(fleet, start)
+  prove every order: Order {
+    if is_permitted(fleet, order) and start.is_prefix_of(order) { links.has(order[start.size]) }
+  } by {
+    prefix_can_start(fleet, order, start + [order[start.size]])
+    one_more(fleet, start, order[start.size])
+  }
+
+  for at, link in links {
+    invariant every order: Order {
+      if is_permitted(fleet, order)
+          and start.is_prefix_of(order)
+          and links[..at].has(order[start.size]) {
+        found.has(order)
+      }
+    }
+
+    proof one_more(fleet, start, link)
+    found.append(completions(fleet, start + [link]))
+  }
+
   found
 }
 

@@ -51,6 +51,7 @@ pub spec fn has_safest_first(assessments: [Assessment]) -> Bool {
 }
 
 pub fn compare(fleet: Fleet, plan: Plan) -> Ranking {
+  require not fleet.trailers.is_empty()
   claim every assessment in result.assessments { orders.is_permitted(fleet, assessment.order) }
   claim every assessment in result.assessments {
     yard.is_within_limits(rig.assemble(fleet, assessment.order), fleet, assessment.order)
@@ -74,9 +75,22 @@ pub fn compare(fleet: Fleet, plan: Plan) -> Ranking {
 
   slowest_kmh = plan.speeds_kmh.min() else panic("a plan has a speed")
   permitted = orders.permitted(fleet)
-  usable = permitted.filter(order => yard.overload(fleet, order) is none)
-  assessments = parallel.map(usable, order => trials.assess(fleet, order, plan))
-  rank(assessments, slowest_kmh, permitted.size - usable.size)
+  usable = yard.within_limits(fleet, permitted)
+  rank(assess_all(fleet, usable, plan), slowest_kmh, permitted.size - usable.size)
+}
+
+fn assess_all(fleet: Fleet, usable: [Order], plan: Plan) -> List<Assessment> {
+  proved require every order in usable { orders.is_permitted(fleet, order) }
+  claim result.size == usable.size
+  claim every assessment in result {
+    if assessment.suggested_kmh is some(speed_kmh) { plan.speeds_kmh.has(speed_kmh) }
+  }
+
+  claim every at, order in usable {
+    result[at].order == order and identical(result[at], trials.assess(fleet, order, plan))
+  }
+
+  parallel.map(usable, order => trials.assess(fleet, order, plan))
 }
 
 fn rank(assessments: [Assessment], slowest_kmh: Speed, overloaded: Int) -> Ranking {

@@ -75,6 +75,7 @@ fn advice(best: Assessment, fleet: Fleet, plan: Plan) -> Text {
 
 fn row(assessment: Assessment, at_kmh: Speed, fleet: Fleet) -> List<Text> {
   proved require orders.is_permitted(fleet, assessment.order)
+  claim result[0] == orders.spell(fleet, assessment.order)
   claim if assessment.worst_at(at_kmh) is some(worst) {
     is_not_understated(worst.last_transfer, result[5])
       and is_not_understated(worst.worst_transfer, result[6])

@@ -46,6 +46,7 @@ pub fn assemble(fleet: Fleet, order: [Link]) -> Rig {
   require not order.is_empty()
   proved require orders.is_permitted(fleet, order)
   claim is_train_of(result, fleet, order)
+  claim has_hitch_loads(result.bodies)
 
   var bodies: List<Body> = [truck_body(fleet.truck)]
   var lean_group = 0
@@ -86,16 +87,33 @@ spec fn differs_only_in_loads(body: Body, other: Body) -> Bool {
 fn load_axles(edit bodies: List<Body>) -> F64 {
   claim bodies.size == old bodies.size
   claim every at, body in bodies { differs_only_in_loads(body, (old bodies)[at]) }
+  claim has_hitch_loads(bodies)
 
   var on_hitch_n = 0.0
   for index in reverse 0..bodies.size {
+    invariant identical(
+      on_hitch_n,
+      if index == bodies.size { 0.0 } else { pivot_load_n(bodies[index]) },
+    )
+    invariant every at in index..bodies.size { has_hitch_load(bodies, at) }
+
     edit body = bodies[index]
     body.hitch_load_n = on_hitch_n
     moment =
       gravity * body.weights.sum(weight => weight.mass_kg * weight.at_m) + on_hitch_n * body.hitch_m
-    each_n = moment / body.axles.sum(axle => axle.at_m)
+    each_n = moment / body.axles.map(axle => axle.at_m).sum()
+    spec unloaded = body.axles
     for edit axle in body.axles { axle.load_n = each_n }
+    prove identical(body.axles.map(axle => axle.at_m), unloaded.map(axle => axle.at_m))
+    prove identical(body.axles.map(axle => axle.at_m).sum(), unloaded.map(axle => axle.at_m).sum())
+    prove identical(
+      moment,
+      gravity * body.weights.sum(weight => weight.mass_kg * weight.at_m)
+        + body.hitch_load_n * body.hitch_m,
+    )
+    prove identical(each_n, moment / body.axles.map(axle => axle.at_m).sum())
     on_hitch_n += gravity * body.mass_kg() - each_n * F64(body.axles.size)
+    prove identical(on_hitch_n, pivot_load_n(body))
   }
 
   on_hitch_n

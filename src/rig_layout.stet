@@ -66,3 +66,23 @@ pub spec fn is_train_of(rig: Rig, fleet: Fleet, order: [Link]) -> Bool {
     and trailer_at(fleet, order, order.size - 1) is some(last)
     and rig.tail_width_m == last.width_m
 }
+
+// What a body passes forward: all that it carries, less its axles' share by the lever rule.
+spec fn pivot_load_n(body: Body) -> F64 {
+  moment = gravity * body.weights.sum(weight => weight.mass_kg * weight.at_m)
+    + body.hitch_load_n * body.hitch_m
+  on_axles_n = moment / body.axles.map(axle => axle.at_m).sum() * F64(body.axles.size)
+  body.hitch_load_n + (gravity * body.mass_kg() - on_axles_n)
+}
+
+spec fn has_hitch_load(bodies: [Body], at: Int) -> Bool {
+  0 <= at < bodies.size
+    and identical(
+      bodies[at].hitch_load_n,
+      if bodies.get(at + 1) is some(behind) { pivot_load_n(behind) } else { 0.0 },
+    )
+}
+
+spec fn has_hitch_loads(bodies: [Body]) -> Bool {
+  every at in 0..bodies.size { has_hitch_load(bodies, at) }
+}
