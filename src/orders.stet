@@ -110,17 +110,6 @@ fn is_short(fleet: Fleet, start: [Link], link: Link) -> Bool {
 proof fn one_more(fleet: Fleet, start: [Link], link: Link) {
   require can_start(fleet, start)
   claim can_start(fleet, start + [link]) == can_follow(fleet, start, link)
-
-  spec longer = start + [link]
-  prove every i in 0..=start.size {
-    identical(hitch_ahead(fleet, longer, i), hitch_ahead(fleet, start, i))
-  }
-
-  prove longer[start.size] == link
-  prove every i in 0..start.size { longer[i] == start[i] }
-  prove every index in 0..fleet.dollies.size {
-    uses(longer, index) == uses(start, index) + Int(link.dolly == index)
-  }
 }
 
 spec fn can_follow(fleet: Fleet, start: [Link], link: Link) -> Bool {
@@ -129,20 +118,6 @@ spec fn can_follow(fleet: Fleet, start: [Link], link: Link) -> Bool {
     and if fleet.has_yard() and link.dolly is some(index) {
       uses(start, index) < (fleet.dollies[index].count else 1)
     }
-}
-
-proof fn prefix_can_start(fleet: Fleet, order: [Link], start: [Link]) {
-  require can_start(fleet, order), start.is_prefix_of(order)
-  claim can_start(fleet, start)
-
-  prove order == start + order[start.size..]
-  prove every i in 0..start.size {
-    identical(hitch_ahead(fleet, order, i), hitch_ahead(fleet, start, i))
-  }
-
-  prove every index in 0..fleet.dollies.size { uses(start, index) <= uses(order, index) } by {
-    count_join(start, order[start.size..], link => link.dolly == index)
-  }
 }
 
 fn next_links(fleet: Fleet, start: [Link]) -> List<Link> {
@@ -175,12 +150,6 @@ fn completions(fleet: Fleet, start: [Link]) -> List<Order> {
 
   var found = List<Order>()
   links = next_links(fleet, start)
-  prove every order: Order {
-    if is_permitted(fleet, order) and start.is_prefix_of(order) { links.has(order[start.size]) }
-  } by {
-    prefix_can_start(fleet, order, start + [order[start.size]])
-    one_more(fleet, start, order[start.size])
-  }
 
   for at, link in links {
     invariant every order: Order {

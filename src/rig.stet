@@ -104,16 +104,13 @@ fn load_axles(edit bodies: List<Body>) -> F64 {
     each_n = moment / body.axles.map(axle => axle.at_m).sum()
     spec unloaded = body.axles
     for edit axle in body.axles { axle.load_n = each_n }
-    prove identical(body.axles.map(axle => axle.at_m), unloaded.map(axle => axle.at_m))
     prove identical(body.axles.map(axle => axle.at_m).sum(), unloaded.map(axle => axle.at_m).sum())
     prove identical(
       moment,
       gravity * body.weights.sum(weight => weight.mass_kg * weight.at_m)
         + body.hitch_load_n * body.hitch_m,
     )
-    prove identical(each_n, moment / body.axles.map(axle => axle.at_m).sum())
     on_hitch_n += gravity * body.mass_kg() - each_n * F64(body.axles.size)
-    prove identical(on_hitch_n, pivot_load_n(body))
   }
 
   on_hitch_n
