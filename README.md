@@ -44,6 +44,42 @@ grip, a coupling bends by 30°, or swaying or drifting doesn't die away.
 The time grows with the number of orders. On four cores, three interchangeable trailers take under a
 second, four take 3 s, five take 20 s and six over 3 minutes.
 
+## Choose the dollies from your yard
+Give your dollies names, and each way to couple the trailers from that stock is an order.
+[examples/yard.json](examples/yard.json) has a `single` that may carry 9,000 kg, two of a `long`
+tandem, and a `tri`.
+
+    $ out/tailswing compare examples/yard.json --top 3
+    Suggested: cattle,long+hay,tri+steel at up to 80 km/h, with load transfer within 60% and grip used within 60%.
+    At that speed its tail can swing 0.37 m out of its lane.
+
+    Showing 3 of 26 orders, measured at 80 km/h.
+    Each measure is the worst of: lane-change, swerve, flick.
+    Left out 16 orders that overload a dolly.
+
+    Order                      Speed  Growth   Swing  Off lane  Last  Worst  Grip  First failure
+    cattle,long+hay,tri+steel     80   2.22x  0.87 m    0.37 m   42%    52%   44%  100 km/h, lane-change: steel's dolly lifts a wheel
+    hay,long+cattle,tri+steel     80   2.23x  0.87 m    0.37 m   42%    59%   44%  100 km/h, lane-change: cattle lifts a wheel
+    cattle,tri+hay,long+steel     80   2.22x  0.86 m    0.36 m   51%    56%   44%  100 km/h, lane-change: hay's dolly lifts a wheel
+
+    Speed is the order's own suggested km/h. Last and Worst are the load transfer of the last
+    trailer and of any axle. At 100% a wheel lifts.
+    Grip is the most of its grip that any axle uses. At 90% it slides.
+
+Each dolly goes with a `+` before the trailer that it carries, and spare ones stay in the yard. A
+dolly's load is the weight on its fifth wheel while the whole train stands still, to the nearest kg,
+with what the vehicles behind pass forward. Exactly at `max_load_kg` isn't an overload. If the stock
+can't couple any order but higher counts would, the answer says how many dollies the yard is short.
+
+`run` takes an order as `compare` spells it, and refuses one that you couldn't couple or that
+overloads a dolly:
+
+    $ out/tailswing run examples/yard.json --order cattle,long+hay,single+steel --speed 80
+    tailswing: dolly single carries 12779 kg under steel, which is over its limit of 9000 kg
+
+On four cores, with the standard moves and speeds, four interchangeable trailers and three different
+dollies make 144 orders and take about 9 s. With three of each dolly, they make 648 and take 40 s.
+
 ## Look at one run
 
     $ out/tailswing run examples/triple.json --order steel,hay,cattle --speed 80
@@ -68,15 +104,15 @@ mistake in the command or the file, and 3 if the output couldn't be written.
 
 ## The study file
 Start from [examples/triple.json](examples/triple.json), or [examples/quad.json](examples/quad.json),
-which has mixed couplings. Positions are meters behind a vehicle's front pivot: the truck's steer
-axle, a trailer's kingpin or a dolly's eye.
+which has mixed couplings, or [examples/yard.json](examples/yard.json). Positions are meters behind a
+vehicle's front pivot: the truck's steer axle, a trailer's kingpin or a dolly's eye.
 
 | Field | Meaning |
 |-|-|
 | `grip` | Friction between tires and road: about 0.8 when dry, and 0.4 when wet |
 | `truck` | `drive_axles_m`, `tare` and `hitch` |
 | `trailers` | Each has `name`, `kingpin`, `tail_m`, `axles_m`, `tare` and `load`. `hitch` is optional, and `width_m` is 2.5 by default |
-| `dollies` | Optional kinds of dolly, with as many of each as needed. Each has `eye`, `axles_m`, `tare` and `hitch` |
+| `dollies` | Optional kinds of dolly. Each has `eye`, `axles_m`, `tare` and `hitch`, and may have `name`, `count` and `max_load_kg` |
 | `moves` | Optional moves of your own |
 | `speeds_kmh` | The speeds to test: 40 to 110 in steps of 5 by default |
 | `max_transfer_percent` | The margin against tipping, as the most load transfer on any axle: 60 by default |
@@ -87,8 +123,15 @@ axle, a trailer's kingpin or a dolly's eye.
   road. For an empty trailer, give a load of 0 kg.
 - A `hitch` has `kind`, `size` and `at_m`. A `fifth_wheel` takes a kingpin of the same size. A
   `drawbar` takes a dolly with that `eye`, whose own fifth wheel has to fit the trailer.
+- Either every dolly has a `name` of its own, of letters, digits, `-` or `_`, or none has. A named one
+  may have a `count`, which is a whole number from 0 to 99 and 1 by default, and a `max_load_kg` for
+  its fifth wheel, from 0 to 200000, with no limit by default. Without names, the first dolly that
+  fits is used, as often as it's needed.
 - A trailer's hitch can be at most 1 m behind its tail, and its `drawbar` hitch can't be ahead of its
   foremost axle. Exactly at either limit is accepted.
+- The truck's and dollies' hitches may be anywhere from 0 to 30 m, and a trailer's fifth wheel anywhere
+  ahead of that limit at its tail. **So a mistyped one may go unnoticed:** the truck's at 0.51 m in
+  place of 5.1 still gets advice.
 - Any vehicle may have `wheels`, and the truck `steer_wheels`, with all of `track_m`, `tires_per_side`,
   `roll_stiffness_knm_per_deg` (for each axle) and `cornering_per_rad`. The defaults are 1.84, 2, 21
   and 6.5, and for the steer axle 2.05, 1, 8 and 6.
@@ -116,11 +159,17 @@ Each proof is about a command that finishes. None says that the program can't pa
 
 Proved:
 - Every order that's compared, or that `run` accepts, uses each trailer exactly once, and all of its
-  couplings fit. Every such order is compared. That it's listed only once, and that `run` accepts it,
-  are only tested.
-- The simulation is given the order that was checked: the truck, then each trailer, with the first
-  dolly that fits behind each drawbar, and nothing else. Each has the file's weights, axles, wheels and
-  hitch position. Sharing the weight among the axles is only tested.
+  couplings fit. It uses no named dolly more often than its count, and overloads none. Every such
+  order is compared, with any of the yard's dollies, or with the first that fits if they have no
+  names. That it's listed only once, and that `run` accepts it, are only tested.
+- The load that's held against a dolly's limit is what the trailer on it passes forward by the lever
+  rule, with all that's passed forward to that trailer. Rounding it to a kg, and that the rule agrees
+  with the weight that's left over from the axles behind, are only tested.
+- The simulation is given the order that was checked: the truck, then each trailer, with the order's
+  dolly just ahead of it, and nothing else. Each has the file's weights, axles, wheels and hitch
+  position. In `run`, those are the trailers and dollies that `--order` names, in those places. In
+  `compare`, each trailer and its dolly are spelled by their own names. Joining those with commas,
+  printing them, and sharing the weight among the axles are only tested.
 - Both commands give it the file's grip and the moves that were asked for. `compare` also uses the
   file's speeds, margins and lane. That `run` uses the file's lane, and that the equations of motion
   use what they're given, are only tested.
@@ -153,9 +202,11 @@ Only tested:
 - When a run has settled or swayed for too long, and which body a failure names.
 - That a run which passes would come no closer to tipping in the two minutes after its move. Nothing
   is known about what comes later.
+- How many orders were left out, and how many dollies the yard is short.
 - Reading the file and the command line, and all else that's printed.
 
 Checked at run time:
-- The ranges of the numbers in the file, and the limits on a trailer's hitch, as it's read.
+- The ranges of the numbers in the file, the limits on a trailer's hitch, and that either every dolly
+  has a name of its own or none has, as it's read.
 - That the motion and the measures are finite numbers. If one isn't, the program panics and gives no
   advice.
