@@ -17,7 +17,11 @@ None.
 9. A load transfer or grip used that breaks my margin is never shown in the table as within it.
 10. No order that I'm offered, or that `run` accepts, needs more dollies of a name than I have, or
     overloads one.
-11. The train that's simulated has just the dollies that its order names, in those places.
+11. The train that's simulated has just the dollies that its order names when it's spelled in full,
+    in those places.
+12. A dolly that I name stays where I put it.
+13. Typing the order that `run`'s first line shows gives the same answer again.
+14. Filling in dollies never changes the answer for an order that names all of its own.
 
 ## Other rules
 - Failures count order by order. A bad order that tips at 60 km/h doesn't limit the speed suggested
@@ -41,6 +45,11 @@ None.
 - A dolly's load is rounded to the nearest kg before it's compared with its limit, which needn't be
   whole. Half a kg rounds up. A fifth wheel that's pulled upward isn't overloaded.
 - If several dollies are overloaded, `run` names the one nearest the front.
+- Rule 10 outranks the preference for the first dolly in the file. `run` fills in an order in the
+  first way that keeps to every count and limit, where a trailer nearer the front chooses first.
+- If the counts can't fill in an order, `run` names the first trailer that's left without a dolly,
+  once those that I named are set aside. If every way overloads a dolly, it gives the first way's
+  overload, and spells that order.
 - The extra dollies that a yard is short of are of kinds that the file lists, even with a count of 0.
   If no such dollies would do, there's no second line.
 - A dolly may have a trailer's name, or `truck`, since an order shows which is which. Its `name`,
