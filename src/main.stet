@@ -2,6 +2,7 @@
 import cli
 import io
 import system
+import ./filling
 import ./orders
 import ./ranking
 import ./ranking_report
@@ -24,7 +25,7 @@ data CompareOptions {
 type Rows = Int where it >= 1
 
 data RunOptions {
-  order: Text,                 // the trailers from the front, as compare spells them: a,dolly+b
+  order: Text,                 // the trailers from the front: a,dolly+b, or a,b to be given a dolly
   speed: Speed,                // in km/h
   move: Text = "lane-change",  // a standard move, or one from the file
   csv: Bool,                   // print every instant, in place of the summary
@@ -61,12 +62,16 @@ fn run_one(given: Study, options: RunOptions) -> Answer {
     grip == given.grip
       and speed_kmh == options.speed
       and given.has_move(move, options.move)
-      and any orders.named(vehicles, words) returned checked {
+      and any orders.named(vehicles, words) returned typed {
         given.has_fleet(vehicles)
           and words == options.order.parts(',')
-          and orders.has_names(vehicles, checked, words)
-          and rig.is_train_of(driven, vehicles, checked)
-          and yard.is_within_limits(driven, vehicles, checked)
+          and orders.has_names(vehicles, typed, words)
+          and any filling.fill(_, _) returned checked {
+            filling.keeps(checked, typed)
+              and orders.is_permitted(vehicles, checked)
+              and rig.is_train_of(driven, vehicles, checked)
+              and yard.is_within_limits(driven, vehicles, checked)
+          }
       }
   }
 
@@ -75,14 +80,13 @@ fn run_one(given: Study, options: RunOptions) -> Answer {
   }
 
   fleet = given.fleet()
-  order = orders.named(fleet, options.order.split(',').list())
-  yard.refuse_overload(fleet, order)
+  order = filling.fill(fleet, orders.named(fleet, options.order.split(',').list()))
   train = rig.assemble(fleet, order)
   run = runs.drive(train, given.grip, given.move_named(options.move), options.speed)
   output = if options.csv {
     run_report.csv(run, train, options.speed)
   } else {
-    "{options.order}: {options.move} at {options.speed} km/h\n\n"
+    "{orders.spell(fleet, order)}: {options.move} at {options.speed} km/h\n\n"
       + run_report.summary(run, train, given.grip, options.speed, given.lane_width_m)
   }
 

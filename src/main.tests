@@ -547,3 +547,16 @@ test "both commands refuse two dollies of one name" with scenarios {
       == refused("two dollies are named long")
   })
 }
+
+test "an order that leaves out dollies is answered just as the one in its first line"
+    with scenarios {
+  options = each("--speed 80", "--speed 80 --csv", "--speed 110 --move swerve")
+  with_study(with_dollies(triple_json, [long(), tri()]), () => {
+    expected = run_command("run study.json --order cattle,long+hay,tri+steel {options}")
+    expect expected.exit_code == Int(options.contains("110"))
+    expect expected.stdout.starts_with("cattle,long+hay,tri+steel: ") != options.contains("csv")
+    for typed in ["cattle,hay,steel", "cattle,long+hay,steel", "cattle,hay,tri+steel"] {
+      expect run_command("run study.json --order {typed} {options}") == expected
+    }
+  })
+}

@@ -8,6 +8,10 @@ pub data Link { trailer: Int, dolly: Int? }
 // From the front of the train to the back.
 pub type Order = List<Link>
 
+// An order as the operator typed it, where a trailer that needs one of the yard's dollies may have
+// none yet.
+pub type Draft = List<Link>
+
 spec fn is_fifth_wheel_for(hitch: Hitch, trailer: Trailer) -> Bool {
   hitch.kind == :fifth_wheel and hitch.size == trailer.kingpin
 }
@@ -48,6 +52,25 @@ spec fn can_start(fleet: Fleet, order: [Link]) -> Bool {
   })
     and every i in 0..order.size { can_tow(fleet, hitch_ahead(fleet, order, i), order[i]) }
     and is_in_stock(fleet, order)
+}
+
+// Whether the link fits the hitch, or leaves its dolly out.
+spec fn could_tow(fleet: Fleet, hitch: Hitch?, link: Link) -> Bool {
+  can_tow(fleet, hitch, link)
+    or (fleet.has_yard() and link.dolly is none and 0 <= link.trailer < fleet.trailers.size)
+}
+
+// Whether these links could start a train, but for the dollies that they leave out.
+spec fn could_start(fleet: Fleet, draft: [Link]) -> Bool {
+  (every i in 0..draft.size {
+    every j in 0..i { draft[j].trailer != draft[i].trailer }
+  })
+    and every i in 0..draft.size { could_tow(fleet, hitch_ahead(fleet, draft, i), draft[i]) }
+    and is_in_stock(fleet, draft)
+}
+
+pub spec fn is_draft(fleet: Fleet, draft: [Link]) -> Bool {
+  draft.size == fleet.trailers.size and could_start(fleet, draft)
 }
 
 // Whether the order can be coupled, whatever its loads.
@@ -204,6 +227,14 @@ fn ends_of(trailer: Trailer) -> (Text, (HitchKind, Text)?) {
   (trailer.kingpin, trailer.hitch.map(hitch => (hitch.kind, hitch.size)))
 }
 
+// Returns the links that could take this place in the draft, in the file's order. A dolly that the
+// draft has anywhere isn't free for another place.
+pub fn options(fleet: Fleet, draft: [Link], place: Int) -> List<Link> {
+  link = draft[place]
+  if link.dolly is not none { return [link] }
+  couplings(fleet, draft[..place], link.trailer).filter(way => not is_short(fleet, draft, way))
+}
+
 // No trailer is left in the yard, or needed in two places.
 pub proof fn uses_each_trailer_once(fleet: Fleet, order: [Link], trailer: Int) {
   require is_permitted(fleet, order), 0 <= trailer < fleet.trailers.size
@@ -228,25 +259,23 @@ pub spec fn has_names(fleet: Fleet, order: [Link], words: [Str]) -> Bool {
 
 pub data Refusal { message: Text }
 
-// Returns the order that the operator spelled out, if it's permitted.
-pub fn named(fleet: Fleet, words: [Str]) -> Order {
-  claim if succeeds {
-    is_permitted(fleet, result) and has_names(fleet, result, words)
-  }
+// Returns what the operator spelled out, if all that it names fits and is in stock.
+pub fn named(fleet: Fleet, words: [Str]) -> Draft {
+  claim if succeeds { is_draft(fleet, result) and has_names(fleet, result, words) }
 
-  var order = Order()
-  for word in words { order.push(named_link(fleet, order, word)) }
-  if order.size != fleet.trailers.size {
+  var draft = Draft()
+  for word in words { draft.push(named_link(fleet, draft, word)) }
+  if draft.size != fleet.trailers.size {
     fail Refusal { message: "the order has to name all {fleet.trailers.size} trailers" }
   }
 
-  order
+  draft
 }
 
 fn named_link(fleet: Fleet, start: [Link], word: Str) -> Link {
-  proved require can_start(fleet, start)
+  proved require could_start(fleet, start)
   claim if succeeds {
-    can_start(fleet, start + [result]) and spells(fleet, result, word)
+    could_start(fleet, start + [result]) and spells(fleet, result, word)
   }
 
   (dolly_name, name) = split_names(fleet, word)
@@ -255,6 +284,10 @@ fn named_link(fleet: Fleet, start: [Link], word: Str) -> Link {
   if has_trailer(start, trailer) { fail Refusal { message: "{name} is in the order twice" } }
 
   fitting = couplings(fleet, start, trailer)
+  if fleet.has_yard() and dolly_name is none and not fitting.is_empty() {
+    return Link { trailer, dolly: none }
+  }
+
   link = fitting.first_where(way => spell_link(fleet, way) == word)
     else fail Refusal { message: misfit(fleet, start, fitting, dolly_name, name) }
   if is_short(fleet, start, link) {
@@ -284,11 +317,7 @@ fn misfit(fleet: Fleet, start: [Link], fitting: [Link], dolly_name: Str?, name: 
     "the truck"
   }
 
-  given = dolly_name else {
-    way = fitting.first() else return "{name} can't be coupled behind {ahead}"
-    return "{name} needs a dolly behind {ahead}, as in {spell_link(fleet, way)}"
-  }
-
+  given = dolly_name else return "{name} can't be coupled behind {ahead}"
   if not fleet.dollies.any(dolly => dolly.name == given) {
     "there's no dolly named \"{given}\""
   } else if fitting.any(way => way.dolly is none) {

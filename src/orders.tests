@@ -1,3 +1,4 @@
+import ./filling
 import ./samples
 
 fn spelled_orders(given: Fleet) -> List<Text> { permitted(given).map(order => spell(given, order)) }
@@ -128,7 +129,7 @@ fn refusal(given: Fleet, spelled: Str) -> Text {
   "accepted"
 }
 
-test "a wrong dolly is refused by its name, and a missing one by its trailer's" {
+test "a wrong dolly is refused by its name, and a trailer that none fits by its own" {
   var given = samples.yard([("long", none), ("spare", 0), ("eye", 2), ("plate", 2), ("hay", 1)])
   given.dollies[2].eye = "40mm"
   given.dollies[3].hitch.size = "50mm"
@@ -148,7 +149,8 @@ test "a wrong dolly is refused by its name, and a missing one by its trailer's" 
     ("cattle,long+steel,long+hay", "dolly long is used more often than its count of 1"),
     ("cattle,spare+steel", "dolly spare is used more often than its count of 0"),
     ("long+cattle", "cattle couples directly behind the truck, without dolly long"),
-    ("cattle,steel", "steel needs a dolly behind cattle, as in long+steel"),
+    ("cattle,steel", "the order has to name all 3 trailers"),
+    ("cattle,steel,hay", "accepted"),
     ("cattle,long+steel", "the order has to name all 3 trailers"),
   )
 
@@ -225,7 +227,14 @@ test "a yard's orders are just those that a driver could couple, and just those 
 
   var accepted = List<Order>()
   for order in lineups() {
-    accepted.push(named(given, spell(given, order).split(',').list()) catch _ { continue })
+    words = spell(given, order)
+    full = filling.fill(given, named(given, words.split(',').list())) catch _ { continue }
+    if full == order {
+      accepted.push(order)
+    } else {
+      // This lineup left a dolly out, so it stands for the first order that agrees with it.
+      expect full == expected.first_where(other => samples.agrees(other, order))
+    }
   }
 
   expect accepted == expected

@@ -37,6 +37,12 @@ pub fn order(given: fleet.Fleet, trailers: [Int]) -> Order {
 
 pub fn trailers_of(links: [orders.Link]) -> List<Int> { links.map(link => link.trailer) }
 
+// Whether the order has the draft's trailers, and whichever dollies it gives.
+pub fn agrees(full: [orders.Link], draft: [orders.Link]) -> Bool {
+  trailers_of(full) == trailers_of(draft)
+    and draft.all(link => link.dolly is none or full.has(link))
+}
+
 pub fn train(given: fleet.Fleet, trailers: [Int]) -> Rig {
   rig.assemble(given, order(given, trailers))
 }
