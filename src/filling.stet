@@ -1,6 +1,6 @@
 // Puts in the dollies that the operator left out of an order.
 import ./fleet { Fleet }
-import ./orders { Link, Order, Refusal }
+import ./orders { Draft, Link, Order, Refusal }
 import ./rig
 import ./yard
 
@@ -12,6 +12,8 @@ pub spec fn keeps(order: [Link], draft: [Link]) -> Bool {
   }
 }
 
+// Returns the first way to fill in the draft that keeps to the yard's counts and limits. A trailer
+// nearer the front chooses first, and prefers a dolly that's earlier in the file.
 pub fn fill(fleet: Fleet, draft: [Link]) -> Order {
   proved require orders.is_draft(fleet, draft)
   claim if succeeds {
@@ -21,7 +23,14 @@ pub fn fill(fleet: Fleet, draft: [Link]) -> Order {
   }
 
   first = first_in_stock(fleet, draft)
-  yard.refuse_overload(fleet, first)
+  yard.refuse_overload(fleet, first) catch e {
+    if first == draft { fail e }
+    return first_within_limits(fleet, draft, 0) else fail Refusal {
+      message: "{e.message}. That's in {orders.spell(fleet, first)},"
+        + " and no other way to fill in the order avoids an overload",
+    }
+  }
+
   first
 }
 
@@ -36,4 +45,20 @@ fn first_in_stock(fleet: Fleet, draft: [Link]) -> Order {
   }
 
   order
+}
+
+// The places ahead of `place` are filled in already. A dolly's load depends on the dollies behind
+// it, and a trailer behind may need this one's first choice, so a choice may have to be undone.
+fn first_within_limits(fleet: Fleet, draft: [Link], place: Int) -> Order? {
+  if place == draft.size {
+    return if yard.overload(fleet, draft) is none { copy draft } else { none }
+  }
+
+  for link in orders.options(fleet, draft, place) {
+    var next: Draft = copy draft
+    next[place] = link
+    if first_within_limits(fleet, next, place + 1) is some(order) { return order }
+  }
+
+  none
 }

@@ -39,3 +39,86 @@ test "a yard that runs out names the trailer that goes without" {
   expect filled(given, "cattle,hay,steel") == "the yard has no dolly left for steel"
   expect filled(given, "cattle,hay,long+steel") == "the yard has no dolly left for hay"
 }
+
+// Dollies that are alike but for these names and limits, and one of each.
+fn with_limits(limits: [(fleet.Name, fleet.Mass?)]) -> Fleet {
+  var given = samples.yard(limits.map(((name, _)) => (name, 1)))
+  for index, (_, limit_kg) in limits { given.dollies[index].max_load_kg = limit_kg }
+  given
+}
+
+// The hay puts nearly 9 t on its dolly, and the steel nearly 13 t.
+test "a dolly that would be overloaded is passed over" {
+  given = with_limits([("weak", 9000.0), ("a", none), ("b", none)])
+  expect filled(given, "cattle,steel,hay") == "cattle,a+steel,weak+hay"
+  expect filled(given, "cattle,hay,steel") == "cattle,weak+hay,a+steel"
+}
+
+test "a trailer gives up its first choice if one behind can't do without it" {
+  given = with_limits([("strong", none), ("weak", 9000.0)])
+  expect filled(given, "cattle,hay,steel") == "cattle,weak+hay,strong+steel"
+}
+
+// A nose-heavy dolly presses on the hay's tail, which takes weight off the hay's kingpin.
+test "a dolly is passed over if it would leave the one ahead overloaded" {
+  var given = with_limits([("weak", 8700.0), ("even", none), ("nose", none)])
+  given.dollies[2].tare.at_m = 2.0
+  expect filled(given, "cattle,weak+hay,steel") == "cattle,weak+hay,nose+steel"
+  expect filled(given, "cattle,hay,steel") == "cattle,weak+hay,nose+steel"
+}
+
+test "a named dolly isn't moved to avoid an overload" {
+  given = with_limits([("strong", none), ("weak", 9000.0)])
+  overload = "dolly weak carries 12779 kg under steel, which is over its limit of 9000 kg"
+  expect filled(given, "cattle,strong+hay,weak+steel") == overload
+  expect filled(given, each("cattle,strong+hay,steel", "cattle,hay,weak+steel"))
+    == "{overload}. That's in cattle,strong+hay,weak+steel,"
+      + " and no other way to fill in the order avoids an overload"
+}
+
+type Pick = Int where 0 <= it <= 3
+data Stocked { count: Pick, limit: Pick, nose: Pick }
+
+// The limits are close to the three trailers' loads, so the dollies behind often decide.
+fn with_stock(stock: [Stocked]) -> Fleet {
+  var given = samples.yard([("a", 0), ("b", 0), ("c", 0)])
+  given.truck.hitch = fleet.Hitch { kind: :drawbar, size: "50mm", at_m: 7.0 }
+  limits_kg: [fleet.Mass?; 4] = [none, 12_780.0, 11_700.0, 8800.0]
+  for index, stocked in stock {
+    given.dollies[index].count = stocked.count
+    given.dollies[index].max_load_kg = limits_kg[stocked.limit]
+    given.dollies[index].hitch.at_m = 5.0 - 0.4 * F64(stocked.nose)
+  }
+
+  given
+}
+
+test "a draft gets the first of compare's orders that agrees with it, and is refused if none does" (
+  stock: [Stocked; 3],
+  has_lead: Bool,
+) {
+  var given = with_stock(stock)
+  if has_lead {
+    given.trailers[2].hitch = fleet.Hitch { kind: :fifth_wheel, size: "90mm", at_m: 9.5 }
+  }
+
+  permitted = orders.permitted(given)
+  usable = yard.within_limits(given, permitted)
+  for order in permitted {
+    for left_out in 0..8 {
+      var draft = copy order
+      for place in 0..3 {
+        if (left_out >> place) % 2 == 1 { draft[place].dolly = none }
+      }
+
+      expected = usable.first_where(other => samples.agrees(other, draft)) else {
+        expect fill(given, draft) fails Refusal { .. }
+        continue
+      }
+
+      spelled = orders.spell(given, expected)
+      expect filled(given, orders.spell(given, draft)) == spelled
+      expect filled(given, spelled) == spelled
+    }
+  }
+}
