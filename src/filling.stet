@@ -54,11 +54,59 @@ fn first_within_limits(fleet: Fleet, draft: [Link], place: Int) -> Order? {
     return if yard.overload(fleet, draft) is none { copy draft } else { none }
   }
 
-  for link in orders.options(fleet, draft, place) {
+  // Without these two shortcuts, a large yard would take hours.
+  ways = try bearable_options(fleet, draft)
+  if not has_enough_dollies(fleet, ways) { return none }
+
+  for link in ways[place] {
     var next: Draft = copy draft
     next[place] = link
     if first_within_limits(fleet, next, place + 1) is some(order) { return order }
   }
 
   none
+}
+
+// Returns each place's options, without the dollies that would be overloaded whatever went behind
+// them. It's none if that leaves a place with no option.
+fn bearable_options(fleet: Fleet, draft: [Link]) -> List<List<Link>>? {
+  var ways = List.filled_by(draft.size, place => orders.options(fleet, draft, place))
+
+  // Loads pass forward by levers, so the two extremes on a hitch give the two at the pivot.
+  var on_hitch_n = [0.0, 0.0]
+  for place, link in reverse draft {
+    on_kingpin_n =
+      extremes(on_hitch_n.map(load_n => rig.kingpin_load_n(fleet.trailers[link.trailer], load_n)))
+    ways[place].retain(way => {
+      index = way.dolly else return true
+      yard.can_carry(fleet.dollies[index], on_kingpin_n[0])
+    })
+
+    if ways[place].is_empty() { return none }
+    on_hitch_n = extremes(ways[place].flat_map(way => on_kingpin_n.map(load_n => {
+      index = way.dolly else return load_n
+      rig.eye_load_n(fleet.dollies[index], load_n)
+    })))
+  }
+
+  ways
+}
+
+// Returns the least and the most.
+fn extremes(loads_n: [F64]) -> [F64; 2] {
+  require not loads_n.is_empty()
+
+  sorted = loads_n.sorted_by(load_n => load_n)
+  [sorted[0], sorted[sorted.size - 1]]
+}
+
+// Whether each place's dollies are enough for all the places that can take no others.
+fn has_enough_dollies(fleet: Fleet, ways: [List<Link>]) -> Bool {
+  needs = ways
+    .map(links => Set.of(links.filter_map(link => link.dolly)))
+    .filter(need => not need.is_empty())
+  needs.all(pool => {
+    needs.count(need => pool.has_all(need))
+      <= pool.keys().sum(index => Int(fleet.dollies[index].stock()))
+  })
 }

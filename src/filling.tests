@@ -67,6 +67,12 @@ test "a dolly is passed over if it would leave the one ahead overloaded" {
   expect filled(given, "cattle,hay,steel") == "cattle,weak+hay,nose+steel"
 }
 
+test "a dolly that's exactly at its limit isn't passed over" {
+  (limit_kg, chosen) = each((8835.0, "edge"), (8834.9, "b"))
+  given = with_limits([("weak", 0.0), ("a", none), ("edge", limit_kg), ("b", none)])
+  expect filled(given, "cattle,steel,hay") == "cattle,a+steel,{chosen}+hay"
+}
+
 test "a named dolly isn't moved to avoid an overload" {
   given = with_limits([("strong", none), ("weak", 9000.0)])
   overload = "dolly weak carries 12779 kg under steel, which is over its limit of 9000 kg"
@@ -120,5 +126,23 @@ test "a draft gets the first of compare's orders that agrees with it, and is ref
       expect filled(given, orders.spell(given, draft)) == spelled
       expect filled(given, spelled) == spelled
     }
+  }
+}
+
+// Twelve trailers, of which the last three are too heavy for all but the first few of 40 dollies.
+test "a large yard is filled in, or refused, without trying all of its orders" {
+  strong = each(2, 3)
+  var given =
+    with_limits(List.filled_by(40, at => ("d{at}", if at < strong { none } else { 9000.0 })))
+  given.trailers = List.filled_by(12, at => fleet.Trailer {
+    ..given.trailers[if at < 9 { 2 } else { 1 }],
+    name: "t{at}",
+  })
+
+  draft = List.filled_by(12, trailer => Link { trailer, dolly: none })
+  if strong == 2 {
+    expect fill(given, draft) fails Refusal { .. }
+  } else {
+    expect fill(given, draft).filter_map(link => link.dolly) == [3, 4, 5, 6, 7, 8, 9, 10, 0, 1, 2]
   }
 }

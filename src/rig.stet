@@ -81,9 +81,8 @@ spec fn differs_only_in_loads(body: Body, other: Body) -> Bool {
     }
 }
 
-// Each body is a beam that rests on its front pivot and on the middle of its axle group. Working
-// from the tail, this loads each hitch and group, and returns what's left for the truck's steer
-// axle.
+// Working from the tail, this loads each hitch and group, and returns what's left for the truck's
+// steer axle.
 fn load_axles(edit bodies: List<Body>) -> F64 {
   claim bodies.size == old bodies.size
   claim every at, body in bodies { differs_only_in_loads(body, (old bodies)[at]) }
@@ -97,23 +96,41 @@ fn load_axles(edit bodies: List<Body>) -> F64 {
     )
     invariant every at in index..bodies.size { has_hitch_load(bodies, at) }
 
-    edit body = bodies[index]
-    body.hitch_load_n = on_hitch_n
-    moment =
-      gravity * body.weights.sum(weight => weight.mass_kg * weight.at_m) + on_hitch_n * body.hitch_m
-    each_n = moment / body.axles.map(axle => axle.at_m).sum()
-    spec unloaded = body.axles
-    for edit axle in body.axles { axle.load_n = each_n }
-    prove identical(body.axles.map(axle => axle.at_m).sum(), unloaded.map(axle => axle.at_m).sum())
-    prove identical(
-      moment,
-      gravity * body.weights.sum(weight => weight.mass_kg * weight.at_m)
-        + body.hitch_load_n * body.hitch_m,
-    )
-    on_hitch_n += gravity * body.mass_kg() - each_n * F64(body.axles.size)
+    on_hitch_n = bodies[index].bear(on_hitch_n)
   }
 
   on_hitch_n
+}
+
+// The body is a beam that rests on its front pivot and on the middle of its axle group. This loads
+// its hitch and its group, and returns what's left for the pivot.
+fn Body.bear(edit self, on_hitch_n: F64) -> F64 {
+  claim differs_only_in_loads(self, old self) and identical(@hitch_load_n, on_hitch_n)
+  claim identical(result, pivot_load_n(self))
+
+  @hitch_load_n = on_hitch_n
+  moment = gravity * @weights.sum(weight => weight.mass_kg * weight.at_m) + on_hitch_n * @hitch_m
+  each_n = moment / @axles.map(axle => axle.at_m).sum()
+  spec unloaded = @axles
+  for edit axle in @axles { axle.load_n = each_n }
+  prove identical(@axles.map(axle => axle.at_m).sum(), unloaded.map(axle => axle.at_m).sum())
+  prove identical(
+    moment,
+    gravity * @weights.sum(weight => weight.mass_kg * weight.at_m) + @hitch_load_n * @hitch_m,
+  )
+  on_hitch_n + (gravity * @mass_kg() - each_n * F64(@axles.size))
+}
+
+// What a trailer passes forward at rest, with this load on its hitch.
+pub fn kingpin_load_n(trailer: Trailer, on_hitch_n: F64) -> F64 {
+  var body = trailer_body(trailer, 0)
+  body.bear(on_hitch_n)
+}
+
+// What a dolly passes forward at rest, with this load on its fifth wheel.
+pub fn eye_load_n(dolly: Dolly, on_hitch_n: F64) -> F64 {
+  var body = dolly_body(dolly, "", 0)
+  body.bear(on_hitch_n)
 }
 
 fn axle_group(positions: [AxlePosition], wheels: Wheels) -> List<Axle> {

@@ -1,13 +1,20 @@
 // The loads on a yard's dollies.
-import ./fleet { Fleet, Mass }
+import ./fleet { Dolly, Fleet, Mass }
 import ./orders { Link, Order, Refusal }
 import ./rig { Body, Rig }
 
 // As a float, a load that's exactly halfway between two kg can be a little under.
 const rounding_kg = 1e-6
 
+fn nearest_kg(load_n: F64) -> F64 { (load_n / rig.gravity + rounding_kg).round() }
+
 // The weight on the body's hitch while the train stands still, to the nearest kg.
-fn load_kg(body: Body) -> F64 { (body.hitch_load_n / rig.gravity + rounding_kg).round() }
+fn load_kg(body: Body) -> F64 { nearest_kg(body.hitch_load_n) }
+
+pub fn can_carry(dolly: Dolly, load_n: F64) -> Bool {
+  limit_kg = dolly.max_load_kg else return true
+  nearest_kg(load_n) <= limit_kg
+}
 
 // Whether no dolly in the order's train carries more than its limit.
 pub spec fn is_within_limits(train: Rig, fleet: Fleet, order: [Link]) -> Bool {
