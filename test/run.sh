@@ -40,6 +40,12 @@ expect_exit 0 "$PROGRAM" run "$yard" --order cattle,long+hay,tri+steel --speed 8
 expect_exit 2 "$PROGRAM" run "$yard" --order cattle,long+hay,single+steel --speed 80
 expect_text err 'dolly single carries 12779 kg under steel, which is over its limit of 9000 kg'
 
+# Its dollies may be left out. The single is first in the file, but can't carry the steel.
+expect_exit 0 "$PROGRAM" run "$yard" --order cattle,hay,steel --speed 70
+expect_text out 'cattle,single+hay,long+steel: lane-change at 70 km/h'
+expect_exit 0 "$PROGRAM" run "$yard" --order cattle,steel,hay --speed 70
+expect_text out 'cattle,long+steel,single+hay: lane-change at 70 km/h'
+
 # The longest move, at the slowest speed.
 sed 's/\[125, 0\]/[5000, 0]/' "$triple" > long.json
 expect_exit 0 "$PROGRAM" run long.json --order cattle,hay,steel --speed 10 --move kangaroo
@@ -55,3 +61,5 @@ fi
 
 expect_exit 0 "$PROGRAM" --help
 expect_text out usage
+expect_exit 0 "$PROGRAM" run --help
+expect_text out 'or a,b to be given a dolly'
