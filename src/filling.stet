@@ -1,6 +1,6 @@
 // Puts in the dollies that the operator left out of an order.
 import ./fleet { Fleet }
-import ./orders { Draft, Link, Order, Refusal }
+import ./orders { Link, Order, Refusal }
 import ./rig
 import ./yard
 
@@ -22,6 +22,12 @@ pub fn fill(fleet: Fleet, draft: [Link]) -> Order {
       and yard.is_within_limits(rig.assemble(fleet, result), fleet, result)
   }
 
+  // An order that names all of its dollies is left as it is, and refused just if it overloads one.
+  claim if orders.is_permitted(fleet, draft) {
+    succeeds == yard.is_within_limits(rig.assemble(fleet, draft), fleet, draft)
+      and if succeeds { result == draft }
+  }
+
   first = first_in_stock(fleet, draft)
   yard.refuse_overload(fleet, first) catch e {
     if first == draft { fail e }
@@ -37,11 +43,20 @@ pub fn fill(fleet: Fleet, draft: [Link]) -> Order {
 // Dollies that fit the same coupling fit all the same ones. So, loads aside, no choice here could
 // leave more for the trailers behind.
 fn first_in_stock(fleet: Fleet, draft: [Link]) -> Order {
+  proved require orders.is_draft(fleet, draft)
+  claim if succeeds { keeps(result, draft) and orders.is_permitted(fleet, result) }
+  claim if orders.is_permitted(fleet, draft) { succeeds and result == draft }
+
   var order: Order = copy draft
   for place, link in draft {
-    order[place] = orders.options(fleet, order, place).first() else fail Refusal {
+    invariant keeps(order, draft) and orders.is_filled_to(fleet, order, place)
+    invariant if orders.is_permitted(fleet, draft) { order == draft }
+
+    way = orders.options(fleet, order, place).first() else fail Refusal {
       message: "the yard has no dolly left for {fleet.trailers[link.trailer].name}",
     }
+
+    order = orders.with_link(fleet, order, place, way)
   }
 
   order
@@ -50,6 +65,13 @@ fn first_in_stock(fleet: Fleet, draft: [Link]) -> Order {
 // The places ahead of `place` are filled in already. A dolly's load depends on the dollies behind
 // it, and a trailer behind may need this one's first choice, so a choice may have to be undone.
 fn first_within_limits(fleet: Fleet, draft: [Link], place: Int) -> Order? {
+  proved require orders.is_filled_to(fleet, draft, place)
+  claim if result is some(order) {
+    keeps(order, draft)
+      and orders.is_permitted(fleet, order)
+      and yard.is_within_limits(rig.assemble(fleet, order), fleet, order)
+  }
+
   if place == draft.size {
     return if yard.overload(fleet, draft) is none { copy draft } else { none }
   }
@@ -59,8 +81,7 @@ fn first_within_limits(fleet: Fleet, draft: [Link], place: Int) -> Order? {
   if not has_enough_dollies(fleet, ways) { return none }
 
   for link in ways[place] {
-    var next: Draft = copy draft
-    next[place] = link
+    next = orders.with_link(fleet, draft, place, link)
     if first_within_limits(fleet, next, place + 1) is some(order) { return order }
   }
 
@@ -70,6 +91,13 @@ fn first_within_limits(fleet: Fleet, draft: [Link], place: Int) -> Order? {
 // Returns each place's options, without the dollies that would be overloaded whatever went behind
 // them. It's none if that leaves a place with no option.
 fn bearable_options(fleet: Fleet, draft: [Link]) -> List<List<Link>>? {
+  proved require orders.is_draft(fleet, draft)
+  claim if result is some(ways) {
+    every place, links in ways {
+      every link in links { orders.is_option(fleet, draft, place, link) }
+    }
+  }
+
   var ways = List.filled_by(draft.size, place => orders.options(fleet, draft, place))
 
   // Loads pass forward by levers, so the two extremes on a hitch give the two at the pivot.

@@ -227,9 +227,39 @@ fn ends_of(trailer: Trailer) -> (Text, (HitchKind, Text)?) {
   (trailer.kingpin, trailer.hitch.map(hitch => (hitch.kind, hitch.size)))
 }
 
+// Whether this is a draft whose first `count` trailers have all the dollies that they need.
+pub spec fn is_filled_to(fleet: Fleet, draft: [Link], count: Int) -> Bool {
+  is_draft(fleet, draft)
+    and 0 <= count <= draft.size
+    and every i in 0..count { can_tow(fleet, hitch_ahead(fleet, draft, i), draft[i]) }
+}
+
+pub spec fn is_option(fleet: Fleet, draft: [Link], place: Int, link: Link) -> Bool {
+  draft.get(place) is some(given)
+    and link.trailer == given.trailer
+    and can_tow(fleet, hitch_ahead(fleet, draft, place), link)
+    and (link == given
+      or (given.dolly is none
+        and link.dolly is some(index)
+        and uses(draft, index) < (fleet.dollies[index].count else 1)))
+}
+
+pub fn with_link(fleet: Fleet, draft: [Link], place: Int, link: Link) -> Draft {
+  proved require is_filled_to(fleet, draft, place) and is_option(fleet, draft, place, link)
+  claim is_filled_to(fleet, result, place + 1)
+
+  var next: Draft = copy draft
+  next[place] = link
+  next
+}
+
 // Returns the links that could take this place in the draft, in the file's order. A dolly that the
 // draft has anywhere isn't free for another place.
 pub fn options(fleet: Fleet, draft: [Link], place: Int) -> List<Link> {
+  proved require is_draft(fleet, draft)
+  claim every link in result { is_option(fleet, draft, place, link) }
+  claim if is_permitted(fleet, draft) { result.first() == draft[place] }
+
   link = draft[place]
   if link.dolly is not none { return [link] }
   couplings(fleet, draft[..place], link.trailer).filter(way => not is_short(fleet, draft, way))
