@@ -143,6 +143,12 @@ spec fn can_follow(fleet: Fleet, start: [Link], link: Link) -> Bool {
     }
 }
 
+proof fn each_follows(fleet: Fleet, order: [Link], place: Int) {
+  claim if is_permitted(fleet, order) and 0 <= place < order.size {
+    can_follow(fleet, order[..place], order[place])
+  }
+}
+
 fn next_links(fleet: Fleet, start: [Link]) -> List<Link> {
   claim every link: Link { result.has(link) == can_follow(fleet, start, link) }
 
@@ -287,14 +293,51 @@ pub spec fn has_names(fleet: Fleet, order: [Link], words: [Str]) -> Bool {
   order.size == words.size and every place, link in order { spells(fleet, link, words[place]) }
 }
 
+// A file is refused unless this holds.
+pub spec fn has_own_names(fleet: Fleet) -> Bool {
+  (every i, trailer in fleet.trailers {
+    every j in 0..i { fleet.trailers[j].name != trailer.name }
+  })
+    and if fleet.has_yard() {
+      every i, dolly in fleet.dollies {
+        dolly.name is not none and every j in 0..i { fleet.dollies[j].name != dolly.name }
+      }
+    }
+}
+
 pub data Refusal { message: Text }
 
 // Returns what the operator spelled out, if all that it names fits and is in stock.
 pub fn named(fleet: Fleet, words: [Str]) -> Draft {
   claim if succeeds { is_draft(fleet, result) and has_names(fleet, result, words) }
 
+  // An order that's spelled in full is read back as itself.
+  claim every order: Order {
+    if has_own_names(fleet) and is_permitted(fleet, order) and has_names(fleet, order, words) {
+      succeeds and result == order
+    }
+  }
+
   var draft = Draft()
-  for word in words { draft.push(named_link(fleet, draft, word)) }
+  for place, word in words {
+    invariant draft.size == place and could_start(fleet, draft)
+    invariant every order: Order {
+      if has_own_names(fleet) and is_permitted(fleet, order) and has_names(fleet, order, words) {
+        draft == order[..place]
+      }
+    }
+
+    prove every order: Order {
+      if is_permitted(fleet, order) and place < order.size and draft == order[..place] {
+        can_follow(fleet, draft, order[place])
+      }
+    } by {
+      each_follows(fleet, order, place)
+    }
+
+    draft.push(named_link(fleet, draft, word))
+  }
+
   if draft.size != fleet.trailers.size {
     fail Refusal { message: "the order has to name all {fleet.trailers.size} trailers" }
   }
@@ -306,6 +349,12 @@ fn named_link(fleet: Fleet, start: [Link], word: Str) -> Link {
   proved require could_start(fleet, start)
   claim if succeeds {
     could_start(fleet, start + [result]) and spells(fleet, result, word)
+  }
+
+  claim every link: Link {
+    if has_own_names(fleet) and can_follow(fleet, start, link) and spells(fleet, link, word) {
+      succeeds and result == link
+    }
   }
 
   (dolly_name, name) = split_names(fleet, word)
@@ -332,6 +381,14 @@ fn named_link(fleet: Fleet, start: [Link], word: Str) -> Link {
 
 // Returns the dolly's name and the trailer's.
 fn split_names(fleet: Fleet, word: Str) -> (Str?, Str) {
+  claim every link: Link {
+    if spells(fleet, link, word) {
+      result.1 == fleet.trailers[link.trailer].name
+        and result.0
+          == if link.dolly is some(index) { fleet.dollies.get(index)?.name } else { none }
+    }
+  }
+
   if fleet.has_yard() and word.cut_last('+') is (dolly_name, some(name)) {
     return (dolly_name, name)
   }
