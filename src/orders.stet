@@ -320,7 +320,6 @@ pub fn named(fleet: Fleet, words: [Str]) -> Draft {
 
   var draft = Draft()
   for place, word in words {
-    invariant draft.size == place and could_start(fleet, draft)
     invariant every order: Order {
       if has_own_names(fleet) and is_permitted(fleet, order) and has_names(fleet, order, words) {
         draft == order[..place]

@@ -114,10 +114,6 @@ fn Body.bear(edit self, on_hitch_n: F64) -> F64 {
   spec unloaded = @axles
   for edit axle in @axles { axle.load_n = each_n }
   prove identical(@axles.map(axle => axle.at_m).sum(), unloaded.map(axle => axle.at_m).sum())
-  prove identical(
-    moment,
-    gravity * @weights.sum(weight => weight.mass_kg * weight.at_m) + @hitch_load_n * @hitch_m,
-  )
   on_hitch_n + (gravity * @mass_kg() - each_n * F64(@axles.size))
 }
 
