@@ -80,6 +80,26 @@ overloads a dolly:
 On four cores, with the standard moves and speeds, four interchangeable trailers and three different
 dollies make 144 orders and take about 9 s. With three of each dolly, they make 648 and take 40 s.
 
+## Leave dollies out of an order
+Give `run` a trailer alone, and it puts in a dolly if one is needed. You may name some dollies and
+leave out others. The first line spells the order in full, and the answer is that order's.
+
+    $ out/tailswing run examples/yard.json --order cattle,hay,steel --speed 70
+    cattle,single+hay,long+steel: lane-change at 70 km/h
+    ...
+    $ out/tailswing run examples/yard.json --order cattle,steel,tri+hay --speed 70
+    cattle,long+steel,tri+hay: lane-change at 70 km/h
+    ...
+
+From the front, each trailer gets the first dolly in the file that fits, so long as the whole train
+can still keep to every `count` and `max_load_kg`. That's why the steel doesn't get the `single`. The
+order is refused if there's no such way to fill it in. It needn't be the way that drives best, which
+`compare` finds.
+
+Filling in usually takes no noticeable time. It can be slow for a long train from a large yard, if
+limits are so close to the loads that the dollies behind decide them. With 30 dollies chosen to be
+awkward, refusing six trailers took 0.1 s, seven 3 s and eight 76 s. Naming the front dollies helps.
+
 ## Look at one run
 
     $ out/tailswing run examples/triple.json --order steel,hay,cattle --speed 80
@@ -161,15 +181,21 @@ Proved:
 - Every order that's compared, or that `run` accepts, uses each trailer exactly once, and all of its
   couplings fit. It uses no named dolly more often than its count, and overloads none. Every such
   order is compared, with any of the yard's dollies, or with the first that fits if they have no
-  names. That it's listed only once, and that `run` accepts it, are only tested.
+  names. That it's listed only once is only tested.
+- Filling in an order moves no trailer, and no dolly that you named. An order that couples from your
+  stock and is spelled in full is read as that same order, gets nothing put in, and is refused just if
+  it overloads a dolly. That relies on the names in the file being different, which is checked as it's
+  read. That the first way to fill in an order is chosen, that one is found whenever there is one, and
+  that the first line shows it, are only tested.
 - The load that's held against a dolly's limit is what the trailer on it passes forward by the lever
   rule, with all that's passed forward to that trailer. Rounding it to a kg, and that the rule agrees
   with the weight that's left over from the axles behind, are only tested.
 - The simulation is given the order that was checked: the truck, then each trailer, with the order's
   dolly just ahead of it, and nothing else. Each has the file's weights, axles, wheels and hitch
-  position. In `run`, those are the trailers and dollies that `--order` names, in those places. In
-  `compare`, each trailer and its dolly are spelled by their own names. Joining those with commas,
-  printing them, and sharing the weight among the axles are only tested.
+  position. In `run`, those are the trailers and dollies that `--order` names, in those places, and
+  the dollies that were put in. In `compare`, each trailer and its dolly are spelled by their own
+  names. Joining those with commas, printing them, and sharing the weight among the axles are only
+  tested.
 - Both commands give it the file's grip and the moves that were asked for. `compare` also uses the
   file's speeds, margins and lane. That `run` uses the file's lane, and that the equations of motion
   use what they're given, are only tested.

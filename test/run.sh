@@ -43,6 +43,8 @@ expect_text err 'dolly single carries 12779 kg under steel, which is over its li
 # Its dollies may be left out. The single is first in the file, but can't carry the steel.
 expect_exit 0 "$PROGRAM" run "$yard" --order cattle,hay,steel --speed 70
 expect_text out 'cattle,single+hay,long+steel: lane-change at 70 km/h'
+expect_exit 0 "$PROGRAM" run "$yard" --order cattle,steel,tri+hay --speed 70
+expect_text out 'cattle,long+steel,tri+hay: lane-change at 70 km/h'
 expect_exit 0 "$PROGRAM" run "$yard" --order cattle,steel,hay --speed 70
 expect_text out 'cattle,long+steel,single+hay: lane-change at 70 km/h'
 
