@@ -175,64 +175,69 @@ livestock. The model hasn't been checked against a real vehicle, so use it to co
 to certify a speed.
 
 ## What's proved, and what's tested
-Each proof is about a command that finishes. None says that the program can't panic.
+The proofs are about which orders are tried, when a run fails, and how the speed and the best order
+are chosen. These gaps apply to all of them:
+- **The physics is only tested.** The rules below take each axle's load, side force and load transfer,
+  each coupling's angle, and the swing, growth and Off lane as the simulation gives them.
+- **Reading and printing are only tested.** That includes the exit code, and that the advice and the
+  table show the order, speed and lane warning that were worked out.
+- The simulation looks at the train at least every 0.01 s, which is only tested. A lift or a peak
+  between two looks isn't seen, and nothing is known about speeds that weren't tested.
+- Each proof is about a command that finishes. None says that the program can't panic.
 
-Proved:
+Proved about orders:
 - Every order that's compared, or that `run` accepts, uses each trailer exactly once, and all of its
-  couplings fit. It uses no named dolly more often than its count, and overloads none. Every such
-  order is compared, with any of the yard's dollies, or with the first that fits if they have no
-  names. That it's listed only once is only tested.
-- Filling in an order moves no trailer, and no dolly that you named. An order that couples from your
-  stock and is spelled in full is read as that same order, gets nothing put in, and is refused just if
-  it overloads a dolly. That relies on the names in the file being different, which is checked as it's
-  read. That the first way to fill in an order is chosen, that one is found whenever there is one, and
-  that the first line shows it, are only tested.
-- The load that's held against a dolly's limit is what the trailer on it passes forward by the lever
-  rule, with all that's passed forward to that trailer. Rounding it to a kg, and that the rule agrees
-  with the weight that's left over from the axles behind, are only tested.
-- The simulation is given the order that was checked: the truck, then each trailer, with the order's
-  dolly just ahead of it, and nothing else. Each has the file's weights, axles, wheels and hitch
-  position. In `run`, those are the trailers and dollies that `--order` names, in those places, and
-  the dollies that were put in. In `compare`, each trailer and its dolly are spelled by their own
-  names. Joining those with commas, printing them, and sharing the weight among the axles are only
-  tested.
-- Both commands give it the file's grip and the moves that were asked for. `compare` also uses the
-  file's speeds, margins and lane. That `run` uses the file's lane, and that the equations of motion
-  use what they're given, are only tested.
-- A run ends, as a failure, at the first instant that it looks at in which one side of an axle has no
-  load, an axle uses 90% of its grip or a coupling bends by 30°. Only endless swaying fails it
-  otherwise. Each look has as many axles as the train. Working out the loads, forces and angles, and
-  looking at least every 0.01 s, are only tested. A lift that's over between two looks isn't seen.
-- Every order drives every chosen move at every tested speed. Its suggested speed is the fastest
-  tested one up to which all of those runs pass and keep every axle within both margins, so it's below
-  every speed at which that order failed. Nothing is known about speeds that weren't tested, or about
-  a peak between two looks.
-- An order's row never shows Last, Worst or Grip as a lower percent than any of the axles that it
-  covers reached, in any move at the table's speed. So one that breaks a margin isn't shown as within
-  it. That it's the next whole percent up, when `>` is shown, and laying the rows out under their
-  headings are only tested.
-- No order is good for a higher speed than the first in the ranking. Of those that are good for the
-  same speed, none has less load transfer on its last trailer. The whole ranking goes by each order's
-  speed, and then by that load transfer, swing and growth at the table's speed, each from the order's
-  worst move. The two load transfers and grip used are the peaks over the whole run. The formula for
-  one axle's load transfer, working out swing and growth, and the order of exact ties are only tested.
-- The distance in the advice's lane warning is the largest Off lane of any run up to the suggested
-  speed, and there's none only if all of those are 0. Working out Off lane is only tested.
-- The tire formula gives no force without a load, and no more than the road's grip allows, but for
-  rounding. That's for loads up to 10¹² N and slip up to 10⁶ radians. That each axle's force comes
-  from it, and that the steer axle keeps within its grip on a path, are only tested.
+  couplings fit. It uses no named dolly more often than its count, and overloads none.
+- `compare` tries every such order. It uses any of the yard's dollies, or the first that fits if they
+  have no names. That no order is listed twice is only tested.
+- A dolly's load is what its trailer passes forward by the lever rule, counting what's passed forward
+  from the vehicles behind. Turning that into whole kg is only tested.
+- Filling in an order moves no trailer, and no dolly that you named. That a way to fill it in is found
+  whenever there is one, and that it's the first, are only tested.
+- If you spell an order in full, and it couples from your stock, it's read as that order and nothing
+  is put in. It's then refused only if it overloads a dolly.
 
-Only tested:
+Proved about runs:
+- The simulation is given the order that was checked: the truck, then each trailer with its dolly just
+  ahead of it, and nothing else. Each has the file's weights, axles, wheels and hitch position. In
+  `run`, that's the order that you typed, with any dollies that were put in.
+- It's given the file's grip, and the moves that you asked for. `run` uses your speed, and `compare`
+  uses the file's speeds, margins and lane. That `run` uses the file's lane is only tested.
+- A run fails, and ends, at the first look in which one side of an axle has no load, an axle uses 90%
+  of its grip or a coupling bends by 30°. Each look has as many axles as the train. The only other
+  failure is endless swaying. That a run lasts through the whole move, and until the train settles, is
+  only tested.
+- The tire formula gives no force without a load, and no more than the road's grip allows, but for
+  rounding. That's for loads up to 10¹² N and slip up to 10⁶ radians.
+
+Proved about the advice:
+- Every order drives every chosen move at every tested speed. Its suggested speed is the fastest
+  tested one up to which all of its runs pass and keep every axle within both margins. So it's below
+  every speed at which that order failed.
+- No order is good for a higher speed than the one that's ranked first. Of those that are good for the
+  same speed, none has less load transfer on its last trailer.
+- The whole ranking goes by speed, then by the last trailer's load transfer, then by swing, and then by
+  growth. Each measure is the order's worst in any move at the table's speed. The order of exact ties
+  is only tested.
+- Last, Worst and Grip are the peaks over whole runs, and are never rounded down. So rounding can't
+  make one that breaks a margin look within it. That each goes up only to the next whole percent, and
+  when `>` is shown, are only tested.
+- The distance that's worked out for the lane warning is the largest Off lane of any run up to the
+  suggested speed.
+
+Also only tested:
 - The physics, against each body's free-body diagram, each axle's own springs and tires, textbook
-  formulas for lean, tipping and corner cutting, and much shorter time steps.
-- When a run has settled or swayed for too long, and which body a failure names.
+  formulas for lean, tipping and corner cutting, and much shorter time steps. That covers sharing the
+  weight among the axles, that each axle's force comes from the tire formula, and that the steer axle
+  keeps within its grip on a path.
+- When a run has swayed for too long, and which vehicle a failure names.
 - That a run which passes would come no closer to tipping in the two minutes after its move. Nothing
   is known about what comes later.
 - How many orders were left out, and how many dollies the yard is short.
-- Reading the file and the command line, and all else that's printed.
 
 Checked at run time:
-- The ranges of the numbers in the file, the limits on a trailer's hitch, and that either every dolly
-  has a name of its own or none has, as it's read.
+- As the file is read: the ranges of its numbers, the limits on a trailer's hitch, that each trailer
+  has a name of its own, and that either every dolly has one or none has. The proof about an order
+  that's spelled in full relies on those names.
 - That the motion and the measures are finite numbers. If one isn't, the program panics and gives no
   advice.
