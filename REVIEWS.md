@@ -47,3 +47,42 @@ The equations of motion were read, but not checked against a second model.
 5. **Only the last trailer's width is held against the lane.** In triple.json, make the hay 4.5 m wide.
    `run --order cattle,hay,steel --speed 50` says that the tail is "within its lane", and nothing
    about the hay, which is 1 m wider than the lane. `compare`'s advice doesn't change.
+
+## 2027-01-09, at fdc0f1d
+No bug found. This review looked where the one above didn't, and adds three gaps to its list.
+
+### What was tried
+- **The physics, against a second model** with explicit coupling forces and no small angles between
+  bodies. It shares the program's tire formula, inertias and way of leaning, so those weren't checked.
+  In 1,500 runs of random trains of 1 to 4 trailers, with B-doubles and rigid trucks among them, the
+  program never passed one that the model failed. Eight verdicts differed, each within 2 points of
+  lifting or sliding. In the standard moves, load transfer agreed within 4 points and swing within
+  0.03 m. In held turns, it was 7 points and 0.17 m.
+- **What `compare` prints,** for 200 random files with their own moves, speeds, margins, lanes and
+  widths. The advice, lane warning, exit code, ranking and every column but Grip matched separate
+  `run`s. The second model judged the grip margin. Mirroring and lengthening the file's moves, and
+  shuffling its trailers, axles and speeds, changed no row and no suggestion.
+- **Settling,** in 4,000 runs with slow ramps, tiny nudges and misplaced loads. Of those that passed at
+  100 km/h or more, 124 were driven for 500 s longer in the second model, and none failed. Six failed
+  for swaying. One of those went on to tip, and five were dying away too slowly for NOTES.md's rule.
+- **Untested speeds, and lifts between looks.** For 196 orders, testing every speed from 20 to 110 km/h
+  never lowered the suggestion. Looking 20 times as often moved the steering angle that lifts a wheel
+  by under 0.01%.
+- The release build, which gave the same tables for the three examples as the plain build, on one core
+  and on four. Repeated, malformed and huge options, and arguments with escapes or invalid UTF-8.
+- `compare` on large yards that are short of dollies, fit no order or overload in every order.
+
+### Gaps for the owner to decide
+6. **A mistyped load can get advice that tips the real train, without a warning.** In
+   examples/triple.json, give the cattle's load a `mass_kg` of 21, as if in tonnes, or a `height_m` of
+   1.3, as if from the deck. Either way `compare` suggests `steel,hay,cattle` at 85 km/h. With the true
+   load, that order lifts a wheel at 85 km/h in the lane change. Both numbers are possible for some
+   load, so this isn't counted as a bug.
+7. **`compare` can take gigabytes to say that every order overloads a dolly.** From examples/yard.json,
+   take five copies of `steel`, and 20 copies of `single` with their own names. The answer is right,
+   but took 14 s and 3.6 GB. Six trailers with 10 dollies took 23 s and 6.7 GB. One `single` with a
+   count answers at once in 14 MB. Larger yards weren't run, and could run out of memory. README.md
+   gives times only by the orders that are driven, which here is none.
+8. **`run` drives only the last of several `--move`s,** where `compare` drives them all. On triple.json,
+   `run --order cattle,hay,steel --speed 100 --move lane-change --move flick` passes with exit 0, though
+   the lane change lifts a wheel. Its first line does name just `flick`.
