@@ -700,3 +700,36 @@ test "run refuses a plus sign with no name before it" with scenarios {
       == refused(`there's no dolly named ""`)
   })
 }
+
+test "both commands refuse a load that's typed in tonnes" with scenarios {
+  with_study(triple_json.replace(`"mass_kg": 21000`, `"mass_kg": 21`), () => {
+    expect run_command(
+      each("compare study.json --move flick", "run study.json --order steel,hay,cattle --speed 85")
+    )
+      == refused(
+        `"trailers[0].load": must weigh at least 100 kg. Loads are in kg, and an empty trailer's is 0`
+      )
+  })
+}
+
+test "a load of exactly 100 kg is driven, and so is an empty trailer" with scenarios {
+  expected = """
+    cattle,hay,steel: lane-change at 70 km/h
+
+    Peaks          Sideways  Lean  Load transfer
+    truck            0.10 g  0.8°            24%  |####                |
+    cattle           0.11 g  0.8°            30%  |#####               |
+    hay's dolly      0.14 g  0.1°            12%  |##                  |
+    hay              0.12 g  0.1°            13%  |##                  |
+    steel's dolly    0.17 g  0.1°            13%  |##                  |
+    steel            0.14 g  0.1°            17%  |###                 |
+
+    Passed. The last trailer feels 1.44 times the cab's swerve.
+    Its tail swings 0.29 m from the cab's path, within its lane.
+
+    """
+  with_study(triple_json.replace("25000", "100").replace("17000", "0"), () => {
+    expect run_command("run study.json --order cattle,hay,steel --speed 70")
+      == CommandResult { stdout: expected }
+  })
+}
