@@ -67,6 +67,25 @@ test "each number is accepted at the ends of its range, and refused just outside
   expect accepted == [low, high]
 }
 
+type LoadKg = Int where 100 <= it < 100_000
+
+test "any trailer's load is read as it's given in kg, and refused if it's given in tonnes" (
+  drawn_kg: LoadKg,
+) {
+  for index, trailer in samples.triple().trailers {
+    from = "\"mass_kg\": {trailer.load.mass_kg}"
+    for load_kg in [100.0, F64(drawn_kg), 99_999.999] {
+      in_kg = parse(triple_json.replace(from, "\"mass_kg\": {load_kg}"))
+      expect in_kg.trailers[index].load.mass_kg == load_kg
+      expect refusal(from, "\"mass_kg\": {load_kg / 1000.0}")
+        .starts_with("\"trailers[{index}].load\": ")
+    }
+
+    expect refusal(from, `"mass_kg": 0`) == "accepted"
+    expect refusal(from, `"mass_kg": 1e-300`) != "accepted"
+  }
+}
+
 test "the margin for grip has to be a whole number" {
   value = each("60.5", `"60"`, "null", "true")
   expect refusal(`"grip": 0.8`, `"grip": 0.8, "max_grip_percent": ` + value)
