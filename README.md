@@ -140,7 +140,10 @@ vehicle's front pivot: the truck's steer axle, a trailer's kingpin or a dolly's 
 | `lane_width_m` | 3.5 by default |
 
 - A `tare` or a `load` has `mass_kg`, and its center of gravity's `at_m` and `height_m` above the
-  road. For an empty trailer, give a load of 0 kg.
+  road. For an empty trailer, give a load of 0 kg. Any other load has to be at least 100 kg, so that
+  one that's typed in tonnes is refused.
+- **A load's height that's measured from the deck goes unnoticed,** and can make the suggested speed
+  too high. Measure it from the road.
 - A `hitch` has `kind`, `size` and `at_m`. A `fifth_wheel` takes a kingpin of the same size. A
   `drawbar` takes a dolly with that `eye`, whose own fifth wheel has to fit the trailer.
 - Either every dolly has a `name` of its own, of letters, digits, `-` or `_`, or none has. A named one
@@ -236,8 +239,8 @@ Also only tested:
 - How many orders were left out, and how many dollies the yard is short.
 
 Checked at run time:
-- As the file is read: the ranges of its numbers, the limits on a trailer's hitch, that each trailer
-  has a name of its own, and that either every dolly has one or none has. The proof about an order
-  that's spelled in full relies on those names.
+- As the file is read: the ranges of its numbers, the least load, the limits on a trailer's hitch,
+  that each trailer has a name of its own, and that either every dolly has one or none has. The proof
+  about an order that's spelled in full relies on those names.
 - That the motion and the measures are finite numbers. If one isn't, the program panics and gives no
   advice.

@@ -32,6 +32,11 @@ pub data Weight is Json { mass_kg: Mass, at_m: Position, height_m: Height }
 
 pub type Tare = Weight where it.mass_kg >= 500.0, "must weigh at least 500 kg"
 
+// A lighter load was most likely typed in tonnes.
+pub type Load = Weight
+  where it.mass_kg == 0.0 or it.mass_kg >= 100.0,
+    "must weigh at least 100 kg. Loads are in kg, and an empty trailer's is 0"
+
 // What each axle of a group is like.
 pub data Wheels is Json {
   track_m: Width,
@@ -100,7 +105,7 @@ pub data Trailer is Json {
   tail_m: AxlePosition,
   axles_m: AxleGroup,
   tare: Tare,
-  load: Weight,
+  load: Load,
   hitch: Hitch?,
   width_m: Width = 2.5,
   wheels: Wheels = dual_wheels,
