@@ -733,3 +733,11 @@ test "a load of exactly 100 kg is driven, and so is an empty trailer" with scena
       == CommandResult { stdout: expected }
   })
 }
+
+test "run refuses a second move, which would hide the first one's failure" with scenarios {
+  command = "run study.json --order cattle,hay,steel --speed 100 --move lane-change"
+  with_study(triple_json, () => {
+    expect run_command(command).exit_code == 1
+    expect run_command("{command} --move flick") == refused("--move was given twice (see --help)")
+  })
+}
