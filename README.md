@@ -119,6 +119,8 @@ awkward, refusing six trailers took 0.1 s, seven 3 s and eight 76 s. Naming the 
 `--move NAME` picks the move, and `--csv` prints every instant, for plotting. Its `cab_m` and
 `tail_m` are right only while the train heads nearly down the road, so not far into a held turn.
 
+`run` refuses a second `--order`, `--speed` or `--move`, and `compare` a second `--top`.
+
 The exit code is 0 for a suggestion or a passed run, 1 for no suggestion or a failed run, 2 for a
 mistake in the command or the file, and 3 if the output couldn't be written.
 

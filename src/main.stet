@@ -105,7 +105,7 @@ fn report_error(exit_code: u8, message: Str) -> u8 {
 }
 
 fn main() -> u8 {
-  command = cli.read<Command>("tailswing") catch e { return cli.report(e) }
+  command = cli.read<Command>("tailswing", reject_repeats: true) catch e { return cli.report(e) }
   found = answer(command) catch e {
     return match e {
       io.Error(error) => report_error(2, "{error}")

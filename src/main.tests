@@ -741,3 +741,27 @@ test "run refuses a second move, which would hide the first one's failure" with 
     expect run_command("{command} --move flick") == refused("--move was given twice (see --help)")
   })
 }
+
+test "an option that takes one value can't be repeated, even with the same one" with scenarios {
+  run = "run study.json --order cattle,hay,steel --speed 80 --move flick"
+  (command, option, same, other) = each(
+    (run, "--order", "cattle,hay,steel", "hay,cattle,steel"),
+    (run, "--speed", "80", "70"),
+    (run, "--move", "flick", "swerve"),
+    ("compare study.json --top 1", "--top", "1", "2"),
+  )
+
+  with_study(triple_json, () => {
+    for repeat in ["{option} {same}", "{option} {other}", "{option}={other}"] {
+      expect run_command("{command} {repeat}") == refused("{option} was given twice (see --help)")
+    }
+  })
+}
+
+test "--csv may be repeated, since that drops nothing" with scenarios {
+  command = "run study.json --order cattle,hay,steel --speed 80 --move flick --csv"
+  with_study(triple_json, () => {
+    once = run_command(command)
+    expect once.exit_code == 0 and run_command("{command} --csv") == once
+  })
+}
