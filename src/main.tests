@@ -765,3 +765,89 @@ test "--csv may be repeated, since that drops nothing" with scenarios {
     expect once.exit_code == 0 and run_command("{command} --csv") == once
   })
 }
+
+fn long_named(name: Str, more: Str = "") -> Text { long(more).replace("long", name) }
+
+test "six alike dollies with their own names give each train once" with scenarios {
+  expected = """
+    Suggested: cattle,d1+hay,d2+hay2,d3+steel at up to 75 km/h, with load transfer within 60% and grip used within 60%.
+    At that speed its tail can swing 0.48 m out of its lane.
+
+    Showing 4 of 24 orders, measured at 75 km/h.
+    Each measure is the worst of: lane-change.
+
+    Order                           Speed  Growth   Swing  Off lane  Last  Worst  Grip  First failure
+    cattle,d1+hay,d2+hay2,d3+steel     75   2.64x  0.98 m    0.48 m   53%    57%   46%  none
+    cattle,d1+hay2,d2+hay,d3+steel     75   2.64x  0.98 m    0.48 m   53%    57%   46%  none
+    hay,d1+cattle,d2+hay2,d3+steel     75   2.65x  0.98 m    0.48 m   53%    57%   46%  none
+    hay2,d1+cattle,d2+hay,d3+steel     75   2.65x  0.98 m    0.48 m   53%    57%   46%  none
+
+    {footnote}
+    """
+  source = with_dollies(at_speeds("[70, 75, 80]"), List.filled_by(6, at => long_named("d{at + 1}")))
+  with_study(with_trailers(source, [(0, "cattle"), (1, "steel"), (2, "hay"), (2, "hay2")]), () => {
+    expect run_command("compare study.json --move lane-change --top 4")
+      == CommandResult { stdout: expected }
+  })
+}
+
+// The longs are alike, but for the one that's rated, and so are the singles.
+fn mixed_yard() -> Text {
+  weak = single(`, "max_load_kg": 9000`)
+  usual_wheels = `"wheels": ` + json.encode(fleet.dual_wheels)
+  with_dollies(at_speeds("[75, 80]"), [
+    long_named("away", `, "count": 0`),
+    weak.replace("single", "s1"),
+    long_named("d1"),
+    long_named("rated", `, "max_load_kg": 16000`),
+    long_named("d2", `, "count": 2, ` + usual_wheels),
+    weak.replace("single", "s2"),
+  ])
+}
+
+test "a limit makes a dolly different, and a count or a default that's written out doesn't"
+    with scenarios {
+  expected = """
+    Suggested: cattle,d1+hay,rated+steel at up to 80 km/h, with load transfer within 60% and grip used within 60%.
+    At that speed its tail can swing 0.38 m out of its lane.
+
+    Showing 5 of 26 orders, measured at 80 km/h.
+    Each measure is the worst of: lane-change.
+    Left out 22 orders that overload a dolly.
+
+    Order                      Speed  Growth   Swing  Off lane  Last  Worst  Grip  First failure
+    cattle,d1+hay,rated+steel     80   2.27x  0.88 m    0.38 m   52%    53%   45%  none
+    cattle,d1+hay,d2+steel        80   2.27x  0.88 m    0.38 m   52%    53%   45%  none
+    cattle,rated+hay,d1+steel     80   2.27x  0.88 m    0.38 m   52%    53%   45%  none
+    hay,d1+cattle,rated+steel     80   2.27x  0.89 m    0.39 m   52%    59%   45%  none
+    hay,d1+cattle,d2+steel        80   2.27x  0.89 m    0.39 m   52%    59%   45%  none
+
+    {footnote}
+    """
+  with_study(mixed_yard(), () => {
+    expect run_command("compare study.json --move lane-change --top 5")
+      == CommandResult { stdout: expected }
+  })
+}
+
+test "run takes alike dollies in a spelling that compare doesn't list" with scenarios {
+  expected = """
+    cattle,d2+hay,d1+steel: lane-change at 80 km/h
+
+    Peaks          Sideways  Lean  Load transfer
+    truck            0.12 g  1.1°            33%  |######              |
+    cattle           0.15 g  1.1°            41%  |########            |
+    hay's dolly      0.22 g  1.2°            50%  |#########           |
+    hay              0.21 g  1.2°            53%  |##########          |
+    steel's dolly    0.31 g  1.4°            44%  |########            |
+    steel            0.28 g  1.4°            52%  |##########          |
+
+    Passed. The last trailer feels 2.27 times the cab's swerve.
+    Its tail swings 0.88 m from the cab's path, 0.38 m out of its lane.
+
+    """
+  with_study(mixed_yard(), () => {
+    expect run_command("run study.json --order cattle,d2+hay,d1+steel --speed 80")
+      == CommandResult { stdout: expected }
+  })
+}
