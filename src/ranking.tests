@@ -172,3 +172,68 @@ test "orders that overload a dolly are counted, and not ranked" {
     "steel,small+hay,long+cattle",
   ]
 }
+
+// The example's dolly, or one that differs from it in just this field.
+type Build = usual | max_load_kg | eye | axles_m | tare | hitch | wheels
+type Few = Int where 0 <= it <= 2
+data Stocked { build: Build, count: Few? }
+
+fn with_stock(stock: [Stocked]) -> Fleet {
+  var given = samples.yard(List.filled_by(stock.size, at => ("d{at}", stock[at].count)))
+  for at, stocked in stock {
+    edit dolly = given.dollies[at]
+    match stocked.build {
+      :usual => {}
+      :max_load_kg => dolly.max_load_kg = 12_000.0
+      :eye => dolly.eye = "40mm"
+      :axles_m => dolly.axles_m = [3.9, 5.3]
+      :tare => dolly.tare.height_m = 0.9
+      :hitch => dolly.hitch.at_m = 4.4
+      :wheels => dolly.wheels.track_m = 1.9
+    }
+  }
+
+  given
+}
+
+// The spellings come in the order of ties, so a train's first has the first dollies that are free.
+fn expect_each_train_once(stock: [Stocked], has_rigid_truck: Bool, has_small_drawbar: Bool) {
+  var given = with_stock(stock)
+  drawbar = fleet.Hitch { kind: :drawbar, size: "50mm", at_m: 7.0 }
+  if has_rigid_truck { given.truck.hitch = drawbar }
+  if has_small_drawbar {
+    given.trailers[0].hitch = fleet.Hitch { ..drawbar, size: "40mm", at_m: 11.3 }
+  }
+
+  var seen = List<List<(Int, Build?)>>(), usable = List<Order>(), overloaded = 0
+  for order in orders.permitted(given) {
+    train = order.map(link => (link.trailer, link.dolly.map(index => stock[index].build)))
+    if seen.has(train) { continue }
+    seen.push(train)
+    if yard.overload(given, order) is none { usable.push(order) } else { overloaded += 1 }
+  }
+
+  // With no moves, all of the orders tie.
+  ranking = compare(given, Plan { ..plan([60]), moves: [] })
+  expect ranking.assessments.map(assessment => assessment.order) == usable
+  expect ranking.overloaded == overloaded
+}
+
+test "each train is ranked or left out once, by its first spelling" (
+  stock: [Stocked; 5],
+  has_rigid_truck: Bool,
+  has_small_drawbar: Bool,
+) {
+  expect_each_train_once(stock, has_rigid_truck, has_small_drawbar)
+}
+
+test "whichever field tells two pairs of dollies apart, each train is there once" {
+  (one, other) = (each(Build.all), each(Build.all))
+  stock = [
+    Stocked { build: one, count: 1 },
+    Stocked { build: other, count: none },
+    Stocked { build: one, count: 2 },
+    Stocked { build: other, count: 1 },
+  ]
+  expect_each_train_once(stock, each(false, true), each(false, true))
+}
