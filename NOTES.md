@@ -1,12 +1,14 @@
 # Notes
 
 ## Open questions
-None.
+- Are two dollies alike if their `axles_m` have the same numbers in a different order? For now they
+  aren't, since the two lists aren't the same value. So `compare` lists that train under both names.
 
 ## Rules that must always hold
 1. Every order that I'm offered uses each of my trailers exactly once.
 2. Every coupling in an order that I'm offered fits.
-3. No order that I could couple from my stock without overloading a dolly is left out.
+3. Every train that I could couple from my stock without overloading a dolly is among `compare`'s
+   orders exactly once, whichever alike dollies it uses.
 4. A run fails as soon as one side of an axle loses all its load.
 5. The speed suggested for an order is below every tested speed at which that order failed.
 6. No other order is good for a higher speed than the suggested one. Of those that are good for the

@@ -71,8 +71,14 @@ dolly's load is the weight on its fifth wheel while the whole train stands still
 with what the vehicles behind pass forward. Exactly at `max_load_kg` isn't an overload. If the stock
 can't couple any order but higher counts would, the answer says how many dollies the yard is short.
 
-`run` takes an order as `compare` spells it, and refuses one that you couldn't couple or that
-overloads a dolly:
+Dollies are alike if every field but `name` and `count` has the same value, `max_load_kg` too. A
+default that's written out is no difference. Orders that differ only in which alike dolly goes where
+are one order, so fleet numbers cost no more time than a count. It's listed and counted once, and
+spelled from the front with the first alike dolly in the file that's still free. Trailers are never
+merged.
+
+`run` takes an order as `compare` spells it, or with its alike dollies any other way. It refuses one
+that you couldn't couple or that overloads a dolly:
 
     $ out/tailswing run examples/yard.json --order cattle,long+hay,single+steel --speed 80
     tailswing: dolly single carries 12779 kg under steel, which is over its limit of 9000 kg

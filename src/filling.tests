@@ -99,7 +99,7 @@ fn with_stock(stock: [Stocked]) -> Fleet {
   given
 }
 
-test "a draft gets the first of compare's orders that agrees with it, and is refused if none does" (
+test "a draft gets the first usable order that agrees with it, and is refused if none does" (
   stock: [Stocked; 3],
   has_lead: Bool,
 ) {
@@ -108,7 +108,7 @@ test "a draft gets the first of compare's orders that agrees with it, and is ref
     given.trailers[2].hitch = fleet.Hitch { kind: :fifth_wheel, size: "90mm", at_m: 9.5 }
   }
 
-  permitted = orders.permitted(given)
+  permitted = samples.permitted(given)
   usable = yard.within_limits(given, permitted)
   for order in permitted {
     for left_out in 0..8 {

@@ -96,6 +96,11 @@ Dolly is Json { null_is_none = false }
 // How many of a named dolly the operator has.
 pub fn Dolly.stock(self) -> DollyCount { @count else 1 }
 
+// Whether the two differ in nothing but their names and counts.
+pub fn Dolly.is_like(self, other: Dolly) -> Bool {
+  self == Dolly { ..other, name: @name, count: @count }
+}
+
 // As floats, two positions that are exactly 1 m apart can differ by more, as 16.1 and 15.1 do.
 const rounding_m = 1e-14
 

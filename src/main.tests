@@ -1,6 +1,6 @@
 // These tests run the real main on a simulated machine.
 import json
-import server/scenarios { CommandResult, run_command }
+import server/scenarios { CommandResult, run_command, write_file }
 import ./fleet
 import ./samples { triple_json }
 
@@ -447,14 +447,12 @@ test "orders that tie go by their trailers, and then by their dollies from the f
     Suggested: y+b,x+a at up to 80 km/h, with load transfer within 60% and grip used within 60%.
     At that speed its tail can swing 0.22 m out of its lane.
 
-    Showing 4 of 4 orders, measured at 80 km/h.
+    Showing 2 of 2 orders, measured at 80 km/h.
     Each measure is the worst of: lane-change.
 
     Order    Speed  Growth   Swing  Off lane  Last  Worst  Grip  First failure
     y+b,x+a     80   2.11x  0.72 m    0.22 m   49%    49%   42%  none
-    x+b,y+a     80   2.11x  0.72 m    0.22 m   49%    49%   42%  none
     y+a,x+b     80   2.11x  0.72 m    0.22 m   49%    49%   42%  none
-    x+a,y+b     80   2.11x  0.72 m    0.22 m   49%    49%   42%  none
 
     {footnote}
     """
@@ -462,9 +460,15 @@ test "orders that tie go by their trailers, and then by their dollies from the f
     .replace(`10500, "at_m": 2.4, "height_m": 1.1`, `22000, "at_m": 3.8, "height_m": 1.5`)
     .replace(`"fifth_wheel", "size": "90mm", "at_m": 5.1`, `"drawbar", "size": "50mm", "at_m": 7.2`)
   dollies = [long().replace("long", "y"), long().replace("long", "x")]
-  with_study(with_trailers(with_dollies(rigid, dollies), [(1, "b"), (1, "a")]), () => {
-    expect run_command("compare study.json --move lane-change")
-      == CommandResult { stdout: expected }
+  source = with_trailers(with_dollies(rigid, dollies), [(1, "b"), (1, "a")])
+  with_study(source, () => {
+    command = "compare study.json --move lane-change"
+    expect run_command(command) == CommandResult { stdout: expected }
+
+    // With a limit, x is no longer like y, but drives the same.
+    write_file("study.json", source.replace(`"name": "x"`, `"name": "x", "max_load_kg": 20000`))
+    expect run_command(command).stdout.lines()[7..12].map(line => "{line.cut(' ').0}")
+      == ["y+b,x+a", "x+b,y+a", "y+a,x+b", "x+a,y+b", ""]
   })
 }
 

@@ -46,7 +46,7 @@ spec fn is_in_stock(fleet: Fleet, order: [Link]) -> Bool {
 
 // Whether these links can start a train: no trailer is used twice, each fits the hitch ahead, and
 // there are enough dollies.
-spec fn can_start(fleet: Fleet, order: [Link]) -> Bool {
+pub spec fn can_start(fleet: Fleet, order: [Link]) -> Bool {
   (every i in 0..order.size {
     every j in 0..i { order[j].trailer != order[i].trailer }
   })
@@ -123,19 +123,19 @@ fn couplings(fleet: Fleet, start: [Link], trailer: Int) -> List<Link> {
 fn has_trailer(order: [Link], trailer: Int) -> Bool { order.any(link => link.trailer == trailer) }
 
 // Whether the link needs another of a dolly that `start` has used up.
-fn is_short(fleet: Fleet, start: [Link], link: Link) -> Bool {
+pub fn is_short(fleet: Fleet, start: [Link], link: Link) -> Bool {
   fleet.has_yard()
     and link.dolly is some(index)
     and start.count(used => used.dolly == index) >= fleet.dollies[index].stock()
 }
 
 // A link can be added to the start of a train just if it can follow that.
-proof fn one_more(fleet: Fleet, start: [Link], link: Link) {
+pub proof fn one_more(fleet: Fleet, start: [Link], link: Link) {
   require can_start(fleet, start)
   claim can_start(fleet, start + [link]) == can_follow(fleet, start, link)
 }
 
-spec fn can_follow(fleet: Fleet, start: [Link], link: Link) -> Bool {
+pub spec fn can_follow(fleet: Fleet, start: [Link], link: Link) -> Bool {
   (every used in start { used.trailer != link.trailer })
     and can_tow(fleet, hitch_ahead(fleet, start, start.size), link)
     and if fleet.has_yard() and link.dolly is some(index) {
@@ -149,7 +149,7 @@ proof fn each_follows(fleet: Fleet, order: [Link], place: Int) {
   }
 }
 
-fn next_links(fleet: Fleet, start: [Link]) -> List<Link> {
+pub fn next_links(fleet: Fleet, start: [Link]) -> List<Link> {
   claim every link: Link { result.has(link) == can_follow(fleet, start, link) }
 
   var links = List<Link>()
@@ -165,46 +165,6 @@ fn next_links(fleet: Fleet, start: [Link]) -> List<Link> {
   }
 
   links.filter(link => not is_short(fleet, start, link))
-}
-
-// Returns every permitted order that begins with `start`.
-fn completions(fleet: Fleet, start: [Link]) -> List<Order> {
-  proved require can_start(fleet, start)
-  claim every order in result { is_permitted(fleet, order) }
-  claim every order: Order {
-    if is_permitted(fleet, order) and start.is_prefix_of(order) { result.has(order) }
-  }
-
-  if start.size == fleet.trailers.size { return [copy start] }
-
-  var found = List<Order>()
-  links = next_links(fleet, start)
-
-  for at, link in links {
-    invariant every order: Order {
-      if is_permitted(fleet, order)
-          and start.is_prefix_of(order)
-          and links[..at].has(order[start.size]) {
-        found.has(order)
-      }
-    }
-
-    proof one_more(fleet, start, link)
-    found.append(completions(fleet, start + [link]))
-  }
-
-  found
-}
-
-// They're sorted by all of their trailers' places in the file, and then by their dollies'.
-pub fn permitted(fleet: Fleet) -> List<Order> {
-  claim every order in result { is_permitted(fleet, order) }
-  claim every order: Order {
-    if is_permitted(fleet, order) { result.has(order) }
-  }
-
-  completions(fleet, [])
-    .sorted_by(order => (order.map(link => link.trailer), order.filter_map(link => link.dolly)))
 }
 
 // Returns the fewest dollies that the yard would need besides its stock to couple some order, loads

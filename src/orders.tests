@@ -1,5 +1,5 @@
 import ./filling
-import ./samples
+import ./samples { permitted }
 
 fn spelled_orders(given: Fleet) -> List<Text> { permitted(given).map(order => spell(given, order)) }
 

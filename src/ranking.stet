@@ -1,10 +1,11 @@
-// Every permitted order that overloads no dolly, assessed and ranked.
+// Every train that overloads no dolly, assessed and ranked.
 import parallel
 import ./fleet { Fleet }
 import ./measures { Measures }
 import ./orders { Order }
 import ./rig
 import ./runs { Speed }
+import ./trains
 import ./trials { Assessment, Plan }
 import ./yard
 
@@ -59,6 +60,7 @@ pub fn compare(fleet: Fleet, plan: Plan) -> Ranking {
 
   claim every order: Order {
     if orders.is_permitted(fleet, order)
+        and trains.is_first_spelling(fleet, order)
         and yard.is_within_limits(rig.assemble(fleet, order), fleet, order) {
       result.assessments.any(assessment => assessment.order == order)
     }
@@ -74,7 +76,7 @@ pub fn compare(fleet: Fleet, plan: Plan) -> Ranking {
   claim plan.speeds_kmh.has(result.at_kmh)
 
   slowest_kmh = plan.speeds_kmh.min() else panic("a plan has a speed")
-  permitted = orders.permitted(fleet)
+  permitted = trains.find(fleet)
   usable = yard.within_limits(fleet, permitted)
   rank(assess_all(fleet, usable, plan), slowest_kmh, permitted.size - usable.size)
 }

@@ -206,7 +206,7 @@ fn expect_each_train_once(stock: [Stocked], has_rigid_truck: Bool, has_small_dra
   }
 
   var seen = List<List<(Int, Build?)>>(), usable = List<Order>(), overloaded = 0
-  for order in orders.permitted(given) {
+  for order in samples.permitted(given) {
     train = order.map(link => (link.trailer, link.dolly.map(index => stock[index].build)))
     if seen.has(train) { continue }
     seen.push(train)

@@ -50,7 +50,7 @@ test "one trailer's axle loads match a sum by hand" {
 
 test "the road balances the whole train's weight, and its moment" {
   given = samples.triple().fleet()
-  for order in orders.permitted(given) {
+  for order in samples.permitted(given) {
     var force = 0.0, moment = 0.0, pivot_m = 0.0
     for body in assemble(given, order).bodies {
       force += body.axles.sum(axle => axle.load_n) - gravity * body.mass_kg()

@@ -29,9 +29,19 @@ pub fn yard(stock: [(fleet.Name, fleet.DollyCount?)]) -> fleet.Fleet {
   }
 }
 
+// Every permitted order in all of its spellings, loads aside, in the order of ties.
+pub fn permitted(given: fleet.Fleet) -> List<Order> {
+  var found: List<Order> = [[]]
+  for _ in given.trailers {
+    found = found.flat_map(start => orders.next_links(given, start).map(link => start + [link]))
+  }
+
+  found.sorted_by(links => (trailers_of(links), links.filter_map(link => link.dolly)))
+}
+
 // The trailers at these places in the file, on the dollies that a file without dolly names gets.
 pub fn order(given: fleet.Fleet, trailers: [Int]) -> Order {
-  orders.permitted(given).first_where(found => trailers_of(found) == trailers)
+  permitted(given).first_where(found => trailers_of(found) == trailers)
     else panic("those trailers don't couple")
 }
 

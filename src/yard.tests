@@ -69,7 +69,7 @@ test "a dolly carries all that's behind it and isn't on the road" (
     given.dollies[index].hitch.at_m = F64(plates_dm[index]) / 10.0
   }
 
-  for order in orders.permitted(given) {
+  for order in samples.permitted(given) {
     bodies = rig.assemble(given, order).bodies
     for link in order {
       index = link.dolly else continue
