@@ -1,3 +1,4 @@
+import tasks
 import ./samples
 import ./moves
 
@@ -236,4 +237,25 @@ test "whichever field tells two pairs of dollies apart, each train is there once
     Stocked { build: other, count: 1 },
   ]
   expect_each_train_once(stock, each(false, true), each(false, true))
+}
+
+// Four trailers of steel, and 20 different dollies, of which only a few can carry one. Their
+// 164,160 orders would fill over 20 MB.
+test "however many orders are left out, memory is needed only for those that are ranked" {
+  strong = each(0, 2, 3)
+  first_strong = each(0, 17)
+  var given = samples.yard(List.filled_by(20, at => ("d{at}", 1)))
+  given.trailers = List.filled(4, given.trailers[1])
+  for at, edit dolly in given.dollies {
+    dolly.tare.mass_kg += F64(at)
+    if not (first_strong <= at < first_strong + strong) { dolly.max_load_kg = 9000.0 }
+  }
+
+  ranking = tasks.isolated(limits: tasks.Limits { memory: 2 << 20 }, () => compare(given, Plan {
+    ..plan([60]),
+    moves: [],
+  }))
+
+  expect ranking.assessments.size == if strong == 3 { 144 } else { 0 }
+  expect ranking.assessments.size + ranking.overloaded == 164_160
 }
