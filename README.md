@@ -85,6 +85,8 @@ that you couldn't couple or that overloads a dolly:
 
 On four cores, with the standard moves and speeds, four interchangeable trailers and three different
 dollies make 144 orders and take about 9 s. With three of each dolly, they make 648 and take 40 s.
+Orders that are left out take time too, though no memory. Five trailers and 20 different dollies
+make 14 million, and take about 7 s if every one overloads a dolly.
 
 ## Leave dollies out of an order
 Give `run` a trailer alone, and it puts in a dolly if one is needed. You may name some dollies and

@@ -76,9 +76,8 @@ pub fn compare(fleet: Fleet, plan: Plan) -> Ranking {
   claim plan.speeds_kmh.has(result.at_kmh)
 
   slowest_kmh = plan.speeds_kmh.min() else panic("a plan has a speed")
-  permitted = trains.find(fleet)
-  usable = yard.within_limits(fleet, permitted)
-  rank(assess_all(fleet, usable, plan), slowest_kmh, permitted.size - usable.size)
+  found = trains.find(fleet)
+  rank(assess_all(fleet, found.usable, plan), slowest_kmh, found.overloaded)
 }
 
 fn assess_all(fleet: Fleet, usable: [Order], plan: Plan) -> List<Assessment> {

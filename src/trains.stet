@@ -2,6 +2,8 @@
 // where are spellings of one train.
 import ./fleet { Dolly, Fleet }
 import ./orders { Link, Order }
+import ./rig
+import ./yard
 
 spec fn are_alike(one: Dolly, other: Dolly) -> Bool {
   one.max_load_kg == other.max_load_kg
@@ -46,48 +48,65 @@ fn is_next_of_kind(fleet: Fleet, kinds: [Int], start: [Link], link: Link) -> Boo
   true
 }
 
-// Returns the first spellings that begin with `start`.
-fn completions(fleet: Fleet, kinds: [Int], start: [Link]) -> List<Order> {
+// Whether the order can be coupled without overloading a dolly.
+pub spec fn is_usable(fleet: Fleet, order: [Link]) -> Bool {
+  orders.is_permitted(fleet, order)
+    and yard.is_within_limits(rig.assemble(fleet, order), fleet, order)
+}
+
+// Each train is in its first spelling. Those that overload a dolly are only counted, since there
+// can be many millions.
+pub data Trains { usable: List<Order>, overloaded: Int }
+
+// Returns the trains whose first spellings begin with `start`.
+fn completions(fleet: Fleet, kinds: [Int], start: [Link]) -> Trains {
   proved require orders.can_start(fleet, start)
-  claim every order in result { orders.is_permitted(fleet, order) }
+  claim every order in result.usable { is_usable(fleet, order) }
   claim every order: Order {
-    if orders.is_permitted(fleet, order)
-        and is_first_spelling(fleet, order)
-        and start.is_prefix_of(order) {
-      result.has(order)
+    if is_usable(fleet, order) and is_first_spelling(fleet, order) and start.is_prefix_of(order) {
+      result.usable.has(order)
     }
   }
 
-  if start.size == fleet.trailers.size { return [copy start] }
+  if start.size == fleet.trailers.size {
+    if yard.overload(fleet, start) is not none { return Trains { usable: [], overloaded: 1 } }
+    return Trains { usable: [copy start], overloaded: 0 }
+  }
 
-  var found = List<Order>()
+  var found = Trains { usable: [], overloaded: 0 }
   links = orders.next_links(fleet, start).filter(link => is_next_of_kind(fleet, kinds, start, link))
 
   for at, link in links {
     invariant every order: Order {
-      if orders.is_permitted(fleet, order)
+      if is_usable(fleet, order)
           and is_first_spelling(fleet, order)
           and start.is_prefix_of(order)
           and links[..at].has(order[start.size]) {
-        found.has(order)
+        found.usable.has(order)
       }
     }
 
     proof orders.one_more(fleet, start, link)
-    found.append(completions(fleet, kinds, start + [link]))
+    behind = completions(fleet, kinds, start + [link])
+    found.overloaded += behind.overloaded
+    found.usable.append(take behind.usable)
   }
 
   found
 }
 
-// Returns each train in its first spelling. They're sorted by all of their trailers' places in the
-// file, and then by their dollies'.
-pub fn find(fleet: Fleet) -> List<Order> {
-  claim every order in result { orders.is_permitted(fleet, order) }
+// The usable ones are sorted by all of their trailers' places in the file, and then by their
+// dollies'.
+pub fn find(fleet: Fleet) -> Trains {
+  require not fleet.trailers.is_empty()
+  claim every order in result.usable { is_usable(fleet, order) }
   claim every order: Order {
-    if orders.is_permitted(fleet, order) and is_first_spelling(fleet, order) { result.has(order) }
+    if is_usable(fleet, order) and is_first_spelling(fleet, order) { result.usable.has(order) }
   }
 
-  completions(fleet, kinds_of(fleet.dollies), [])
-    .sorted_by(order => (order.map(link => link.trailer), order.filter_map(link => link.dolly)))
+  var found = completions(fleet, kinds_of(fleet.dollies), [])
+  found.usable.sort_by(
+    order => (order.map(link => link.trailer), order.filter_map(link => link.dolly))
+  )
+  found
 }

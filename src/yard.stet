@@ -53,26 +53,6 @@ pub fn overload(fleet: Fleet, order: [Link]) -> Overload? {
   none
 }
 
-// Returns the orders that overload no dolly.
-pub fn within_limits(fleet: Fleet, permitted: [Order]) -> List<Order> {
-  require not fleet.trailers.is_empty()
-  proved require every order in permitted { orders.is_permitted(fleet, order) }
-  claim every order in result {
-    orders.is_permitted(fleet, order) and is_within_limits(rig.assemble(fleet, order), fleet, order)
-  }
-
-  claim every order in permitted {
-    if is_within_limits(rig.assemble(fleet, order), fleet, order) { result.has(order) }
-  }
-
-  var kept = List<Order>()
-  for order in permitted {
-    if overload(fleet, order) is none { kept.push(order) }
-  }
-
-  kept
-}
-
 pub fn refuse_overload(fleet: Fleet, order: [Link]) {
   proved require orders.is_permitted(fleet, order)
   claim succeeds == is_within_limits(rig.assemble(fleet, order), fleet, order)
