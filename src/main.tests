@@ -855,3 +855,26 @@ test "run takes alike dollies in a spelling that compare doesn't list" with scen
       == CommandResult { stdout: expected }
   })
 }
+
+test "a tail that's out of its lane by 3 mm is shown as 0.01 m out" with scenarios {
+  expected = """
+    Suggested: cattle,hay,steel at up to 80 km/h, with load transfer within 60% and grip used within 60%.
+    At that speed its tail can swing 0.01 m out of its lane.
+
+    Showing 1 of 6 orders, measured at 80 km/h.
+    Each measure is the worst of: lane-change.
+
+    Order             Speed  Growth   Swing  Off lane  Last  Worst  Grip  First failure
+    cattle,hay,steel     80   2.27x  0.88 m    0.01 m   52%    53%   45%  none
+
+    {footnote}
+    """
+  with_study(at_speeds(`[80], "lane_width_m": 4.263`), () => {
+    expect run_command("compare study.json --move lane-change --top 1")
+      == CommandResult { stdout: expected }
+
+    run = run_command("run study.json --order cattle,hay,steel --speed 80")
+    expect run.exit_code == 0
+    expect run.stdout.ends_with("swings 0.88 m from the cab's path, 0.01 m out of its lane.\n")
+  })
+}
