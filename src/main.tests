@@ -2,6 +2,8 @@
 import json
 import server/scenarios { CommandResult, run_command, write_file }
 import ./fleet
+import ./measures
+import ./moves
 import ./samples { triple_json }
 
 fn with_study(source: Str, scene: fn()) {
@@ -877,4 +879,41 @@ test "a tail that's out of its lane by 3 mm is shown as 0.01 m out" with scenari
     expect run.exit_code == 0
     expect run.stdout.ends_with("swings 0.88 m from the cab's path, 0.01 m out of its lane.\n")
   })
+}
+
+// Gives the steel alone a lane that its tail leaves by this much, or stays within if it's negative.
+fn expect_off_lane_shown(out_m: F64, shown: Str) {
+  train = samples.train(samples.steel_semi(25_000.0, 6.5), [0])
+  driven = runs.drive(train, 0.8, moves.standard[0], 80)
+  lane_m = 2.5 + 2.0 * (measures.measure(driven, train, 0.8, 80, 3.5).swing_m - out_m)
+  with_study(with_trailers(at_speeds("[80], \"lane_width_m\": {lane_m}"), [(1, "steel")]), () => {
+    is_out = out_m > 0.0
+    table = run_command("compare study.json --move lane-change").stdout
+    expect table.lines()[1]
+      == if is_out {
+        "At that speed its tail can swing {shown} m out of its lane."
+      } else {
+        ""
+      }
+
+    expect table.lines().first_where(line => line.starts_with("steel ")) is some(row)
+      and row.words().get(5) == shown
+    expect run_command("run study.json --order steel --speed 80").stdout
+      .ends_with(if is_out { ", {shown} m out of its lane.\n" } else { ", within its lane.\n" })
+  })
+}
+
+type Micrometers = Int where -10_000 <= it < 90_000
+
+test "only a tail that's within its lane shows 0.00 m, and others show the nearest cm from 0.01" (
+  out_um: Micrometers,
+) with scenarios {
+  cm = if out_um < 0 { 0 } else { max((out_um + 5000) / 10_000, 1) }
+  expect_off_lane_shown((F64(out_um) + 0.5) / 1e6, "0.0{cm}")
+}
+
+test "the least distance out of the lane shows, and a larger one isn't rounded up" with scenarios {
+  (out_m, shown) =
+    each((-1e-12, "0.00"), (1e-12, "0.01"), (0.0049, "0.01"), (0.0149, "0.01"), (0.0151, "0.02"))
+  expect_off_lane_shown(out_m, shown)
 }
