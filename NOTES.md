@@ -24,6 +24,7 @@
 12. A dolly that I name stays where I put it.
 13. Typing the order that `run`'s first line shows gives the same answer again.
 14. Filling in dollies never changes the answer for an order that names all of its own.
+15. A tail that leaves its lane is never shown as 0.00 m out.
 
 ## Other rules
 - Failures count order by order. A bad order that tips at 60 km/h doesn't limit the speed suggested

@@ -32,7 +32,8 @@ names the speed where it goes farthest.
 
 - **Growth** is the last trailer's peak sideways acceleration, over the steer axle's.
 - **Swing** is how far the tail strays from the steer axle's path. **Off lane** is how far its corner
-  then leaves a lane that's centered on that path.
+  then leaves a lane that's centered on that path. A tail that's out by any amount shows at least
+  0.01 m, here, in the advice and in `run`'s summary.
 - **Load transfer** is the difference between an axle's two sides, as a share of its load. It's
   rounded up to a whole percent. Over 99% shows as `>99%`, and only a lifted wheel shows 100%.
 - **Grip** used is an axle's side force, over the road's grip times its load. It's rounded up too, and

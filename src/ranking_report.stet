@@ -4,7 +4,7 @@ import ./fleet { Fleet }
 import ./orders
 import ./ranking { Ranking, has_safest_first }
 import ./rig
-import ./run_report { fixed, grip_percent, is_not_understated, transfer_percent }
+import ./run_report { fixed, grip_percent, is_not_understated, off_lane_distance, transfer_percent }
 import ./runs { Speed }
 import ./trials { Assessment, Plan }
 
@@ -67,7 +67,7 @@ fn advice(best: Assessment, fleet: Fleet, plan: Plan) -> Text {
     "Suggested: {orders.spell(fleet, best.order)} at up to {speed_kmh} km/h, with {limits}."
   if best.off_lane() is some(off) {
     at = if off.speed_kmh == speed_kmh { "that speed" } else { "{off.speed_kmh} km/h" }
-    text.add("\nAt {at} its tail can swing {fixed(off.distance_m, 2)} m out of its lane.")
+    text.add("\nAt {at} its tail can swing {off_lane_distance(off.distance_m)} out of its lane.")
   }
 
   text
@@ -87,7 +87,7 @@ fn row(assessment: Assessment, at_kmh: Speed, fleet: Fleet) -> List<Text> {
     [
       "{fixed(worst.growth, 2)}x",
       "{fixed(worst.swing_m, 2)} m",
-      "{fixed(worst.out_of_lane_m, 2)} m",
+      off_lane_distance(worst.out_of_lane_m),
       transfer_percent(worst.last_transfer),
       transfer_percent(worst.worst_transfer),
       grip_percent(worst.grip_used),

@@ -11,6 +11,11 @@ pub fn fixed(value: F64, places: u8) -> Text {
   (value.round_to(places) + 0.0).to_fixed(places)
 }
 
+// Only a tail that's within its lane shows 0.00 m.
+pub fn off_lane_distance(distance_m: F64) -> Text {
+  "{fixed(if distance_m > 0.0 { max(distance_m, 0.01) } else { 0.0 }, 2)} m"
+}
+
 // Whether the share is within every margin that its cell shows it to be within. A cell such as >99%
 // shows it within none.
 pub spec fn is_not_understated(share: F64, cell: Str) -> Bool {
@@ -83,7 +88,7 @@ fn verdict(run: Run, rig: Rig, grip: F64, speed_kmh: Speed, lane_width_m: F64) -
 
   measured = measures.measure(run, rig, grip, speed_kmh, lane_width_m)
   lane = if measured.out_of_lane_m > 0.0 {
-    "{fixed(measured.out_of_lane_m, 2)} m out of its lane"
+    "{off_lane_distance(measured.out_of_lane_m)} out of its lane"
   } else {
     "within its lane"
   }

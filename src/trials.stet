@@ -223,6 +223,7 @@ pub fn Assessment.worst_at(self, speed_kmh: Speed) -> Measures? {
       and is_largest(worst.worst_transfer, @trials, speed_kmh, measured => measured.worst_transfer)
       and is_largest(worst.grip_used, @trials, speed_kmh, measured => measured.grip_used)
       and is_largest(worst.swing_m, @trials, speed_kmh, measured => measured.swing_m)
+      and is_largest(worst.out_of_lane_m, @trials, speed_kmh, measured => measured.out_of_lane_m)
       and is_largest(worst.growth, @trials, speed_kmh, measured => measured.growth)
   }
 
