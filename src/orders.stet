@@ -143,7 +143,7 @@ pub spec fn can_follow(fleet: Fleet, start: [Link], link: Link) -> Bool {
     }
 }
 
-proof fn each_follows(fleet: Fleet, order: [Link], place: Int) {
+pub proof fn each_follows(fleet: Fleet, order: [Link], place: Int) {
   claim if is_permitted(fleet, order) and 0 <= place < order.size {
     can_follow(fleet, order[..place], order[place])
   }

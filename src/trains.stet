@@ -1,18 +1,9 @@
 // The different trains that a fleet can make. Orders that differ only in which alike dolly goes
 // where are spellings of one train.
-import ./fleet { Dolly, Fleet }
+import ./fleet { Dolly, Fleet, are_alike }
 import ./orders { Link, Order }
 import ./rig
 import ./yard
-
-spec fn are_alike(one: Dolly, other: Dolly) -> Bool {
-  one.max_load_kg == other.max_load_kg
-    and one.eye == other.eye
-    and one.axles_m == other.axles_m
-    and one.tare == other.tare
-    and one.hitch == other.hitch
-    and one.wheels == other.wheels
-}
 
 // Whether no dolly that's like the link's, and earlier in the file, could take its place.
 spec fn has_first_free(fleet: Fleet, start: [Link], link: Link) -> Bool {
@@ -28,8 +19,18 @@ pub spec fn is_first_spelling(fleet: Fleet, order: [Link]) -> Bool {
   every place, link in order { has_first_free(fleet, order[..place], link) }
 }
 
+spec fn are_kinds_of(kinds: [Int], dollies: [Dolly]) -> Bool {
+  kinds.size == dollies.size and every index, kind in kinds {
+    0 <= kind <= index
+      and are_alike(dollies[kind], dollies[index])
+      and every earlier in 0..kind { not are_alike(dollies[earlier], dollies[index]) }
+  }
+}
+
 // Returns each dolly's kind, which is the place of the first in the file that's like it.
 fn kinds_of(dollies: [Dolly]) -> List<Int> {
+  claim are_kinds_of(result, dollies)
+
   dollies.map(dolly => {
     dollies.find_where(other => dolly.is_like(other)) else panic("a dolly is like itself")
   })
@@ -37,6 +38,10 @@ fn kinds_of(dollies: [Dolly]) -> List<Int> {
 
 // Whether `start` has used up the dollies of this one's kind that are earlier in the file.
 fn is_next_of_kind(fleet: Fleet, kinds: [Int], start: [Link], link: Link) -> Bool {
+  claim if are_kinds_of(kinds, fleet.dollies) and orders.can_follow(fleet, start, link) {
+    result == has_first_free(fleet, start, link)
+  }
+
   index = link.dolly else return true
   for earlier in kinds[index]..index {
     if kinds[earlier] == kinds[index]
@@ -46,6 +51,17 @@ fn is_next_of_kind(fleet: Fleet, kinds: [Int], start: [Link], link: Link) -> Boo
   }
 
   true
+}
+
+// Returns the links that can follow `start` in a first spelling.
+fn first_links(fleet: Fleet, kinds: [Int], start: [Link]) -> List<Link> {
+  proved require are_kinds_of(kinds, fleet.dollies)
+  claim every link: Link {
+    result.has(link)
+      == (orders.can_follow(fleet, start, link) and has_first_free(fleet, start, link))
+  }
+
+  orders.next_links(fleet, start).filter(link => is_next_of_kind(fleet, kinds, start, link))
 }
 
 // Whether the order can be coupled without overloading a dolly.
@@ -60,7 +76,7 @@ pub data Trains { usable: List<Order>, overloaded: Int }
 
 // Returns the trains whose first spellings begin with `start`.
 fn completions(fleet: Fleet, kinds: [Int], start: [Link]) -> Trains {
-  proved require orders.can_start(fleet, start)
+  proved require are_kinds_of(kinds, fleet.dollies) and orders.can_start(fleet, start)
   claim every order in result.usable { is_usable(fleet, order) }
   claim every order: Order {
     if is_usable(fleet, order) and is_first_spelling(fleet, order) and start.is_prefix_of(order) {
@@ -74,7 +90,17 @@ fn completions(fleet: Fleet, kinds: [Int], start: [Link]) -> Trains {
   }
 
   var found = Trains { usable: [], overloaded: 0 }
-  links = orders.next_links(fleet, start).filter(link => is_next_of_kind(fleet, kinds, start, link))
+  links = first_links(fleet, kinds, start)
+  prove every order: Order {
+    if orders.is_permitted(fleet, order)
+        and is_first_spelling(fleet, order)
+        and start.is_prefix_of(order) {
+      links.has(order[start.size])
+    }
+  } by {
+    orders.each_follows(fleet, order, start.size)
+    prove order[..start.size] == start
+  }
 
   for at, link in links {
     invariant every order: Order {
