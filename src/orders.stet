@@ -1,5 +1,5 @@
 // Which orders the trailers and their dollies can be coupled in.
-import ./fleet { Dolly, Fleet, Hitch, HitchKind, Trailer }
+import ./fleet { Dolly, Fleet, Hitch, HitchKind, Trailer, are_alike }
 
 // A trailer and the dolly that carries it, as indexes into a fleet's lists. A trailer that couples
 // directly has no dolly.
@@ -37,9 +37,9 @@ spec fn hitch_ahead(fleet: Fleet, order: [Link], place: Int) -> Hitch? {
   fleet.trailers.get(ahead.trailer)?.hitch
 }
 
-spec fn uses(order: [Link], dolly: Int) -> Int { order.count(link => link.dolly == dolly) }
+pub spec fn uses(order: [Link], dolly: Int) -> Int { order.count(link => link.dolly == dolly) }
 
-spec fn is_in_stock(fleet: Fleet, order: [Link]) -> Bool {
+pub spec fn is_in_stock(fleet: Fleet, order: [Link]) -> Bool {
   not fleet.has_yard()
     or every index, dolly in fleet.dollies { uses(order, index) <= (dolly.count else 1) }
 }
@@ -78,6 +78,21 @@ pub spec fn is_permitted(fleet: Fleet, order: [Link]) -> Bool {
   order.size == fleet.trailers.size and can_start(fleet, order)
 }
 
+// Whether the two links have the same trailer, on alike dollies or on none.
+pub spec fn is_same_link(fleet: Fleet, one: Link, other: Link) -> Bool {
+  if one.trailer != other.trailer { return false }
+  index = one.dolly else return other.dolly is none
+  other_index = other.dolly else return false
+  fleet.dollies.get(index) is some(dolly)
+    and fleet.dollies.get(other_index) is some(other_dolly)
+    and are_alike(dolly, other_dolly)
+}
+
+// Whether the two orders differ only in which alike dolly goes where.
+pub spec fn is_same_train(fleet: Fleet, one: [Link], other: [Link]) -> Bool {
+  one.size == other.size and every place, link in one { is_same_link(fleet, link, other[place]) }
+}
+
 // Returns the ways that the trailer fits behind `start`, whether or not their dollies are in stock.
 fn couplings(fleet: Fleet, start: [Link], trailer: Int) -> List<Link> {
   require 0 <= trailer < fleet.trailers.size
@@ -85,6 +100,8 @@ fn couplings(fleet: Fleet, start: [Link], trailer: Int) -> List<Link> {
     result.has(link)
       == (link.trailer == trailer and can_tow(fleet, hitch_ahead(fleet, start, start.size), link))
   }
+
+  claim every link: Link { result.count_of(link) <= 1 }
 
   kingpin = fleet.trailers[trailer].kingpin
   hitch = if start.last() is some(last) {
@@ -110,6 +127,8 @@ fn couplings(fleet: Fleet, start: [Link], trailer: Int) -> List<Link> {
           and used < index
           and can_tow(fleet, hitch, link))
     }
+
+    invariant every link: Link { links.count_of(link) <= 1 }
 
     if dolly.eye == hitch.size and dolly.hitch.size == kingpin {
       links.push(Link { trailer, dolly: index })
@@ -151,6 +170,7 @@ pub proof fn each_follows(fleet: Fleet, order: [Link], place: Int) {
 
 pub fn next_links(fleet: Fleet, start: [Link]) -> List<Link> {
   claim every link: Link { result.has(link) == can_follow(fleet, start, link) }
+  claim every link: Link { result.count_of(link) <= 1 }
 
   var links = List<Link>()
   for trailer in 0..fleet.trailers.size {
@@ -160,6 +180,8 @@ pub fn next_links(fleet: Fleet, start: [Link]) -> List<Link> {
           and not has_trailer(start, link.trailer)
           and can_tow(fleet, hitch_ahead(fleet, start, start.size), link))
     }
+
+    invariant every link: Link { links.count_of(link) <= 1 }
 
     if not has_trailer(start, trailer) { links.append(couplings(fleet, start, trailer)) }
   }

@@ -54,15 +54,19 @@ pub spec fn has_safest_first(assessments: [Assessment]) -> Bool {
 pub fn compare(fleet: Fleet, plan: Plan) -> Ranking {
   require not fleet.trailers.is_empty()
   claim every assessment in result.assessments { orders.is_permitted(fleet, assessment.order) }
+  claim every assessment in result.assessments { trains.is_first_spelling(fleet, assessment.order) }
   claim every assessment in result.assessments {
     yard.is_within_limits(rig.assemble(fleet, assessment.order), fleet, assessment.order)
   }
 
+  // Every train that can be coupled without an overload is there once, whichever alike dollies it
+  // uses.
   claim every order: Order {
     if orders.is_permitted(fleet, order)
-        and trains.is_first_spelling(fleet, order)
-        and yard.is_within_limits(rig.assemble(fleet, order), fleet, order) {
-      result.assessments.any(assessment => assessment.order == order)
+        and rig.assemble(fleet, order) returns train
+        and yard.is_within_limits(train, fleet, order) {
+      result.assessments.count(assessment => orders.is_same_train(fleet, assessment.order, order))
+        == 1
     }
   }
 

@@ -27,7 +27,7 @@ spec fn is_trailer(body: Body, trailer: Trailer) -> Bool {
   body.name == trailer.name
     and identical(body.weights, [trailer.tare, trailer.load])
     and body.length_m == trailer.tail_m
-    and (if trailer.hitch is some(hitch) { body.hitch_m == hitch.at_m })
+    and body.hitch_m == (trailer.hitch?.at_m else trailer.tail_m)
     and has_axles(body.axles, trailer.axles_m, trailer.wheels)
 }
 
@@ -83,6 +83,89 @@ spec fn has_hitch_load(bodies: [Body], at: Int) -> Bool {
     )
 }
 
-spec fn has_hitch_loads(bodies: [Body]) -> Bool {
+pub spec fn has_hitch_loads(bodies: [Body]) -> Bool {
   every at in 0..bodies.size { has_hitch_load(bodies, at) }
+}
+
+// Equal loads, even if one is 0 and the other -0, or neither is a number.
+pub spec fn is_same_load(one_n: F64, other_n: F64) -> Bool {
+  one_n == other_n or (one_n.is_nan() and other_n.is_nan())
+}
+
+proof fn trailers_pass_the_same(one: Body, other: Body, trailer: Trailer) {
+  require is_trailer(one, trailer), is_trailer(other, trailer)
+  require is_same_load(one.hitch_load_n, other.hitch_load_n)
+  claim is_same_load(pivot_load_n(one), pivot_load_n(other))
+
+  prove identical(one.axles.map(axle => axle.at_m), other.axles.map(axle => axle.at_m))
+}
+
+proof fn dollies_pass_the_same(one: Body, other: Body, dolly: Dolly, twin: Dolly) {
+  require is_dolly(one, dolly), is_dolly(other, twin), fleet.are_alike(dolly, twin)
+  require is_same_load(one.hitch_load_n, other.hitch_load_n)
+  claim is_same_load(pivot_load_n(one), pivot_load_n(other))
+
+  prove identical(dolly.axles_m, twin.axles_m)
+  prove identical(one.axles.map(axle => axle.at_m), other.axles.map(axle => axle.at_m))
+  prove identical(one.mass_kg(), other.mass_kg())
+  prove is_same_load(
+    one.weights.sum(weight => weight.mass_kg * weight.at_m),
+    other.weights.sum(weight => weight.mass_kg * weight.at_m),
+  )
+  prove is_same_load(one.hitch_load_n * one.hitch_m, other.hitch_load_n * other.hitch_m)
+}
+
+pub proof fn same_dolly_count(fleet: Fleet, order: [Link], twin: [Link], count: Int) {
+  require orders.is_same_train(fleet, order, twin)
+  claim dolly_count(order, count) == dolly_count(twin, count)
+
+  if count > 0 { same_dolly_count(fleet, order, twin, count - 1) }
+}
+
+// Whichever alike dollies a train has, the link at `place` puts the same load on the hitch ahead of
+// it, and on its own dolly.
+pub proof fn same_hitch_loads(
+  fleet: Fleet,
+  order: [Link],
+  twin: [Link],
+  one: Rig,
+  other: Rig,
+  place: Int,
+) {
+  require orders.is_same_train(fleet, order, twin), 0 <= place <= order.size
+  require is_train_of(one, fleet, order), has_hitch_loads(one.bodies)
+  require is_train_of(other, fleet, twin), has_hitch_loads(other.bodies)
+  decreases order.size - place
+
+  spec ahead = place + dolly_count(order, place)
+  spec carrier = place + dolly_count(order, place + 1)
+  claim is_same_load(one.bodies[ahead].hitch_load_n, other.bodies[ahead].hitch_load_n)
+  claim is_same_load(one.bodies[carrier].hitch_load_n, other.bodies[carrier].hitch_load_n)
+
+  same_dolly_count(fleet, order, twin, order.size)
+  same_dolly_count(fleet, order, twin, place)
+  same_dolly_count(fleet, order, twin, place + 1)
+  if order.get(place) is some(link) {
+    same_hitch_loads(fleet, order, twin, one, other, place + 1)
+    prove is_in_place(one.bodies, fleet, order, place)
+      and is_in_place(other.bodies, fleet, twin, place)
+    prove orders.is_same_link(fleet, link, twin[place])
+    trailers_pass_the_same(
+      one.bodies[carrier + 1],
+      other.bodies[carrier + 1],
+      fleet.trailers[link.trailer],
+    )
+    prove has_hitch_load(one.bodies, carrier) and has_hitch_load(other.bodies, carrier)
+    if link.dolly is some(index) and twin[place].dolly is some(twin_index) {
+      dollies_pass_the_same(
+        one.bodies[carrier],
+        other.bodies[carrier],
+        fleet.dollies[index],
+        fleet.dollies[twin_index],
+      )
+      prove has_hitch_load(one.bodies, ahead) and has_hitch_load(other.bodies, ahead)
+    }
+  } else {
+    prove has_hitch_load(one.bodies, ahead) and has_hitch_load(other.bodies, ahead)
+  }
 }

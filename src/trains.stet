@@ -1,7 +1,9 @@
 // The different trains that a fleet can make. Orders that differ only in which alike dolly goes
 // where are spellings of one train.
+part trains_spellings
+
 import ./fleet { Dolly, Fleet, are_alike }
-import ./orders { Link, Order }
+import ./orders { Link, Order, is_same_link, is_same_train }
 import ./rig
 import ./yard
 
@@ -61,27 +63,38 @@ fn first_links(fleet: Fleet, kinds: [Int], start: [Link]) -> List<Link> {
       == (orders.can_follow(fleet, start, link) and has_first_free(fleet, start, link))
   }
 
-  orders.next_links(fleet, start).filter(link => is_next_of_kind(fleet, kinds, start, link))
-}
+  claim every link: Link { result.count_of(link) <= 1 }
 
-// Whether the order can be coupled without overloading a dolly.
-pub spec fn is_usable(fleet: Fleet, order: [Link]) -> Bool {
-  orders.is_permitted(fleet, order)
-    and yard.is_within_limits(rig.assemble(fleet, order), fleet, order)
+  orders.next_links(fleet, start).filter(link => is_next_of_kind(fleet, kinds, start, link))
 }
 
 // Each train is in its first spelling. Those that overload a dolly are only counted, since there
 // can be many millions.
 pub data Trains { usable: List<Order>, overloaded: Int }
 
+spec fn completes(fleet: Fleet, start: [Link], order: [Link]) -> Bool {
+  orders.is_permitted(fleet, order)
+    and is_first_spelling(fleet, order)
+    and start.is_prefix_of(order)
+}
+
+// Whether the order was weighed, and is in the list just if it overloads no dolly.
+spec fn is_weighed(fleet: Fleet, order: [Link], usable: [Order]) -> Bool {
+  not order.is_empty()
+    and orders.is_permitted(fleet, order)
+    and rig.assemble(fleet, order) returns _
+    and usable.any(kept => kept == order)
+      == yard.is_within_limits(rig.assemble(fleet, order), fleet, order)
+}
+
 // Returns the trains whose first spellings begin with `start`.
 fn completions(fleet: Fleet, kinds: [Int], start: [Link]) -> Trains {
-  proved require are_kinds_of(kinds, fleet.dollies) and orders.can_start(fleet, start)
-  claim every order in result.usable { is_usable(fleet, order) }
+  proved require not fleet.trailers.is_empty() and are_kinds_of(kinds, fleet.dollies)
+  proved require orders.can_start(fleet, start) and is_first_spelling(fleet, start)
+  claim every order in result.usable { completes(fleet, start, order) }
+  claim every order: Order { result.usable.count_of(order) <= 1 }
   claim every order: Order {
-    if is_usable(fleet, order) and is_first_spelling(fleet, order) and start.is_prefix_of(order) {
-      result.usable.has(order)
-    }
+    if completes(fleet, start, order) { is_weighed(fleet, order, result.usable) }
   }
 
   if start.size == fleet.trailers.size {
@@ -92,26 +105,26 @@ fn completions(fleet: Fleet, kinds: [Int], start: [Link]) -> Trains {
   var found = Trains { usable: [], overloaded: 0 }
   links = first_links(fleet, kinds, start)
   prove every order: Order {
-    if orders.is_permitted(fleet, order)
-        and is_first_spelling(fleet, order)
-        and start.is_prefix_of(order) {
-      links.has(order[start.size])
-    }
+    if completes(fleet, start, order) { links.has(order[start.size]) }
   } by {
     orders.each_follows(fleet, order, start.size)
     prove order[..start.size] == start
   }
 
   for at, link in links {
+    invariant every order in found.usable {
+      completes(fleet, start, order) and links[..at].has(order[start.size])
+    }
+
+    invariant every order: Order { found.usable.count_of(order) <= 1 }
     invariant every order: Order {
-      if is_usable(fleet, order)
-          and is_first_spelling(fleet, order)
-          and start.is_prefix_of(order)
-          and links[..at].has(order[start.size]) {
-        found.usable.has(order)
+      if completes(fleet, start, order) and links[..at].has(order[start.size]) {
+        is_weighed(fleet, order, found.usable)
       }
     }
 
+    prove not links[..at].has(link)
+    prove is_first_spelling(fleet, start + [link])
     proof orders.one_more(fleet, start, link)
     behind = completions(fleet, kinds, start + [link])
     found.overloaded += behind.overloaded
@@ -125,12 +138,31 @@ fn completions(fleet: Fleet, kinds: [Int], start: [Link]) -> Trains {
 // dollies'.
 pub fn find(fleet: Fleet) -> Trains {
   require not fleet.trailers.is_empty()
-  claim every order in result.usable { is_usable(fleet, order) }
+  claim every order in result.usable {
+    orders.is_permitted(fleet, order)
+      and is_first_spelling(fleet, order)
+      and yard.is_within_limits(rig.assemble(fleet, order), fleet, order)
+  }
+
   claim every order: Order {
-    if is_usable(fleet, order) and is_first_spelling(fleet, order) { result.usable.has(order) }
+    if orders.is_permitted(fleet, order)
+        and rig.assemble(fleet, order) returns train
+        and yard.is_within_limits(train, fleet, order) {
+      result.usable.count(listed => is_same_train(fleet, listed, order)) == 1
+    }
   }
 
   var found = completions(fleet, kinds_of(fleet.dollies), [])
+  prove every order: Order {
+    if orders.is_permitted(fleet, order)
+        and rig.assemble(fleet, order) returns train
+        and yard.is_within_limits(train, fleet, order) {
+      found.usable.count(listed => is_same_train(fleet, listed, order)) == 1
+    }
+  } by {
+    is_listed_once(fleet, found.usable, order, rig.assemble(fleet, order))
+  }
+
   found.usable.sort_by(
     order => (order.map(link => link.trailer), order.filter_map(link => link.dolly))
   )

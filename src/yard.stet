@@ -26,6 +26,41 @@ pub spec fn is_within_limits(train: Rig, fleet: Fleet, order: [Link]) -> Bool {
   }
 }
 
+proof fn same_nearest_kg(one_n: F64, other_n: F64) {
+  require rig.is_same_load(one_n, other_n)
+  claim rig.is_same_load(nearest_kg(one_n), nearest_kg(other_n))
+}
+
+// Which alike dolly goes where doesn't decide whether one is overloaded.
+pub proof fn spelling_keeps_limits(
+  fleet: Fleet,
+  order: [Link],
+  twin: [Link],
+  one: Rig,
+  other: Rig,
+) {
+  require orders.is_same_train(fleet, order, twin)
+  require rig.is_train_of(one, fleet, order), rig.has_hitch_loads(one.bodies)
+  require rig.is_train_of(other, fleet, twin), rig.has_hitch_loads(other.bodies)
+  require is_within_limits(other, fleet, twin)
+  claim is_within_limits(one, fleet, order)
+
+  rig.same_dolly_count(fleet, order, twin, order.size)
+  prove every place, link in order {
+    if link.dolly is some(index) and fleet.dollies.get(index)?.max_load_kg is some(limit_kg) {
+      one.bodies.get(place + rig.dolly_count(order, place + 1)) is some(dolly)
+        and load_kg(dolly) <= limit_kg
+    }
+  } by {
+    prove orders.is_same_link(fleet, link, twin[place])
+    rig.same_dolly_count(fleet, order, twin, place + 1)
+    rig.same_hitch_loads(fleet, order, twin, one, other, place)
+    carrier = place + rig.dolly_count(order, place + 1)
+    prove carrier < one.bodies.size and carrier < other.bodies.size
+    same_nearest_kg(one.bodies[carrier].hitch_load_n, other.bodies[carrier].hitch_load_n)
+  }
+}
+
 pub data Overload { dolly: Text, trailer: Text, load_kg: F64, limit_kg: Mass }
 
 // Returns the overloaded dolly that's nearest the front.
