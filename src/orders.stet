@@ -128,8 +128,6 @@ fn couplings(fleet: Fleet, start: [Link], trailer: Int) -> List<Link> {
           and can_tow(fleet, hitch, link))
     }
 
-    invariant every link: Link { links.count_of(link) <= 1 }
-
     if dolly.eye == hitch.size and dolly.hitch.size == kingpin {
       links.push(Link { trailer, dolly: index })
       if not fleet.has_yard() { break }

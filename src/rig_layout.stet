@@ -142,20 +142,16 @@ pub proof fn same_hitch_loads(
   claim is_same_load(one.bodies[ahead].hitch_load_n, other.bodies[ahead].hitch_load_n)
   claim is_same_load(one.bodies[carrier].hitch_load_n, other.bodies[carrier].hitch_load_n)
 
-  same_dolly_count(fleet, order, twin, order.size)
-  same_dolly_count(fleet, order, twin, place)
   same_dolly_count(fleet, order, twin, place + 1)
   if order.get(place) is some(link) {
     same_hitch_loads(fleet, order, twin, one, other, place + 1)
     prove is_in_place(one.bodies, fleet, order, place)
       and is_in_place(other.bodies, fleet, twin, place)
-    prove orders.is_same_link(fleet, link, twin[place])
     trailers_pass_the_same(
       one.bodies[carrier + 1],
       other.bodies[carrier + 1],
       fleet.trailers[link.trailer],
     )
-    prove has_hitch_load(one.bodies, carrier) and has_hitch_load(other.bodies, carrier)
     if link.dolly is some(index) and twin[place].dolly is some(twin_index) {
       dollies_pass_the_same(
         one.bodies[carrier],
@@ -163,9 +159,6 @@ pub proof fn same_hitch_loads(
         fleet.dollies[index],
         fleet.dollies[twin_index],
       )
-      prove has_hitch_load(one.bodies, ahead) and has_hitch_load(other.bodies, ahead)
     }
-  } else {
-    prove has_hitch_load(one.bodies, ahead) and has_hitch_load(other.bodies, ahead)
   }
 }

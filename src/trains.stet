@@ -104,12 +104,6 @@ fn completions(fleet: Fleet, kinds: [Int], start: [Link]) -> Trains {
 
   var found = Trains { usable: [], overloaded: 0 }
   links = first_links(fleet, kinds, start)
-  prove every order: Order {
-    if completes(fleet, start, order) { links.has(order[start.size]) }
-  } by {
-    orders.each_follows(fleet, order, start.size)
-    prove order[..start.size] == start
-  }
 
   for at, link in links {
     invariant every order in found.usable {
@@ -124,7 +118,6 @@ fn completions(fleet: Fleet, kinds: [Int], start: [Link]) -> Trains {
     }
 
     prove not links[..at].has(link)
-    prove is_first_spelling(fleet, start + [link])
     proof orders.one_more(fleet, start, link)
     behind = completions(fleet, kinds, start + [link])
     found.overloaded += behind.overloaded

@@ -52,11 +52,8 @@ pub proof fn spelling_keeps_limits(
         and load_kg(dolly) <= limit_kg
     }
   } by {
-    prove orders.is_same_link(fleet, link, twin[place])
-    rig.same_dolly_count(fleet, order, twin, place + 1)
     rig.same_hitch_loads(fleet, order, twin, one, other, place)
     carrier = place + rig.dolly_count(order, place + 1)
-    prove carrier < one.bodies.size and carrier < other.bodies.size
     same_nearest_kg(one.bodies[carrier].hitch_load_n, other.bodies[carrier].hitch_load_n)
   }
 }
