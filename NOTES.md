@@ -44,6 +44,7 @@
   then by all of their trailers' places in the file, and then by their dollies', from the front.
 - If no order has a suggested speed, the table is measured at the slowest tested speed. An order that
   fails at the table's speed shows dashes.
+- `--csv` may be repeated, since it has no value to drop.
 - If the dollies have no names, the first in the file that fits is used, as often as it's needed.
 - A dolly's load is rounded to the nearest kg before it's compared with its limit, which needn't be
   whole. Half a kg rounds up. A fifth wheel that's pulled upward isn't overloaded.

@@ -202,8 +202,10 @@ are chosen. These gaps apply to all of them:
 Proved about orders:
 - Every order that's compared, or that `run` accepts, uses each trailer exactly once, and all of its
   couplings fit. It uses no named dolly more often than its count, and overloads none.
-- `compare` tries every such order. It uses any of the yard's dollies, or the first that fits if they
-  have no names. That no order is listed twice is only tested.
+- Every train that you could couple without overloading a dolly is among `compare`'s orders exactly
+  once, whichever alike dollies it uses. That's with any of the yard's dollies, or the first that fits
+  if they have no names. Each is given the first alike dollies that are free, from the front. That
+  the other spellings would drive the same is only tested.
 - A dolly's load is what its trailer passes forward by the lever rule, counting what's passed forward
   from the vehicles behind. Turning that into whole kg is only tested.
 - Filling in an order moves no trailer, and no dolly that you named. That a way to fill it in is found
@@ -237,7 +239,7 @@ Proved about the advice:
   make one that breaks a margin look within it. That each goes up only to the next whole percent, and
   when `>` is shown, are only tested.
 - The distance that's worked out for the lane warning is the largest Off lane of any run up to the
-  suggested speed.
+  suggested speed. That it never shows as 0.00 m is only tested.
 
 Also only tested:
 - The physics, against each body's free-body diagram, each axle's own springs and tires, textbook
@@ -247,7 +249,8 @@ Also only tested:
 - When a run has swayed for too long, and which vehicle a failure names.
 - That a run which passes would come no closer to tipping in the two minutes after its move. Nothing
   is known about what comes later.
-- How many orders were left out, and how many dollies the yard is short.
+- How many orders were left out, that they take no memory, and how many dollies the yard is short.
+- That a repeated option is refused.
 
 Checked at run time:
 - As the file is read: the ranges of its numbers, the least load, the limits on a trailer's hitch,

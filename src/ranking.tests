@@ -159,6 +159,18 @@ test "no order is good for a higher speed than the best, or safer at the same on
   }
 }
 
+test "each spelling of a train drives just as the one that's listed" {
+  given = samples.yard([("a", 1), ("b", 2), ("c", 1)])
+  tried = plan([80])
+  ranked = compare(given, tried).assessments
+  expect ranked.size == 6
+  for order in samples.permitted(given) {
+    listed =
+      ranked.first_where(best => samples.trailers_of(best.order) == samples.trailers_of(order))
+    expect listed?.trials == trials.assess(given, order, tried).trials
+  }
+}
+
 // Only the hay is light enough for the small dolly, so it can't be the trailer without one.
 test "orders that overload a dolly are counted, and not ranked" {
   var given = samples.yard([("small", 1), ("long", 1)])

@@ -1,4 +1,5 @@
-// What it means for a rig to be the train of an order. Only claims use this.
+// What it means for a rig to be the train of an order, and why alike dollies give it the same
+// loads. Only claims use this.
 part of rig
 
 spec fn has_axles(axles: [Axle], positions: [AxlePosition], wheels: Wheels) -> Bool {

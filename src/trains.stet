@@ -7,6 +7,10 @@ import ./orders { Link, Order, is_same_link, is_same_train }
 import ./rig
 import ./yard
 
+// Each train is in its first spelling. Those that overload a dolly are only counted, since there
+// can be many millions.
+pub data Trains { usable: List<Order>, overloaded: Int }
+
 // Whether no dolly that's like the link's, and earlier in the file, could take its place.
 spec fn has_first_free(fleet: Fleet, start: [Link], link: Link) -> Bool {
   index = link.dolly else return true
@@ -17,6 +21,7 @@ spec fn has_first_free(fleet: Fleet, start: [Link], link: Link) -> Bool {
   }
 }
 
+// Whether each place has the first of its alike dollies that the places ahead leave free.
 pub spec fn is_first_spelling(fleet: Fleet, order: [Link]) -> Bool {
   every place, link in order { has_first_free(fleet, order[..place], link) }
 }
@@ -67,10 +72,6 @@ fn first_links(fleet: Fleet, kinds: [Int], start: [Link]) -> List<Link> {
 
   orders.next_links(fleet, start).filter(link => is_next_of_kind(fleet, kinds, start, link))
 }
-
-// Each train is in its first spelling. Those that overload a dolly are only counted, since there
-// can be many millions.
-pub data Trains { usable: List<Order>, overloaded: Int }
 
 spec fn completes(fleet: Fleet, start: [Link], order: [Link]) -> Bool {
   orders.is_permitted(fleet, order)
@@ -145,6 +146,7 @@ pub fn find(fleet: Fleet) -> Trains {
     }
   }
 
+  // Comparing dollies at each step of the search would be slow, so their kinds are found first.
   var found = completions(fleet, kinds_of(fleet.dollies), [])
   prove every order: Order {
     if orders.is_permitted(fleet, order)
