@@ -1,4 +1,4 @@
-import ./fleet { Fleet, Trailer, Weight }
+import ./fleet { Fleet, Load, Trailer }
 import ./measures
 import ./samples
 
@@ -153,7 +153,7 @@ test "left and right are mirror images" {
 }
 
 test "any trailer's run ends, with finite numbers" (
-  load: Weight,
+  load: Load,
   wheels: fleet.Wheels,
   speed_kmh: Speed,
 ) {
