@@ -73,10 +73,10 @@ with what the vehicles behind pass forward. Exactly at `max_load_kg` isn't an ov
 can't couple any order but higher counts would, the answer says how many dollies the yard is short.
 
 Dollies are alike if every field but `name` and `count` has the same value, `max_load_kg` too. A
-default that's written out is no difference. Orders that differ only in which alike dolly goes where
-are one order, so fleet numbers cost no more time than a count. It's listed and counted once, and
-spelled from the front with the first alike dolly in the file that's still free. Trailers are never
-merged.
+default that's written out is no difference, but dollies whose `axles_m` have the same numbers in a
+different order aren't alike. Orders that differ only in which alike dolly goes where are one order,
+so fleet numbers cost no more time than a count. It's listed and counted once, and spelled from the
+front with the first alike dolly in the file that's still free. Trailers are never merged.
 
 `run` takes an order as `compare` spells it, or with its alike dollies any other way. It refuses one
 that you couldn't couple or that overloads a dolly:
