@@ -2,6 +2,7 @@
 import ./fleet { Fleet }
 import ./orders { Link, Order, Refusal }
 import ./rig
+import ./spelling { Draft }
 import ./yard
 
 // Whether the order has the draft's trailers, and the dollies that it names, in the same places.
@@ -15,7 +16,7 @@ pub spec fn keeps(order: [Link], draft: [Link]) -> Bool {
 // Returns the first way to fill in the draft that keeps to the yard's counts and limits. A trailer
 // nearer the front chooses first, and prefers a dolly that's earlier in the file.
 pub fn fill(fleet: Fleet, draft: [Link]) -> Order {
-  proved require orders.is_draft(fleet, draft)
+  proved require spelling.is_draft(fleet, draft)
   claim if succeeds {
     keeps(result, draft)
       and orders.is_permitted(fleet, result)
@@ -32,7 +33,7 @@ pub fn fill(fleet: Fleet, draft: [Link]) -> Order {
   yard.refuse_overload(fleet, first) catch e {
     if first == draft { fail e }
     return first_within_limits(fleet, draft, 0) else fail Refusal {
-      message: "{e.message}. That's in {orders.spell(fleet, first)},"
+      message: "{e.message}. That's in {spelling.spell(fleet, first)},"
         + " and no other way to fill in the order avoids an overload",
     }
   }
@@ -40,23 +41,62 @@ pub fn fill(fleet: Fleet, draft: [Link]) -> Order {
   first
 }
 
+// Whether this is a draft whose first `count` trailers have all the dollies that they need.
+spec fn is_filled_to(fleet: Fleet, draft: [Link], count: Int) -> Bool {
+  spelling.is_draft(fleet, draft) and 0 <= count <= draft.size and every i in 0..count {
+    orders.fits(fleet, orders.hitch_ahead(fleet, draft, i), draft[i])
+  }
+}
+
+spec fn is_option(fleet: Fleet, draft: [Link], place: Int, link: Link) -> Bool {
+  draft.get(place) is some(given)
+    and link.trailer == given.trailer
+    and orders.fits(fleet, orders.hitch_ahead(fleet, draft, place), link)
+    and (link == given
+      or (given.dolly is none
+        and link.dolly is some(index)
+        and orders.uses(draft, index) < (fleet.dollies[index].count else 1)))
+}
+
+// Returns the links that could take this place in the draft, in the file's order. A dolly that the
+// draft has anywhere isn't free for another place.
+fn options(fleet: Fleet, draft: [Link], place: Int) -> List<Link> {
+  proved require spelling.is_draft(fleet, draft)
+  claim every link in result { is_option(fleet, draft, place, link) }
+  claim if orders.is_permitted(fleet, draft) { result.first() == draft[place] }
+
+  link = draft[place]
+  if link.dolly is not none { return [link] }
+  orders.couplings(fleet, draft[..place], link.trailer)
+    .filter(way => not orders.is_short(fleet, draft, way))
+}
+
+fn with_link(fleet: Fleet, draft: [Link], place: Int, link: Link) -> Draft {
+  proved require is_filled_to(fleet, draft, place) and is_option(fleet, draft, place, link)
+  claim is_filled_to(fleet, result, place + 1)
+
+  var next: Draft = copy draft
+  next[place] = link
+  next
+}
+
 // Dollies that fit the same coupling fit all the same ones. So, loads aside, no choice here could
 // leave more for the trailers behind.
 fn first_in_stock(fleet: Fleet, draft: [Link]) -> Order {
-  proved require orders.is_draft(fleet, draft)
+  proved require spelling.is_draft(fleet, draft)
   claim if succeeds { keeps(result, draft) and orders.is_permitted(fleet, result) }
   claim if orders.is_permitted(fleet, draft) { succeeds and result == draft }
 
   var order: Order = copy draft
   for place, link in draft {
-    invariant keeps(order, draft) and orders.is_filled_to(fleet, order, place)
+    invariant keeps(order, draft) and is_filled_to(fleet, order, place)
     invariant if orders.is_permitted(fleet, draft) { order == draft }
 
-    way = orders.options(fleet, order, place).first() else fail Refusal {
+    way = options(fleet, order, place).first() else fail Refusal {
       message: "the yard has no dolly left for {fleet.trailers[link.trailer].name}",
     }
 
-    order = orders.with_link(fleet, order, place, way)
+    order = with_link(fleet, order, place, way)
   }
 
   order
@@ -65,7 +105,7 @@ fn first_in_stock(fleet: Fleet, draft: [Link]) -> Order {
 // The places ahead of `place` are filled in already. A dolly's load depends on the dollies behind
 // it, and a trailer behind may need this one's first choice, so a choice may have to be undone.
 fn first_within_limits(fleet: Fleet, draft: [Link], place: Int) -> Order? {
-  proved require orders.is_filled_to(fleet, draft, place)
+  proved require is_filled_to(fleet, draft, place)
   claim if result is some(order) {
     keeps(order, draft)
       and orders.is_permitted(fleet, order)
@@ -81,7 +121,7 @@ fn first_within_limits(fleet: Fleet, draft: [Link], place: Int) -> Order? {
   if not has_enough_dollies(fleet, ways) { return none }
 
   for link in ways[place] {
-    next = orders.with_link(fleet, draft, place, link)
+    next = with_link(fleet, draft, place, link)
     if first_within_limits(fleet, next, place + 1) is some(order) { return order }
   }
 
@@ -91,14 +131,14 @@ fn first_within_limits(fleet: Fleet, draft: [Link], place: Int) -> Order? {
 // Returns each place's options, without the dollies that would be overloaded whatever went behind
 // them. It's none if that leaves a place with no option.
 fn bearable_options(fleet: Fleet, draft: [Link]) -> List<List<Link>>? {
-  proved require orders.is_draft(fleet, draft)
+  proved require spelling.is_draft(fleet, draft)
   claim if result is some(ways) {
     every place, links in ways {
-      every link in links { orders.is_option(fleet, draft, place, link) }
+      every link in links { is_option(fleet, draft, place, link) }
     }
   }
 
-  var ways = List.filled_by(draft.size, place => orders.options(fleet, draft, place))
+  var ways = List.filled_by(draft.size, place => options(fleet, draft, place))
 
   // Loads pass forward by levers, so the two extremes on a hitch give the two at the pivot.
   var on_hitch_n = [0.0, 0.0]

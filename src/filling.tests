@@ -1,8 +1,9 @@
 import ./samples
+import ./spelling
 
 // Returns the order in full, or why it's refused.
 fn filled(given: Fleet, typed: Str) -> Text {
-  orders.spell(given, fill(given, orders.named(given, typed.split(',').list()))) catch e {
+  spelling.spell(given, fill(given, spelling.parse(given, typed.split(',').list()))) catch e {
     e.message
   }
 }
@@ -122,8 +123,8 @@ test "a draft gets the first usable order that agrees with it, and is refused if
         continue
       }
 
-      spelled = orders.spell(given, expected)
-      expect filled(given, orders.spell(given, draft)) == spelled
+      spelled = spelling.spell(given, expected)
+      expect filled(given, spelling.spell(given, draft)) == spelled
       expect filled(given, spelled) == spelled
     }
   }

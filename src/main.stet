@@ -9,6 +9,7 @@ import ./ranking_report
 import ./rig
 import ./run_report
 import ./runs { Speed }
+import ./spelling
 import ./study { Study }
 import ./yard
 
@@ -62,10 +63,10 @@ fn run_one(given: Study, options: RunOptions) -> Answer {
     grip == given.grip
       and speed_kmh == options.speed
       and given.has_move(move, options.move)
-      and any orders.named(vehicles, words) returned typed {
+      and any spelling.parse(vehicles, words) returned typed {
         given.has_fleet(vehicles)
           and words == options.order.parts(',')
-          and orders.has_names(vehicles, typed, words)
+          and spelling.has_names(vehicles, typed, words)
           and any filling.fill(_, _) returned checked {
             filling.keeps(checked, typed)
               and orders.is_permitted(vehicles, checked)
@@ -80,13 +81,13 @@ fn run_one(given: Study, options: RunOptions) -> Answer {
   }
 
   fleet = given.fleet()
-  order = filling.fill(fleet, orders.named(fleet, options.order.split(',').list()))
+  order = filling.fill(fleet, spelling.parse(fleet, options.order.split(',').list()))
   train = rig.assemble(fleet, order)
   run = runs.drive(train, given.grip, given.move_named(options.move), options.speed)
   output = if options.csv {
     run_report.csv(run, train, options.speed)
   } else {
-    "{orders.spell(fleet, order)}: {options.move} at {options.speed} km/h\n\n"
+    "{spelling.spell(fleet, order)}: {options.move} at {options.speed} km/h\n\n"
       + run_report.summary(run, train, given.grip, options.speed, given.lane_width_m)
   }
 

@@ -1,7 +1,10 @@
 import ./filling
 import ./samples { permitted }
+import ./spelling
 
-fn spelled_orders(given: Fleet) -> List<Text> { permitted(given).map(order => spell(given, order)) }
+fn spelled_orders(given: Fleet) -> List<Text> {
+  permitted(given).map(order => spelling.spell(given, order))
+}
 
 test "trailers with the same couplings go in any order, each listed once" {
   expect permitted(samples.triple().fleet()).map(order => samples.trailers_of(order))
@@ -46,36 +49,6 @@ test "of several dollies that fit, the first is used" {
   expect couplings(given, [Link { trailer: 1, dolly: none }], 0) == [Link { trailer: 0, dolly: 2 }]
 }
 
-test "an order that's spelled out is checked" {
-  var given = samples.triple().fleet()
-  given.trailers[0].hitch = none
-  expect named(given, ["hay", "steel", "cattle"]) == [
-    Link { trailer: 2, dolly: none },
-    Link { trailer: 1, dolly: 0 },
-    Link { trailer: 0, dolly: 0 },
-  ]
-  expect named(given, ["hay", "steel"]) fails Refusal {
-    message: "the order has to name all 3 trailers",
-  }
-
-  expect named(given, ["hay", "hay", "cattle"]) fails Refusal {
-    message: "hay is in the order twice",
-  }
-
-  expect named(given, ["ore"]) fails Refusal { message: `there's no trailer named "ore"` }
-  expect named(given, ["cattle", "hay", "steel"]) fails Refusal {
-    message: "hay can't be coupled behind cattle",
-  }
-}
-
-test "a trailer that doesn't fit the truck can't be named first" {
-  var given = samples.triple().fleet()
-  given.trailers[2].kingpin = "50mm"
-  expect named(given, ["hay", "steel", "cattle"]) fails Refusal {
-    message: "hay can't be coupled behind the truck",
-  }
-}
-
 type Fitting = large | small
 data Ends { kingpin: Fitting, hitch: (fleet.HitchKind, Fitting)? }
 
@@ -101,12 +74,12 @@ test "an order can be named just if it's listed, and the list is sorted, with no
   var accepted = List<Order>()
   for number in 0..27 {
     names = [number / 9, number / 3 % 3, number % 3].map(index => given.trailers[index].name[..])
-    accepted.push(named(given, names) catch _ { continue })
+    accepted.push(spelling.parse(given, names) catch _ { continue })
   }
 
   expect accepted == permitted(given)
   for order in accepted {
-    expect named(given, spell(given, order).split(',').list()) == order
+    expect spelling.parse(given, spelling.spell(given, order).split(',').list()) == order
   }
 }
 
@@ -122,44 +95,6 @@ test "a yard's dollies go every way that their counts allow, sorted by trailers 
 test "dollies of one name are alike, and one is too few for three trailers" {
   expect permitted(samples.yard([("long", each(2, 99))])).size == 6
   expect permitted(samples.yard([("long", none)])).is_empty()
-}
-
-fn refusal(given: Fleet, spelled: Str) -> Text {
-  _ = named(given, spelled.split(',').list()) catch e { return e.message }
-  "accepted"
-}
-
-test "a wrong dolly is refused by its name, and a trailer that none fits by its own" {
-  var given = samples.yard([("long", none), ("spare", 0), ("eye", 2), ("plate", 2), ("hay", 1)])
-  given.dollies[2].eye = "40mm"
-  given.dollies[3].hitch.size = "50mm"
-  given.trailers[2].hitch = none
-  (spelled, message) = each(
-    ("cattle,long+steel,hay+hay", "accepted"),
-    ("cattle,tri+steel", `there's no dolly named "tri"`),
-    ("cattle,+steel", `there's no dolly named ""`),
-    ("cattle,long+long+steel", `there's no dolly named "long+long"`),
-    ("cattle,long+", `there's no trailer named ""`),
-    ("cattle,long,steel", `there's no trailer named "long"`),
-    ("cattle,long+cattle", "cattle is in the order twice"),
-    ("cattle,eye+steel", "dolly eye doesn't fit between cattle and steel"),
-    ("cattle,plate+steel", "dolly plate doesn't fit between cattle and steel"),
-    ("hay,long+steel", "dolly long doesn't fit between hay and steel"),
-    ("hay,steel", "steel can't be coupled behind hay"),
-    ("cattle,long+steel,long+hay", "dolly long is used more often than its count of 1"),
-    ("cattle,spare+steel", "dolly spare is used more often than its count of 0"),
-    ("long+cattle", "cattle couples directly behind the truck, without dolly long"),
-    ("cattle,steel", "the order has to name all 3 trailers"),
-    ("cattle,steel,hay", "accepted"),
-    ("cattle,long+steel", "the order has to name all 3 trailers"),
-  )
-
-  expect refusal(given, spelled) == message
-}
-
-test "without dolly names, a plus sign is just part of a wrong name" {
-  expect refusal(samples.triple().fleet(), "cattle,long+hay,long+steel")
-    == `there's no trailer named "long+hay"`
 }
 
 type Few = Int where 0 <= it <= 3
@@ -227,8 +162,8 @@ test "a yard's orders are just those that a driver could couple, and just those 
 
   var accepted = List<Order>()
   for order in lineups() {
-    words = spell(given, order)
-    full = filling.fill(given, named(given, words.split(',').list())) catch _ { continue }
+    words = spelling.spell(given, order)
+    full = filling.fill(given, spelling.parse(given, words.split(',').list())) catch _ { continue }
     if full == order {
       accepted.push(order)
     } else {

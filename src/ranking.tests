@@ -1,6 +1,7 @@
 import tasks
-import ./samples
 import ./moves
+import ./samples
+import ./spelling
 
 fn plan(
   speeds_kmh: List<Speed>,
@@ -41,7 +42,7 @@ test "the last trailer decides, even if the other order is easier on its worst a
   var given = samples.triple().fleet()
   given.trailers.truncate(2)
   ranked = compare(given, plan([40])).assessments
-  expect ranked.map(assessment => orders.spell(given, assessment.order))
+  expect ranked.map(assessment => spelling.spell(given, assessment.order))
     == ["cattle,steel", "steel,cattle"]
   expect ranked[0].worst_at(40) is some(best)
     and ranked[1].worst_at(40) is some(other)
@@ -176,7 +177,7 @@ test "orders that overload a dolly are counted, and not ranked" {
   var given = samples.yard([("small", 1), ("long", 1)])
   given.dollies[0].max_load_kg = 9000.0
   ranking = compare(given, plan([60]))
-  spelled = ranking.assessments.map(assessment => orders.spell(given, assessment.order))
+  spelled = ranking.assessments.map(assessment => spelling.spell(given, assessment.order))
   expect ranking.overloaded == 8
   expect spelled.sorted() == [
     "cattle,long+steel,small+hay",

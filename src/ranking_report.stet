@@ -6,6 +6,7 @@ import ./ranking { Ranking, has_safest_first }
 import ./rig
 import ./run_report { fixed, grip_percent, is_not_understated, off_lane_distance, transfer_percent }
 import ./runs { Speed }
+import ./spelling
 import ./trials { Assessment, Plan }
 
 // The table has the best `top` orders.
@@ -64,7 +65,7 @@ fn advice(best: Assessment, fleet: Fleet, plan: Plan) -> Text {
     else return "No suggestion: even at the slowest speed, no order passes with {limits}."
 
   var text =
-    "Suggested: {orders.spell(fleet, best.order)} at up to {speed_kmh} km/h, with {limits}."
+    "Suggested: {spelling.spell(fleet, best.order)} at up to {speed_kmh} km/h, with {limits}."
   if best.off_lane() is some(off) {
     at = if off.speed_kmh == speed_kmh { "that speed" } else { "{off.speed_kmh} km/h" }
     text.add("\nAt {at} its tail can swing {off_lane_distance(off.distance_m)} out of its lane.")
@@ -75,7 +76,7 @@ fn advice(best: Assessment, fleet: Fleet, plan: Plan) -> Text {
 
 fn row(assessment: Assessment, at_kmh: Speed, fleet: Fleet) -> List<Text> {
   proved require orders.is_permitted(fleet, assessment.order)
-  claim result[0] == orders.spell(fleet, assessment.order)
+  claim result[0] == spelling.spell(fleet, assessment.order)
   claim if assessment.worst_at(at_kmh) is some(worst) {
     is_not_understated(worst.last_transfer, result[5])
       and is_not_understated(worst.worst_transfer, result[6])
@@ -102,6 +103,6 @@ fn row(assessment: Assessment, at_kmh: Speed, fleet: Fleet) -> List<Text> {
     "none"
   }
 
-  cells: List<Text> = [orders.spell(fleet, assessment.order), speed]
+  cells: List<Text> = [spelling.spell(fleet, assessment.order), speed]
   cells + measured + [failure]
 }

@@ -1,4 +1,5 @@
 import ./samples
+import ./spelling
 
 fn axle_loads_kg(body: Body) -> List<F64> {
   body.axles.map(axle => (axle.load_n / gravity).round())
@@ -66,7 +67,7 @@ test "the road balances the whole train's weight, and its moment" {
 test "each trailer rides on the dolly that its order names" {
   var given = samples.yard([("long", 1), ("spare", 1), ("single", 1)])
   given.dollies[2].axles_m = [2.8]
-  train = assemble(given, orders.named(given, ["cattle", "single+hay", "long+steel"]))
+  train = assemble(given, spelling.parse(given, ["cattle", "single+hay", "long+steel"]))
   expect train.bodies.map(body => (body.name[..], body.axles.size)) == [
     ("truck", 3),
     ("cattle", 3),

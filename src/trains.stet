@@ -91,7 +91,7 @@ spec fn is_weighed(fleet: Fleet, order: [Link], usable: [Order]) -> Bool {
 // Returns the trains whose first spellings begin with `start`.
 fn completions(fleet: Fleet, kinds: [Int], start: [Link]) -> Trains {
   proved require not fleet.trailers.is_empty() and are_kinds_of(kinds, fleet.dollies)
-  proved require orders.can_start(fleet, start) and is_first_spelling(fleet, start)
+  proved require orders.is_start_of_order(fleet, start) and is_first_spelling(fleet, start)
   claim every order in result.usable { completes(fleet, start, order) }
   claim every order: Order { result.usable.count_of(order) <= 1 }
   claim every order: Order {

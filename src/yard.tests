@@ -1,7 +1,8 @@
 import ./samples
+import ./spelling
 
 fn order_of(given: Fleet, spelled: Str) -> orders.Order {
-  orders.named(given, spelled.split(',').list()) catch e { panic("{e.message}") }
+  spelling.parse(given, spelled.split(',').list()) catch e { panic("{e.message}") }
 }
 
 // The hay's 24 t are 5.75 m along its 9.1 m wheelbase, so its kingpin carries 8,835.2 kg.

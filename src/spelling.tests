@@ -1,0 +1,69 @@
+import ./samples
+
+fn refusal(given: Fleet, spelled: Str) -> Text {
+  _ = parse(given, spelled.split(',').list()) catch e { return e.message }
+  "accepted"
+}
+
+test "an order that's spelled out is checked" {
+  var given = samples.triple().fleet()
+  given.trailers[0].hitch = none
+  expect parse(given, ["hay", "steel", "cattle"]) == [
+    Link { trailer: 2, dolly: none },
+    Link { trailer: 1, dolly: 0 },
+    Link { trailer: 0, dolly: 0 },
+  ]
+  expect parse(given, ["hay", "steel"]) fails Refusal {
+    message: "the order has to name all 3 trailers",
+  }
+
+  expect parse(given, ["hay", "hay", "cattle"]) fails Refusal {
+    message: "hay is in the order twice",
+  }
+
+  expect parse(given, ["ore"]) fails Refusal { message: `there's no trailer named "ore"` }
+  expect parse(given, ["cattle", "hay", "steel"]) fails Refusal {
+    message: "hay can't be coupled behind cattle",
+  }
+}
+
+test "a trailer that doesn't fit the truck can't be named first" {
+  var given = samples.triple().fleet()
+  given.trailers[2].kingpin = "50mm"
+  expect parse(given, ["hay", "steel", "cattle"]) fails Refusal {
+    message: "hay can't be coupled behind the truck",
+  }
+}
+
+test "a wrong dolly is refused by its name, and a trailer that none fits by its own" {
+  var given = samples.yard([("long", none), ("spare", 0), ("eye", 2), ("plate", 2), ("hay", 1)])
+  given.dollies[2].eye = "40mm"
+  given.dollies[3].hitch.size = "50mm"
+  given.trailers[2].hitch = none
+  (spelled, message) = each(
+    ("cattle,long+steel,hay+hay", "accepted"),
+    ("cattle,tri+steel", `there's no dolly named "tri"`),
+    ("cattle,+steel", `there's no dolly named ""`),
+    ("cattle,long+long+steel", `there's no dolly named "long+long"`),
+    ("cattle,long+", `there's no trailer named ""`),
+    ("cattle,long,steel", `there's no trailer named "long"`),
+    ("cattle,long+cattle", "cattle is in the order twice"),
+    ("cattle,eye+steel", "dolly eye doesn't fit between cattle and steel"),
+    ("cattle,plate+steel", "dolly plate doesn't fit between cattle and steel"),
+    ("hay,long+steel", "dolly long doesn't fit between hay and steel"),
+    ("hay,steel", "steel can't be coupled behind hay"),
+    ("cattle,long+steel,long+hay", "dolly long is used more often than its count of 1"),
+    ("cattle,spare+steel", "dolly spare is used more often than its count of 0"),
+    ("long+cattle", "cattle couples directly behind the truck, without dolly long"),
+    ("cattle,steel", "the order has to name all 3 trailers"),
+    ("cattle,steel,hay", "accepted"),
+    ("cattle,long+steel", "the order has to name all 3 trailers"),
+  )
+
+  expect refusal(given, spelled) == message
+}
+
+test "without dolly names, a plus sign is just part of a wrong name" {
+  expect refusal(samples.triple().fleet(), "cattle,long+hay,long+steel")
+    == `there's no trailer named "long+hay"`
+}
