@@ -1,6 +1,8 @@
 // Puts in the dollies that the operator left out of an order.
+import ./couplings { Link, fits, hitch_ahead }
 import ./fleet { Fleet }
-import ./orders { Link, Order, Refusal }
+import ./orders { Order, Refusal }
+import ./overloads
 import ./rig
 import ./spelling { Draft }
 import ./yard
@@ -20,17 +22,17 @@ pub fn fill(fleet: Fleet, draft: [Link]) -> Order {
   claim if succeeds {
     keeps(result, draft)
       and orders.is_permitted(fleet, result)
-      and yard.is_within_limits(rig.assemble(fleet, result), fleet, result)
+      and overloads.is_within_limits(rig.assemble(fleet, result), fleet, result)
   }
 
   // An order that names all of its dollies is left as it is, and refused just if it overloads one.
   claim if orders.is_permitted(fleet, draft) {
-    succeeds == yard.is_within_limits(rig.assemble(fleet, draft), fleet, draft)
+    succeeds == overloads.is_within_limits(rig.assemble(fleet, draft), fleet, draft)
       and if succeeds { result == draft }
   }
 
   first = first_in_stock(fleet, draft)
-  yard.refuse_overload(fleet, first) catch e {
+  overloads.refuse_overload(fleet, first) catch e {
     if first == draft { fail e }
     return first_within_limits(fleet, draft, 0) else fail Refusal {
       message: "{e.message}. That's in {spelling.spell(fleet, first)},"
@@ -43,19 +45,19 @@ pub fn fill(fleet: Fleet, draft: [Link]) -> Order {
 
 // Whether this is a draft whose first `count` trailers have all the dollies that they need.
 spec fn is_filled_to(fleet: Fleet, draft: [Link], count: Int) -> Bool {
-  spelling.is_draft(fleet, draft) and 0 <= count <= draft.size and every i in 0..count {
-    orders.fits(fleet, orders.hitch_ahead(fleet, draft, i), draft[i])
-  }
+  spelling.is_draft(fleet, draft)
+    and 0 <= count <= draft.size
+    and every i in 0..count { fits(fleet, hitch_ahead(fleet, draft, i), draft[i]) }
 }
 
 spec fn is_option(fleet: Fleet, draft: [Link], place: Int, link: Link) -> Bool {
   draft.get(place) is some(given)
     and link.trailer == given.trailer
-    and orders.fits(fleet, orders.hitch_ahead(fleet, draft, place), link)
+    and fits(fleet, hitch_ahead(fleet, draft, place), link)
     and (link == given
       or (given.dolly is none
         and link.dolly is some(index)
-        and orders.uses(draft, index) < (fleet.dollies[index].count else 1)))
+        and yard.uses(draft, index) < (fleet.dollies[index].count else 1)))
 }
 
 // Returns the links that could take this place in the draft, in the file's order. A dolly that the
@@ -67,8 +69,8 @@ fn options(fleet: Fleet, draft: [Link], place: Int) -> List<Link> {
 
   link = draft[place]
   if link.dolly is not none { return [link] }
-  orders.couplings(fleet, draft[..place], link.trailer)
-    .filter(way => not orders.is_short(fleet, draft, way))
+  couplings.fitting_links(fleet, draft[..place], link.trailer)
+    .filter(way => not yard.is_short(fleet, draft, way))
 }
 
 fn with_link(fleet: Fleet, draft: [Link], place: Int, link: Link) -> Draft {
@@ -109,11 +111,11 @@ fn first_within_limits(fleet: Fleet, draft: [Link], place: Int) -> Order? {
   claim if result is some(order) {
     keeps(order, draft)
       and orders.is_permitted(fleet, order)
-      and yard.is_within_limits(rig.assemble(fleet, order), fleet, order)
+      and overloads.is_within_limits(rig.assemble(fleet, order), fleet, order)
   }
 
   if place == draft.size {
-    return if yard.overload(fleet, draft) is none { copy draft } else { none }
+    return if overloads.find(fleet, draft) is none { copy draft } else { none }
   }
 
   // Without these two shortcuts, a large yard would take hours.
@@ -147,7 +149,7 @@ fn bearable_options(fleet: Fleet, draft: [Link]) -> List<List<Link>>? {
       extremes(on_hitch_n.map(load_n => rig.kingpin_load_n(fleet.trailers[link.trailer], load_n)))
     ways[place].retain(way => {
       index = way.dolly else return true
-      yard.can_carry(fleet.dollies[index], on_kingpin_n[0])
+      overloads.can_carry(fleet.dollies[index], on_kingpin_n[0])
     })
 
     if ways[place].is_empty() { return none }

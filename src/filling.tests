@@ -110,7 +110,7 @@ test "a draft gets the first usable order that agrees with it, and is refused if
   }
 
   permitted = samples.permitted(given)
-  usable = permitted.filter(order => yard.overload(given, order) is none)
+  usable = permitted.filter(order => overloads.find(given, order) is none)
   for order in permitted {
     for left_out in 0..8 {
       var draft = copy order

@@ -4,6 +4,7 @@ import io
 import system
 import ./filling
 import ./orders
+import ./overloads
 import ./ranking
 import ./ranking_report
 import ./rig
@@ -11,7 +12,6 @@ import ./run_report
 import ./runs { Speed }
 import ./spelling
 import ./study { Study }
-import ./yard
 
 // Simulates a swerve rippling back through a road train.
 type Command =
@@ -71,7 +71,7 @@ fn run_one(given: Study, options: RunOptions) -> Answer {
             filling.keeps(checked, typed)
               and orders.is_permitted(vehicles, checked)
               and rig.is_train_of(driven, vehicles, checked)
-              and yard.is_within_limits(driven, vehicles, checked)
+              and overloads.is_within_limits(driven, vehicles, checked)
           }
       }
   }

@@ -1,4 +1,6 @@
 import ./filling
+import ./fleet { Dolly, Hitch }
+import ./sample_ends { Ends, Stocked, with_ends, with_yard }
 import ./samples { permitted }
 import ./spelling
 
@@ -38,35 +40,6 @@ test "a drawbar hitch needs a dolly whose eye fits" {
   expect permitted(given).is_empty()
 }
 
-test "of several dollies that fit, the first is used" {
-  var given = samples.triple().fleet()
-  usual = given.dollies[0]
-  wrong_eye = Dolly { ..usual, eye: "40mm" }
-  wrong_plate = Dolly { ..usual, hitch: Hitch { ..usual.hitch, size: "50mm" } }
-  long = Dolly { ..usual, axles_m: [6.0] }
-  (first, second) = each((usual, long), (long, usual))
-  given.dollies = [wrong_eye, wrong_plate, first, second]
-  expect couplings(given, [Link { trailer: 1, dolly: none }], 0) == [Link { trailer: 0, dolly: 2 }]
-}
-
-type Fitting = large | small
-data Ends { kingpin: Fitting, hitch: (fleet.HitchKind, Fitting)? }
-
-// The triple, with other couplings. Its dolly has a large eye and a large fifth wheel.
-fn with_ends(ends: [Ends]) -> Fleet {
-  var given = samples.triple().fleet()
-  given.truck.hitch.size = "large"
-  given.dollies[0].eye = "large"
-  given.dollies[0].hitch.size = "large"
-  for index, end in ends {
-    given.trailers[index].kingpin = end.kingpin.name
-    given.trailers[index].hitch =
-      end.hitch.map(((kind, size)) => Hitch { kind, size: size.name, at_m: 10.0 })
-  }
-
-  given
-}
-
 test "an order can be named just if it's listed, and the list is sorted, with no repeats" (
   ends: [Ends; 3],
 ) {
@@ -95,23 +68,6 @@ test "a yard's dollies go every way that their counts allow, sorted by trailers 
 test "dollies of one name are alike, and one is too few for three trailers" {
   expect permitted(samples.yard([("long", each(2, 99))])).size == 6
   expect permitted(samples.yard([("long", none)])).is_empty()
-}
-
-type Few = Int where 0 <= it <= 3
-data Stocked { eye: Fitting, plate: Fitting, count: Few }
-
-// Three trailers with these ends, and a yard of dollies that are named a, b and c.
-fn with_yard(truck: fleet.HitchKind, ends: [Ends], stock: [Stocked]) -> Fleet {
-  var given = with_ends(ends)
-  given.truck.hitch.kind = truck
-  given.dollies = samples.yard([("a", 0), ("b", 0), ("c", 0)]).dollies
-  for index, stocked in stock {
-    given.dollies[index].eye = stocked.eye.name
-    given.dollies[index].hitch.size = stocked.plate.name
-    given.dollies[index].count = stocked.count
-  }
-
-  given
 }
 
 // Every way to line up three trailers, each with one of three dollies or none, in the order of
@@ -173,66 +129,4 @@ test "a yard's orders are just those that a driver could couple, and just those 
   }
 
   expect accepted == expected
-}
-
-// Tries every way to add up to three of each dolly.
-fn fewest_borrowed(given: Fleet) -> Int? {
-  var enough = List<Int>(), more = copy given
-  for number in 0..64 {
-    extra = [number / 16, number / 4 % 4, number % 4]
-    for at in 0..3 {
-      more.dollies[at].count = given.dollies[at].stock() + extra[at]
-    }
-
-    if not permitted(more).is_empty() { enough.push(extra.sum()) }
-  }
-
-  enough.min()
-}
-
-test "the yard is short by the fewest dollies that a driver would have to borrow" (
-  truck: fleet.HitchKind,
-  ends: [Ends; 3],
-  stock: [Stocked; 3],
-) {
-  given = with_yard(truck, ends, stock)
-  expect fewest_extra(given) == fewest_borrowed(given)
-}
-
-// Few generated yards couple at all, so this tries all trailers with one that has a choice.
-test "whatever ends the trailers have, the yard is short by what a driver would borrow" {
-  var all_ends = List<Ends>()
-  for kingpin in Fitting.all {
-    all_ends.push(Ends { kingpin, hitch: none })
-    for kind in fleet.HitchKind.all {
-      for size in Fitting.all { all_ends.push(Ends { kingpin, hitch: (kind, size) }) }
-    }
-  }
-
-  stock = [
-    Stocked { eye: :large, plate: :large, count: 0 },
-    Stocked { eye: :large, plate: :small, count: 0 },
-    Stocked { eye: :large, plate: :large, count: 1 },
-  ]
-  truck = each(fleet.HitchKind.all)
-  for number in 0..1000 {
-    ends = [number / 100, number / 10 % 10, number % 10].map(at => all_ends[at])
-    given = with_yard(truck, ends, stock)
-    expect fewest_extra(given) == fewest_borrowed(given)
-  }
-}
-
-// With the hay's fifth wheel last, the train needs two dollies. Anywhere else, it needs one.
-test "the shortage is that of the order that needs least" {
-  var given = samples.yard([("long", 0)])
-  given.trailers[2].hitch = Hitch { kind: :fifth_wheel, size: "90mm", at_m: 10.0 }
-  expect fewest_extra(given) == 1
-  given.dollies[0].eye = "40mm"
-  expect fewest_extra(given) == none
-}
-
-test "the shortage for many trailers is found without trying all of their orders" {
-  var given = samples.yard([("long", 2), ("single", 1)])
-  given.trailers = List.filled(30, given.trailers[0])
-  expect fewest_extra(given) == 26
 }

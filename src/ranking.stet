@@ -3,11 +3,11 @@ import parallel
 import ./fleet { Fleet }
 import ./measures { Measures }
 import ./orders { Order }
+import ./overloads
 import ./rig
 import ./runs { Speed }
 import ./trains
 import ./trials { Assessment, Plan }
-import ./yard
 
 // The best order is first. Orders are measured against each other at one speed, `at_kmh`: the
 // highest that's suggested for any of them, or else the slowest that was tested. `overloaded`
@@ -56,7 +56,7 @@ pub fn compare(fleet: Fleet, plan: Plan) -> Ranking {
   claim every assessment in result.assessments { orders.is_permitted(fleet, assessment.order) }
   claim every assessment in result.assessments { trains.is_first_spelling(fleet, assessment.order) }
   claim every assessment in result.assessments {
-    yard.is_within_limits(rig.assemble(fleet, assessment.order), fleet, assessment.order)
+    overloads.is_within_limits(rig.assemble(fleet, assessment.order), fleet, assessment.order)
   }
 
   // Every train that can be coupled without an overload is there once, whichever alike dollies it
@@ -64,7 +64,7 @@ pub fn compare(fleet: Fleet, plan: Plan) -> Ranking {
   claim every order: Order {
     if orders.is_permitted(fleet, order)
         and rig.assemble(fleet, order) returns train
-        and yard.is_within_limits(train, fleet, order) {
+        and overloads.is_within_limits(train, fleet, order) {
       result.assessments.count(assessment => orders.is_same_train(fleet, assessment.order, order))
         == 1
     }

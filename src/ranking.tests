@@ -224,7 +224,7 @@ fn expect_each_train_once(stock: [Stocked], has_rigid_truck: Bool, has_small_dra
     train = order.map(link => (link.trailer, link.dolly.map(index => stock[index].build)))
     if seen.has(train) { continue }
     seen.push(train)
-    if yard.overload(given, order) is none { usable.push(order) } else { overloaded += 1 }
+    if overloads.find(given, order) is none { usable.push(order) } else { overloaded += 1 }
   }
 
   // With no moves, all of the orders tie.

@@ -8,6 +8,7 @@ import ./run_report { fixed, grip_percent, is_not_understated, off_lane_distance
 import ./runs { Speed }
 import ./spelling
 import ./trials { Assessment, Plan }
+import ./yard
 
 // The table has the best `top` orders.
 pub fn report(ranking: Ranking, fleet: Fleet, plan: Plan, top: Int) -> Text {
@@ -46,7 +47,7 @@ fn no_orders(ranking: Ranking, fleet: Fleet) -> Text {
   if ranking.overloaded > 0 { return "Every order overloads a dolly.\n" }
 
   var text = "No order couples all of the trailers.\n"
-  if fleet.has_yard() and orders.fewest_extra(fleet) is some(extra) {
+  if fleet.has_yard() and yard.fewest_extra(fleet) is some(extra) {
     text.add("The yard is {extra.with_noun("dolly", "dollies")} short.\n")
   }
 

@@ -1,8 +1,9 @@
 // A coupled train: a chain of rigid bodies, and the load on each axle while it stands still.
 part rig_layout
 
+import ./couplings { Link }
 import ./fleet { AxlePosition, Dolly, Fleet, Trailer, Truck, Weight, Wheels }
-import ./orders { Link }
+import ./orders
 
 pub const gravity = 9.80665
 

@@ -2,6 +2,8 @@
 // loads. Only claims use this.
 part of rig
 
+import ./couplings
+
 spec fn has_axles(axles: [Axle], positions: [AxlePosition], wheels: Wheels) -> Bool {
   sorted = positions.sorted_by(at_m => at_m)
   axles.size == sorted.size

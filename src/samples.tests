@@ -1,4 +1,5 @@
 // Vehicles that several modules' tests share.
+import ./couplings { Link }
 import ./fleet
 import ./orders { Order }
 import ./rig { Rig }
@@ -45,10 +46,10 @@ pub fn order(given: fleet.Fleet, trailers: [Int]) -> Order {
     else panic("those trailers don't couple")
 }
 
-pub fn trailers_of(links: [orders.Link]) -> List<Int> { links.map(link => link.trailer) }
+pub fn trailers_of(links: [Link]) -> List<Int> { links.map(link => link.trailer) }
 
 // Whether the order has the draft's trailers, and whichever dollies it gives.
-pub fn agrees(full: [orders.Link], draft: [orders.Link]) -> Bool {
+pub fn agrees(full: [Link], draft: [Link]) -> Bool {
   trailers_of(full) == trailers_of(draft)
     and draft.all(link => link.dolly is none or full.has(link))
 }

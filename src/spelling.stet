@@ -1,14 +1,16 @@
 // An order as text, such as cattle,long+hay,steel: how one is spelled, how one that's typed is
 // read, and why it may be refused.
+import ./couplings { Link, fits, has_trailer, hitch_ahead }
 import ./fleet { Fleet, Hitch }
-import ./orders { Link, Order, Refusal }
+import ./orders { Order, Refusal }
+import ./yard
 
 // An order as the operator typed it, where a trailer that needs one of the yard's dollies may have
 // none yet.
 pub type Draft = List<Link>
 
 spec fn fits_or_omits_dolly(fleet: Fleet, hitch: Hitch?, link: Link) -> Bool {
-  orders.fits(fleet, hitch, link)
+  fits(fleet, hitch, link)
     or (fleet.has_yard() and link.dolly is none and 0 <= link.trailer < fleet.trailers.size)
 }
 
@@ -18,9 +20,9 @@ spec fn is_start_of_draft(fleet: Fleet, draft: [Link]) -> Bool {
     every j in 0..i { draft[j].trailer != draft[i].trailer }
   })
     and every i in 0..draft.size {
-      fits_or_omits_dolly(fleet, orders.hitch_ahead(fleet, draft, i), draft[i])
+      fits_or_omits_dolly(fleet, hitch_ahead(fleet, draft, i), draft[i])
     }
-    and orders.is_in_stock(fleet, draft)
+    and yard.is_in_stock(fleet, draft)
 }
 
 pub spec fn is_draft(fleet: Fleet, draft: [Link]) -> Bool {
@@ -111,16 +113,16 @@ fn parse_link(fleet: Fleet, start: [Link], word: Str) -> Link {
   (dolly_name, name) = split_names(fleet, word)
   trailer = fleet.trailers.find_where(known => known.name == name)
     else fail Refusal { message: "there's no trailer named \"{name}\"" }
-  if orders.has_trailer(start, trailer) { fail Refusal { message: "{name} is in the order twice" } }
+  if has_trailer(start, trailer) { fail Refusal { message: "{name} is in the order twice" } }
 
-  fitting = orders.couplings(fleet, start, trailer)
+  fitting = couplings.fitting_links(fleet, start, trailer)
   if fleet.has_yard() and dolly_name is none and not fitting.is_empty() {
     return Link { trailer, dolly: none }
   }
 
   link = fitting.first_where(way => spell_link(fleet, way) == word)
     else fail Refusal { message: misfit(fleet, start, fitting, dolly_name, name) }
-  if orders.is_short(fleet, start, link) {
+  if yard.is_short(fleet, start, link) {
     dolly = fleet.dollies[link.dolly else panic("only a dolly can run short")]
     fail Refusal {
       message: "dolly {dolly_name else panic("a yard's dollies have names")} is used more often than its count of {dolly.stock()}",

@@ -2,8 +2,10 @@
 // where are spellings of one train.
 part trains_spellings
 
+import ./couplings { Link }
 import ./fleet { Dolly, Fleet, are_alike }
-import ./orders { Link, Order, is_same_link, is_same_train }
+import ./orders { Order, is_same_link, is_same_train }
+import ./overloads
 import ./rig
 import ./yard
 
@@ -52,7 +54,7 @@ fn is_next_of_kind(fleet: Fleet, kinds: [Int], start: [Link], link: Link) -> Boo
   index = link.dolly else return true
   for earlier in kinds[index]..index {
     if kinds[earlier] == kinds[index]
-        and not orders.is_short(fleet, start, Link { ..link, dolly: earlier }) {
+        and not yard.is_short(fleet, start, Link { ..link, dolly: earlier }) {
       return false
     }
   }
@@ -85,7 +87,7 @@ spec fn is_weighed(fleet: Fleet, order: [Link], usable: [Order]) -> Bool {
     and orders.is_permitted(fleet, order)
     and rig.assemble(fleet, order) returns _
     and usable.any(kept => kept == order)
-      == yard.is_within_limits(rig.assemble(fleet, order), fleet, order)
+      == overloads.is_within_limits(rig.assemble(fleet, order), fleet, order)
 }
 
 // Returns the trains whose first spellings begin with `start`.
@@ -99,7 +101,7 @@ fn completions(fleet: Fleet, kinds: [Int], start: [Link]) -> Trains {
   }
 
   if start.size == fleet.trailers.size {
-    if yard.overload(fleet, start) is not none { return Trains { usable: [], overloaded: 1 } }
+    if overloads.find(fleet, start) is not none { return Trains { usable: [], overloaded: 1 } }
     return Trains { usable: [copy start], overloaded: 0 }
   }
 
@@ -135,13 +137,13 @@ pub fn find(fleet: Fleet) -> Trains {
   claim every order in result.usable {
     orders.is_permitted(fleet, order)
       and is_first_spelling(fleet, order)
-      and yard.is_within_limits(rig.assemble(fleet, order), fleet, order)
+      and overloads.is_within_limits(rig.assemble(fleet, order), fleet, order)
   }
 
   claim every order: Order {
     if orders.is_permitted(fleet, order)
         and rig.assemble(fleet, order) returns train
-        and yard.is_within_limits(train, fleet, order) {
+        and overloads.is_within_limits(train, fleet, order) {
       result.usable.count(listed => is_same_train(fleet, listed, order)) == 1
     }
   }
@@ -151,7 +153,7 @@ pub fn find(fleet: Fleet) -> Trains {
   prove every order: Order {
     if orders.is_permitted(fleet, order)
         and rig.assemble(fleet, order) returns train
-        and yard.is_within_limits(train, fleet, order) {
+        and overloads.is_within_limits(train, fleet, order) {
       found.usable.count(listed => is_same_train(fleet, listed, order)) == 1
     }
   } by {

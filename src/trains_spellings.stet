@@ -1,6 +1,9 @@
 // Why each train has just one first spelling. Only claims use this.
 part of trains
 
+import ./couplings
+import ./yard
+
 spec fn is_first_to(fleet: Fleet, order: [Link], count: Int) -> Bool {
   every place, link in order {
     if place < count { has_first_free(fleet, order[..place], link) }
@@ -39,14 +42,15 @@ spec fn traded(fleet: Fleet, order: [Link], place: Int, free: Int) -> [Link] {
 
   moved = order.with_item_at(place, Link { ..order[place], dolly: free })
   behind = order[place..].find_where(link => link.dolly == free) else {
-    prove orders.uses(order, free) == orders.uses(order[..place], free)
-    prove orders.is_in_stock(fleet, moved)
+    prove yard.uses(order, free) == yard.uses(order[..place], free)
+    prove yard.is_in_stock(fleet, moved)
     return moved
   }
 
   swapped =
     moved.with_item_at(place + behind, Link { ..order[place + behind], dolly: order[place].dolly })
-  prove orders.is_in_stock(fleet, swapped)
+
+  prove yard.is_in_stock(fleet, swapped)
   prove is_same_link(fleet, swapped[place], order[place])
   prove is_same_link(fleet, swapped[place + behind], order[place + behind])
   prove every link in order { is_same_link(fleet, link, link) }
@@ -82,13 +86,13 @@ proof fn is_listed_once(fleet: Fleet, usable: [Order], order: Order, train: rig.
     if completes(fleet, [], listed) { is_weighed(fleet, listed, usable) }
   }
 
-  require orders.is_permitted(fleet, order), yard.is_within_limits(train, fleet, order)
+  require orders.is_permitted(fleet, order), overloads.is_within_limits(train, fleet, order)
   require rig.is_train_of(train, fleet, order), rig.has_hitch_loads(train.bodies)
   claim usable.count(listed => is_same_train(fleet, listed, order)) == 1
 
   first = respelled(fleet, order, 0)
   prove is_weighed(fleet, first, usable)
-  yard.spelling_keeps_limits(fleet, first, order, rig.assemble(fleet, first), train)
+  overloads.spelling_keeps_limits(fleet, first, order, rig.assemble(fleet, first), train)
   prove every listed in usable {
     if is_same_train(fleet, listed, order) { listed == first }
   } by {

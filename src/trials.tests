@@ -1,3 +1,4 @@
+import ./couplings
 import ./samples
 
 fn passed(speed_kmh: Speed, transfer: F64, growth: F64 = 1.0, grip_used: F64 = 0.0) -> Trial {
@@ -70,7 +71,7 @@ test "each measure at a speed comes from its own worst move" {
     failed(70),
   ]
   assessment = Assessment {
-    order: [orders.Link { trailer: 0, dolly: none }],
+    order: [couplings.Link { trailer: 0, dolly: none }],
     trials,
     suggested_kmh: 50,
   }
