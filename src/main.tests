@@ -389,7 +389,7 @@ fn with_dollies(source: Str, dollies: [Text]) -> Text {
 
 fn at_speeds(speeds: Str) -> Text { with_settings(`"grip": 0.8, "speeds_kmh": ` + speeds) }
 
-test "with one tandem and one single, the best train is good for 75 km/h" with scenarios {
+test "with one tandem and one single, the best order is good for 75 km/h" with scenarios {
   expected = """
     Suggested: cattle,single+hay,long+steel at up to 75 km/h, with load transfer within 60% and grip used within 60%.
     At that speed its tail can swing 0.11 m out of its lane.
@@ -774,7 +774,8 @@ test "--csv may be repeated, since that drops nothing" with scenarios {
 
 fn long_named(name: Str, more: Str = "") -> Text { long(more).replace("long", name) }
 
-test "six alike dollies with their own names give each train once" with scenarios {
+test "six alike dollies with their own names give no two orders that are equivalent"
+    with scenarios {
   expected = """
     Suggested: cattle,d1+hay,d2+hay2,d3+steel at up to 75 km/h, with load transfer within 60% and grip used within 60%.
     At that speed its tail can swing 0.48 m out of its lane.
@@ -836,7 +837,7 @@ test "a limit makes a dolly different, and a count or a default that's written o
   })
 }
 
-test "run takes alike dollies in a spelling that compare doesn't list" with scenarios {
+test "run takes alike dollies in places where compare doesn't list them" with scenarios {
   expected = """
     cattle,d2+hay,d1+steel: lane-change at 80 km/h
 

@@ -26,7 +26,7 @@ pub spec fn is_permitted(fleet: Fleet, order: [Link]) -> Bool {
 }
 
 // Whether the two links have the same trailer, on alike dollies or on none.
-pub spec fn is_same_link(fleet: Fleet, one: Link, other: Link) -> Bool {
+pub spec fn are_equivalent_links(fleet: Fleet, one: Link, other: Link) -> Bool {
   if one.trailer != other.trailer { return false }
   index = one.dolly else return other.dolly is none
   other_index = other.dolly else return false
@@ -36,8 +36,9 @@ pub spec fn is_same_link(fleet: Fleet, one: Link, other: Link) -> Bool {
 }
 
 // Whether the two orders differ only in which alike dolly goes where.
-pub spec fn is_same_train(fleet: Fleet, one: [Link], other: [Link]) -> Bool {
-  one.size == other.size and every place, link in one { is_same_link(fleet, link, other[place]) }
+pub spec fn are_equivalent(fleet: Fleet, one: [Link], other: [Link]) -> Bool {
+  one.size == other.size
+    and every place, link in one { are_equivalent_links(fleet, link, other[place]) }
 }
 
 // A link can be added to the start of a train just if it can follow that.

@@ -33,14 +33,14 @@ proof fn same_nearest_kg(one_n: F64, other_n: F64) {
 }
 
 // Which alike dolly goes where doesn't decide whether one is overloaded.
-pub proof fn spelling_keeps_limits(
+pub proof fn equivalent_keeps_limits(
   fleet: Fleet,
   order: [Link],
   twin: [Link],
   one: Rig,
   other: Rig,
 ) {
-  require orders.is_same_train(fleet, order, twin)
+  require orders.are_equivalent(fleet, order, twin)
   require rig.is_train_of(one, fleet, order), rig.has_hitch_loads(one.bodies)
   require rig.is_train_of(other, fleet, twin), rig.has_hitch_loads(other.bodies)
   require is_within_limits(other, fleet, twin)

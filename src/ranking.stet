@@ -1,4 +1,4 @@
-// Every train that overloads no dolly, assessed and ranked.
+// The orders that the search finds, assessed and ranked.
 import parallel
 import ./fleet { Fleet }
 import ./measures { Measures }
@@ -6,7 +6,7 @@ import ./orders { Order }
 import ./overloads
 import ./rig
 import ./runs { Speed }
-import ./trains
+import ./search
 import ./trials { Assessment, Plan }
 
 // The best order is first. Orders are measured against each other at one speed, `at_kmh`: the
@@ -54,18 +54,17 @@ pub spec fn has_safest_first(assessments: [Assessment]) -> Bool {
 pub fn compare(fleet: Fleet, plan: Plan) -> Ranking {
   require not fleet.trailers.is_empty()
   claim every assessment in result.assessments { orders.is_permitted(fleet, assessment.order) }
-  claim every assessment in result.assessments { trains.is_first_spelling(fleet, assessment.order) }
+  claim every assessment in result.assessments { search.is_canonical(fleet, assessment.order) }
   claim every assessment in result.assessments {
     overloads.is_within_limits(rig.assemble(fleet, assessment.order), fleet, assessment.order)
   }
 
-  // Every train that can be coupled without an overload is there once, whichever alike dollies it
-  // uses.
+  // Every order that can be coupled without an overload has just one equivalent there.
   claim every order: Order {
     if orders.is_permitted(fleet, order)
         and rig.assemble(fleet, order) returns train
         and overloads.is_within_limits(train, fleet, order) {
-      result.assessments.count(assessment => orders.is_same_train(fleet, assessment.order, order))
+      result.assessments.count(assessment => orders.are_equivalent(fleet, assessment.order, order))
         == 1
     }
   }
@@ -80,7 +79,7 @@ pub fn compare(fleet: Fleet, plan: Plan) -> Ranking {
   claim plan.speeds_kmh.has(result.at_kmh)
 
   slowest_kmh = plan.speeds_kmh.min() else panic("a plan has a speed")
-  found = trains.find(fleet)
+  found = search.find(fleet)
   rank(assess_all(fleet, found.usable, plan), slowest_kmh, found.overloaded)
 }
 

@@ -160,7 +160,7 @@ test "no order is good for a higher speed than the best, or safer at the same on
   }
 }
 
-test "each spelling of a train drives just as the one that's listed" {
+test "each order drives just as its equivalent that's listed" {
   given = samples.yard([("a", 1), ("b", 2), ("c", 1)])
   tried = plan([80])
   ranked = compare(given, tried).assessments
@@ -210,8 +210,9 @@ fn with_stock(stock: [Stocked]) -> Fleet {
   given
 }
 
-// The spellings come in the order of ties, so a train's first has the first dollies that are free.
-fn expect_each_train_once(stock: [Stocked], has_rigid_truck: Bool, has_small_drawbar: Bool) {
+// The permitted orders come in the order of ties, so the first of each set of equivalent ones has
+// the first dollies that are free.
+fn expect_just_canonical_orders(stock: [Stocked], has_rigid_truck: Bool, has_small_drawbar: Bool) {
   var given = with_stock(stock)
   drawbar = fleet.Hitch { kind: :drawbar, size: "50mm", at_m: 7.0 }
   if has_rigid_truck { given.truck.hitch = drawbar }
@@ -221,9 +222,9 @@ fn expect_each_train_once(stock: [Stocked], has_rigid_truck: Bool, has_small_dra
 
   var seen = List<List<(Int, Build?)>>(), usable = List<Order>(), overloaded = 0
   for order in samples.permitted(given) {
-    train = order.map(link => (link.trailer, link.dolly.map(index => stock[index].build)))
-    if seen.has(train) { continue }
-    seen.push(train)
+    builds = order.map(link => (link.trailer, link.dolly.map(index => stock[index].build)))
+    if seen.has(builds) { continue }
+    seen.push(builds)
     if overloads.find(given, order) is none { usable.push(order) } else { overloaded += 1 }
   }
 
@@ -233,15 +234,15 @@ fn expect_each_train_once(stock: [Stocked], has_rigid_truck: Bool, has_small_dra
   expect ranking.overloaded == overloaded
 }
 
-test "each train is ranked or left out once, by its first spelling" (
+test "of equivalent orders, just the canonical one is ranked or left out" (
   stock: [Stocked; 5],
   has_rigid_truck: Bool,
   has_small_drawbar: Bool,
 ) {
-  expect_each_train_once(stock, has_rigid_truck, has_small_drawbar)
+  expect_just_canonical_orders(stock, has_rigid_truck, has_small_drawbar)
 }
 
-test "whichever field tells two pairs of dollies apart, each train is there once" {
+test "whichever field tells two pairs of dollies apart, no two orders are equivalent, and none is missed" {
   (one, other) = (each(Build.all), each(Build.all))
   stock = [
     Stocked { build: one, count: 1 },
@@ -249,7 +250,7 @@ test "whichever field tells two pairs of dollies apart, each train is there once
     Stocked { build: one, count: 2 },
     Stocked { build: other, count: 1 },
   ]
-  expect_each_train_once(stock, each(false, true), each(false, true))
+  expect_just_canonical_orders(stock, each(false, true), each(false, true))
 }
 
 // Four trailers of steel, and 20 different dollies, of which only a few can carry one. Their

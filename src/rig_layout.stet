@@ -119,7 +119,7 @@ proof fn dollies_pass_the_same(one: Body, other: Body, dolly: Dolly, twin: Dolly
 }
 
 pub proof fn same_dolly_count(fleet: Fleet, order: [Link], twin: [Link], count: Int) {
-  require orders.is_same_train(fleet, order, twin)
+  require orders.are_equivalent(fleet, order, twin)
   claim dolly_count(order, count) == dolly_count(twin, count)
 
   if count > 0 { same_dolly_count(fleet, order, twin, count - 1) }
@@ -135,7 +135,7 @@ pub proof fn same_hitch_loads(
   other: Rig,
   place: Int,
 ) {
-  require orders.is_same_train(fleet, order, twin), 0 <= place <= order.size
+  require orders.are_equivalent(fleet, order, twin), 0 <= place <= order.size
   require is_train_of(one, fleet, order), has_hitch_loads(one.bodies)
   require is_train_of(other, fleet, twin), has_hitch_loads(other.bodies)
   decreases order.size - place

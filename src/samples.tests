@@ -30,7 +30,7 @@ pub fn yard(stock: [(fleet.Name, fleet.DollyCount?)]) -> fleet.Fleet {
   }
 }
 
-// Every permitted order in all of its spellings, loads aside, in the order of ties.
+// Every permitted order, equivalent ones too, in the order of ties. Some may overload a dolly.
 pub fn permitted(given: fleet.Fleet) -> List<Order> {
   var found: List<Order> = [[]]
   for _ in given.trailers {

@@ -1,17 +1,17 @@
-// The different trains that a fleet can make. Orders that differ only in which alike dolly goes
-// where are spellings of one train.
-part trains_spellings
+// Finds the orders that `compare` drives. Of those that differ only in which alike dolly goes
+// where, which are equivalent, it finds just the canonical one.
+part search_canonical
 
 import ./couplings { Link }
 import ./fleet { Dolly, Fleet, are_alike }
-import ./orders { Order, is_same_link, is_same_train }
+import ./orders { Order, are_equivalent_links, are_equivalent }
 import ./overloads
 import ./rig
 import ./yard
 
-// Each train is in its first spelling. Those that overload a dolly are only counted, since there
-// can be many millions.
-pub data Trains { usable: List<Order>, overloaded: Int }
+// The canonical orders. Those that overload a dolly are only counted, since there can be many
+// millions.
+pub data Found { usable: List<Order>, overloaded: Int }
 
 // Whether no dolly that's like the link's, and earlier in the file, could take its place.
 spec fn has_first_free(fleet: Fleet, start: [Link], link: Link) -> Bool {
@@ -24,7 +24,7 @@ spec fn has_first_free(fleet: Fleet, start: [Link], link: Link) -> Bool {
 }
 
 // Whether each place has the first of its alike dollies that the places ahead leave free.
-pub spec fn is_first_spelling(fleet: Fleet, order: [Link]) -> Bool {
+pub spec fn is_canonical(fleet: Fleet, order: [Link]) -> Bool {
   every place, link in order { has_first_free(fleet, order[..place], link) }
 }
 
@@ -62,8 +62,8 @@ fn is_next_of_kind(fleet: Fleet, kinds: [Int], start: [Link], link: Link) -> Boo
   true
 }
 
-// Returns the links that can follow `start` in a first spelling.
-fn first_links(fleet: Fleet, kinds: [Int], start: [Link]) -> List<Link> {
+// Returns the links that can follow `start` in a canonical order.
+fn canonical_links(fleet: Fleet, kinds: [Int], start: [Link]) -> List<Link> {
   proved require are_kinds_of(kinds, fleet.dollies)
   claim every link: Link {
     result.has(link)
@@ -76,9 +76,7 @@ fn first_links(fleet: Fleet, kinds: [Int], start: [Link]) -> List<Link> {
 }
 
 spec fn completes(fleet: Fleet, start: [Link], order: [Link]) -> Bool {
-  orders.is_permitted(fleet, order)
-    and is_first_spelling(fleet, order)
-    and start.is_prefix_of(order)
+  orders.is_permitted(fleet, order) and is_canonical(fleet, order) and start.is_prefix_of(order)
 }
 
 // Whether the order was weighed, and is in the list just if it overloads no dolly.
@@ -90,10 +88,10 @@ spec fn is_weighed(fleet: Fleet, order: [Link], usable: [Order]) -> Bool {
       == overloads.is_within_limits(rig.assemble(fleet, order), fleet, order)
 }
 
-// Returns the trains whose first spellings begin with `start`.
-fn completions(fleet: Fleet, kinds: [Int], start: [Link]) -> Trains {
+// Returns the canonical orders that begin with `start`.
+fn completions(fleet: Fleet, kinds: [Int], start: [Link]) -> Found {
   proved require not fleet.trailers.is_empty() and are_kinds_of(kinds, fleet.dollies)
-  proved require orders.is_start_of_order(fleet, start) and is_first_spelling(fleet, start)
+  proved require orders.is_start_of_order(fleet, start) and is_canonical(fleet, start)
   claim every order in result.usable { completes(fleet, start, order) }
   claim every order: Order { result.usable.count_of(order) <= 1 }
   claim every order: Order {
@@ -101,12 +99,12 @@ fn completions(fleet: Fleet, kinds: [Int], start: [Link]) -> Trains {
   }
 
   if start.size == fleet.trailers.size {
-    if overloads.find(fleet, start) is not none { return Trains { usable: [], overloaded: 1 } }
-    return Trains { usable: [copy start], overloaded: 0 }
+    if overloads.find(fleet, start) is not none { return Found { usable: [], overloaded: 1 } }
+    return Found { usable: [copy start], overloaded: 0 }
   }
 
-  var found = Trains { usable: [], overloaded: 0 }
-  links = first_links(fleet, kinds, start)
+  var found = Found { usable: [], overloaded: 0 }
+  links = canonical_links(fleet, kinds, start)
 
   for at, link in links {
     invariant every order in found.usable {
@@ -132,11 +130,11 @@ fn completions(fleet: Fleet, kinds: [Int], start: [Link]) -> Trains {
 
 // The usable ones are sorted by all of their trailers' places in the file, and then by their
 // dollies'.
-pub fn find(fleet: Fleet) -> Trains {
+pub fn find(fleet: Fleet) -> Found {
   require not fleet.trailers.is_empty()
   claim every order in result.usable {
     orders.is_permitted(fleet, order)
-      and is_first_spelling(fleet, order)
+      and is_canonical(fleet, order)
       and overloads.is_within_limits(rig.assemble(fleet, order), fleet, order)
   }
 
@@ -144,7 +142,7 @@ pub fn find(fleet: Fleet) -> Trains {
     if orders.is_permitted(fleet, order)
         and rig.assemble(fleet, order) returns train
         and overloads.is_within_limits(train, fleet, order) {
-      result.usable.count(listed => is_same_train(fleet, listed, order)) == 1
+      result.usable.count(listed => are_equivalent(fleet, listed, order)) == 1
     }
   }
 
@@ -154,7 +152,7 @@ pub fn find(fleet: Fleet) -> Trains {
     if orders.is_permitted(fleet, order)
         and rig.assemble(fleet, order) returns train
         and overloads.is_within_limits(train, fleet, order) {
-      found.usable.count(listed => is_same_train(fleet, listed, order)) == 1
+      found.usable.count(listed => are_equivalent(fleet, listed, order)) == 1
     }
   } by {
     is_listed_once(fleet, found.usable, order, rig.assemble(fleet, order))
