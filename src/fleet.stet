@@ -96,22 +96,6 @@ Dolly is Json { null_is_none = false }
 // How many of a named dolly the operator has.
 pub fn Dolly.stock(self) -> DollyCount { @count else 1 }
 
-pub spec fn are_alike(one: Dolly, other: Dolly) -> Bool {
-  one.max_load_kg == other.max_load_kg
-    and one.eye == other.eye
-    and one.axles_m == other.axles_m
-    and one.tare == other.tare
-    and one.hitch == other.hitch
-    and one.wheels == other.wheels
-}
-
-// Whether the two differ in nothing but their names and counts.
-pub fn Dolly.is_like(self, other: Dolly) -> Bool {
-  claim result == are_alike(other, self)
-
-  self == Dolly { ..other, name: @name, count: @count }
-}
-
 // As floats, two positions that are exactly 1 m apart can differ by more, as 16.1 and 15.1 do.
 const rounding_m = 1e-14
 

@@ -1,7 +1,7 @@
 // Which orders can be coupled: those that use each trailer once, with couplings that fit, and no
 // more dollies than the yard has.
 import ./couplings { Link, fits, has_trailer, hitch_ahead }
-import ./fleet { Fleet, are_alike }
+import ./fleet { Fleet }
 import ./yard
 
 // From the front of the train to the back.
@@ -23,22 +23,6 @@ pub spec fn is_start_of_order(fleet: Fleet, order: [Link]) -> Bool {
 // Whether the order can be coupled, whatever its loads.
 pub spec fn is_permitted(fleet: Fleet, order: [Link]) -> Bool {
   order.size == fleet.trailers.size and is_start_of_order(fleet, order)
-}
-
-// Whether the two links have the same trailer, on alike dollies or on none.
-pub spec fn are_equivalent_links(fleet: Fleet, one: Link, other: Link) -> Bool {
-  if one.trailer != other.trailer { return false }
-  index = one.dolly else return other.dolly is none
-  other_index = other.dolly else return false
-  fleet.dollies.get(index) is some(dolly)
-    and fleet.dollies.get(other_index) is some(other_dolly)
-    and are_alike(dolly, other_dolly)
-}
-
-// Whether the two orders differ only in which alike dolly goes where.
-pub spec fn are_equivalent(fleet: Fleet, one: [Link], other: [Link]) -> Bool {
-  one.size == other.size
-    and every place, link in one { are_equivalent_links(fleet, link, other[place]) }
 }
 
 // A link can be added to the start of a train just if it can follow that.

@@ -7,10 +7,10 @@ import ./rig { Body, Rig }
 // As a float, a load that's exactly halfway between two kg can be a little under.
 const rounding_kg = 1e-6
 
-fn nearest_kg(load_n: F64) -> F64 { (load_n / rig.gravity + rounding_kg).round() }
+pub fn nearest_kg(load_n: F64) -> F64 { (load_n / rig.gravity + rounding_kg).round() }
 
 // The weight on the body's hitch while the train stands still, to the nearest kg.
-fn load_kg(body: Body) -> F64 { nearest_kg(body.hitch_load_n) }
+pub fn load_kg(body: Body) -> F64 { nearest_kg(body.hitch_load_n) }
 
 pub fn can_carry(dolly: Dolly, load_n: F64) -> Bool {
   limit_kg = dolly.max_load_kg else return true
@@ -24,38 +24,6 @@ pub spec fn is_within_limits(train: Rig, fleet: Fleet, order: [Link]) -> Bool {
       train.bodies.get(place + rig.dolly_count(order, place + 1)) is some(dolly)
         and load_kg(dolly) <= limit_kg
     }
-  }
-}
-
-proof fn same_nearest_kg(one_n: F64, other_n: F64) {
-  require rig.is_same_load(one_n, other_n)
-  claim rig.is_same_load(nearest_kg(one_n), nearest_kg(other_n))
-}
-
-// Which alike dolly goes where doesn't decide whether one is overloaded.
-pub proof fn equivalent_keeps_limits(
-  fleet: Fleet,
-  order: [Link],
-  twin: [Link],
-  one: Rig,
-  other: Rig,
-) {
-  require orders.are_equivalent(fleet, order, twin)
-  require rig.is_train_of(one, fleet, order), rig.has_hitch_loads(one.bodies)
-  require rig.is_train_of(other, fleet, twin), rig.has_hitch_loads(other.bodies)
-  require is_within_limits(other, fleet, twin)
-  claim is_within_limits(one, fleet, order)
-
-  rig.same_dolly_count(fleet, order, twin, order.size)
-  prove every place, link in order {
-    if link.dolly is some(index) and fleet.dollies.get(index)?.max_load_kg is some(limit_kg) {
-      one.bodies.get(place + rig.dolly_count(order, place + 1)) is some(dolly)
-        and load_kg(dolly) <= limit_kg
-    }
-  } by {
-    rig.same_hitch_loads(fleet, order, twin, one, other, place)
-    carrier = place + rig.dolly_count(order, place + 1)
-    same_nearest_kg(one.bodies[carrier].hitch_load_n, other.bodies[carrier].hitch_load_n)
   }
 }
 

@@ -1,5 +1,6 @@
 // The orders that the search finds, assessed and ranked.
 import parallel
+import ./alike
 import ./fleet { Fleet }
 import ./measures { Measures }
 import ./orders { Order }
@@ -54,7 +55,7 @@ pub spec fn has_safest_first(assessments: [Assessment]) -> Bool {
 pub fn compare(fleet: Fleet, plan: Plan) -> Ranking {
   require not fleet.trailers.is_empty()
   claim every assessment in result.assessments { orders.is_permitted(fleet, assessment.order) }
-  claim every assessment in result.assessments { search.is_canonical(fleet, assessment.order) }
+  claim every assessment in result.assessments { alike.is_canonical(fleet, assessment.order) }
   claim every assessment in result.assessments {
     overloads.is_within_limits(rig.assemble(fleet, assessment.order), fleet, assessment.order)
   }
@@ -64,7 +65,7 @@ pub fn compare(fleet: Fleet, plan: Plan) -> Ranking {
     if orders.is_permitted(fleet, order)
         and rig.assemble(fleet, order) returns train
         and overloads.is_within_limits(train, fleet, order) {
-      result.assessments.count(assessment => orders.are_equivalent(fleet, assessment.order, order))
+      result.assessments.count(assessment => alike.are_equivalent(fleet, assessment.order, order))
         == 1
     }
   }

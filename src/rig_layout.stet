@@ -1,5 +1,5 @@
-// What it means for a rig to be the train of an order, and why alike dollies give it the same
-// loads. Only claims use this.
+// What it means for a rig to be the train of an order, with the right load on each hitch. Only
+// claims use this.
 part of rig
 
 import ./couplings
@@ -20,13 +20,13 @@ spec fn is_truck(body: Body, truck: Truck) -> Bool {
     and has_axles(body.axles[1..], truck.drive_axles_m, truck.wheels)
 }
 
-spec fn is_dolly(body: Body, dolly: Dolly) -> Bool {
+pub spec fn is_dolly(body: Body, dolly: Dolly) -> Bool {
   identical(body.weights, [dolly.tare])
     and body.hitch_m == dolly.hitch.at_m
     and has_axles(body.axles, dolly.axles_m, dolly.wheels)
 }
 
-spec fn is_trailer(body: Body, trailer: Trailer) -> Bool {
+pub spec fn is_trailer(body: Body, trailer: Trailer) -> Bool {
   body.name == trailer.name
     and identical(body.weights, [trailer.tare, trailer.load])
     and body.length_m == trailer.tail_m
@@ -47,7 +47,7 @@ pub spec fn dolly_count(order: [Link], count: Int) -> Int {
 }
 
 // Whether the trailer is in its place, with the dolly that the order gives it just ahead.
-spec fn is_in_place(bodies: [Body], fleet: Fleet, order: [Link], place: Int) -> Bool {
+pub spec fn is_in_place(bodies: [Body], fleet: Fleet, order: [Link], place: Int) -> Bool {
   dollies = dolly_count(order, place + 1)
   at = 1 + place + dollies
   1 <= at < bodies.size
@@ -71,7 +71,7 @@ pub spec fn is_train_of(rig: Rig, fleet: Fleet, order: [Link]) -> Bool {
 }
 
 // What a body passes forward: all that it carries, less its axles' share by the lever rule.
-spec fn pivot_load_n(body: Body) -> F64 {
+pub spec fn pivot_load_n(body: Body) -> F64 {
   moment = gravity * body.weights.sum(weight => weight.mass_kg * weight.at_m)
     + body.hitch_load_n * body.hitch_m
   on_axles_n = moment / body.axles.map(axle => axle.at_m).sum() * F64(body.axles.size)
@@ -88,80 +88,4 @@ spec fn has_hitch_load(bodies: [Body], at: Int) -> Bool {
 
 pub spec fn has_hitch_loads(bodies: [Body]) -> Bool {
   every at in 0..bodies.size { has_hitch_load(bodies, at) }
-}
-
-// Equal loads, even if one is 0 and the other -0, or neither is a number.
-pub spec fn is_same_load(one_n: F64, other_n: F64) -> Bool {
-  one_n == other_n or (one_n.is_nan() and other_n.is_nan())
-}
-
-proof fn trailers_pass_the_same(one: Body, other: Body, trailer: Trailer) {
-  require is_trailer(one, trailer), is_trailer(other, trailer)
-  require is_same_load(one.hitch_load_n, other.hitch_load_n)
-  claim is_same_load(pivot_load_n(one), pivot_load_n(other))
-
-  prove identical(one.axles.map(axle => axle.at_m), other.axles.map(axle => axle.at_m))
-}
-
-proof fn dollies_pass_the_same(one: Body, other: Body, dolly: Dolly, twin: Dolly) {
-  require is_dolly(one, dolly), is_dolly(other, twin), fleet.are_alike(dolly, twin)
-  require is_same_load(one.hitch_load_n, other.hitch_load_n)
-  claim is_same_load(pivot_load_n(one), pivot_load_n(other))
-
-  prove identical(dolly.axles_m, twin.axles_m)
-  prove identical(one.axles.map(axle => axle.at_m), other.axles.map(axle => axle.at_m))
-  prove identical(one.mass_kg(), other.mass_kg())
-  prove is_same_load(
-    one.weights.sum(weight => weight.mass_kg * weight.at_m),
-    other.weights.sum(weight => weight.mass_kg * weight.at_m),
-  )
-  prove is_same_load(one.hitch_load_n * one.hitch_m, other.hitch_load_n * other.hitch_m)
-}
-
-pub proof fn same_dolly_count(fleet: Fleet, order: [Link], twin: [Link], count: Int) {
-  require orders.are_equivalent(fleet, order, twin)
-  claim dolly_count(order, count) == dolly_count(twin, count)
-
-  if count > 0 { same_dolly_count(fleet, order, twin, count - 1) }
-}
-
-// Whichever alike dollies a train has, the link at `place` puts the same load on the hitch ahead of
-// it, and on its own dolly.
-pub proof fn same_hitch_loads(
-  fleet: Fleet,
-  order: [Link],
-  twin: [Link],
-  one: Rig,
-  other: Rig,
-  place: Int,
-) {
-  require orders.are_equivalent(fleet, order, twin), 0 <= place <= order.size
-  require is_train_of(one, fleet, order), has_hitch_loads(one.bodies)
-  require is_train_of(other, fleet, twin), has_hitch_loads(other.bodies)
-  decreases order.size - place
-
-  spec ahead = place + dolly_count(order, place)
-  spec carrier = place + dolly_count(order, place + 1)
-  claim is_same_load(one.bodies[ahead].hitch_load_n, other.bodies[ahead].hitch_load_n)
-  claim is_same_load(one.bodies[carrier].hitch_load_n, other.bodies[carrier].hitch_load_n)
-
-  same_dolly_count(fleet, order, twin, place + 1)
-  if order.get(place) is some(link) {
-    same_hitch_loads(fleet, order, twin, one, other, place + 1)
-    prove is_in_place(one.bodies, fleet, order, place)
-      and is_in_place(other.bodies, fleet, twin, place)
-    trailers_pass_the_same(
-      one.bodies[carrier + 1],
-      other.bodies[carrier + 1],
-      fleet.trailers[link.trailer],
-    )
-    if link.dolly is some(index) and twin[place].dolly is some(twin_index) {
-      dollies_pass_the_same(
-        one.bodies[carrier],
-        other.bodies[carrier],
-        fleet.dollies[index],
-        fleet.dollies[twin_index],
-      )
-    }
-  }
 }

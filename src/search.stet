@@ -1,10 +1,9 @@
-// Finds the orders that `compare` drives. Of those that differ only in which alike dolly goes
-// where, which are equivalent, it finds just the canonical one.
-part search_canonical
-
+// Finds the orders that `compare` drives. Of those that differ only in their alike dollies, it
+// finds just the canonical one. alike.stet says what that is, and why no other is needed.
+import ./alike { are_alike, are_equivalent, has_first_free, is_canonical }
 import ./couplings { Link }
-import ./fleet { Dolly, Fleet, are_alike }
-import ./orders { Order, are_equivalent_links, are_equivalent }
+import ./fleet { Dolly, Fleet }
+import ./orders { Order }
 import ./overloads
 import ./rig
 import ./yard
@@ -12,21 +11,6 @@ import ./yard
 // The canonical orders. Those that overload a dolly are only counted, since there can be many
 // millions.
 pub data Found { usable: List<Order>, overloaded: Int }
-
-// Whether no dolly that's like the link's, and earlier in the file, could take its place.
-spec fn has_first_free(fleet: Fleet, start: [Link], link: Link) -> Bool {
-  index = link.dolly else return true
-  fleet.dollies.get(index) is some(dolly) and every earlier in 0..index {
-    if are_alike(fleet.dollies[earlier], dolly) {
-      not orders.can_follow(fleet, start, Link { ..link, dolly: earlier })
-    }
-  }
-}
-
-// Whether each place has the first of its alike dollies that the places ahead leave free.
-pub spec fn is_canonical(fleet: Fleet, order: [Link]) -> Bool {
-  every place, link in order { has_first_free(fleet, order[..place], link) }
-}
 
 spec fn are_kinds_of(kinds: [Int], dollies: [Dolly]) -> Bool {
   kinds.size == dollies.size and every index, kind in kinds {
@@ -36,12 +20,18 @@ spec fn are_kinds_of(kinds: [Int], dollies: [Dolly]) -> Bool {
   }
 }
 
+fn is_like(one: Dolly, other: Dolly) -> Bool {
+  claim result == are_alike(other, one)
+
+  one == Dolly { ..other, name: one.name, count: one.count }
+}
+
 // Returns each dolly's kind, which is the place of the first in the file that's like it.
 fn kinds_of(dollies: [Dolly]) -> List<Int> {
   claim are_kinds_of(result, dollies)
 
   dollies.map(dolly => {
-    dollies.find_where(other => dolly.is_like(other)) else panic("a dolly is like itself")
+    dollies.find_where(other => is_like(dolly, other)) else panic("a dolly is like itself")
   })
 }
 
@@ -126,6 +116,31 @@ fn completions(fleet: Fleet, kinds: [Int], start: [Link]) -> Found {
   }
 
   found
+}
+
+// If a list has just the canonical orders that overload no dolly, each once, then it has one
+// equivalent of every order that overloads none. alike.stet gives the steps.
+proof fn is_listed_once(fleet: Fleet, usable: [Order], order: Order, train: rig.Rig) {
+  require every listed in usable { completes(fleet, [], listed) }
+  require every listed: Order { usable.count_of(listed) <= 1 }
+  require every listed: Order {
+    if completes(fleet, [], listed) { is_weighed(fleet, listed, usable) }
+  }
+
+  require orders.is_permitted(fleet, order), overloads.is_within_limits(train, fleet, order)
+  require rig.is_train_of(train, fleet, order), rig.has_hitch_loads(train.bodies)
+  claim usable.count(listed => are_equivalent(fleet, listed, order)) == 1
+
+  canonical = alike.made_canonical(fleet, order, 0)
+  prove is_weighed(fleet, canonical, usable)
+  alike.equivalent_keeps_limits(fleet, canonical, order, rig.assemble(fleet, canonical), train)
+  prove every listed in usable {
+    if are_equivalent(fleet, listed, order) { listed == canonical }
+  } by {
+    alike.canonical_orders_agree(fleet, listed, canonical, canonical.size)
+  }
+
+  count_same(usable, listed => are_equivalent(fleet, listed, order), listed => listed == canonical)
 }
 
 // The usable ones are sorted by all of their trailers' places in the file, and then by their

@@ -1,30 +1,9 @@
-// Why each permitted order is equivalent to just one that's canonical. Only claims use this.
-part of search
-
-import ./couplings
-import ./yard
+// Why each permitted order is equivalent to just one that's canonical: steps 1 and 4 in alike.stet.
+part of alike
 
 spec fn is_canonical_to(fleet: Fleet, order: [Link], count: Int) -> Bool {
   every place, link in order {
     if place < count { has_first_free(fleet, order[..place], link) }
-  }
-}
-
-// Two equivalent orders that are both canonical can't differ, since the later dolly wouldn't be the
-// first that's free.
-proof fn canonical_orders_agree(fleet: Fleet, one: [Link], other: [Link], count: Int) {
-  require orders.is_permitted(fleet, one), orders.is_permitted(fleet, other)
-  require is_canonical(fleet, one), is_canonical(fleet, other)
-  require are_equivalent(fleet, one, other), 0 <= count <= one.size
-  claim one[..count] == other[..count]
-
-  if count > 0 {
-    canonical_orders_agree(fleet, one, other, count - 1)
-    orders.each_follows(fleet, one, count - 1)
-    orders.each_follows(fleet, other, count - 1)
-    prove has_first_free(fleet, one[..count - 1], one[count - 1])
-    prove has_first_free(fleet, other[..count - 1], other[count - 1])
-    prove one[count - 1] == other[count - 1]
   }
 }
 
@@ -59,7 +38,7 @@ spec fn traded(fleet: Fleet, order: [Link], place: Int, free: Int) -> [Link] {
 }
 
 // The canonical equivalent of an order that's canonical already ahead of `place`.
-spec fn made_canonical(fleet: Fleet, order: [Link], place: Int) -> [Link] {
+pub spec fn made_canonical(fleet: Fleet, order: [Link], place: Int) -> [Link] {
   require orders.is_permitted(fleet, order),
     0 <= place <= order.size,
     is_canonical_to(fleet, order, place)
@@ -78,27 +57,20 @@ spec fn made_canonical(fleet: Fleet, order: [Link], place: Int) -> [Link] {
   made_canonical(fleet, traded(fleet, order, place, free), place)
 }
 
-// If a list has just the canonical orders that overload no dolly, each once, then it has one
-// equivalent of every order that overloads none.
-proof fn is_listed_once(fleet: Fleet, usable: [Order], order: Order, train: rig.Rig) {
-  require every listed in usable { completes(fleet, [], listed) }
-  require every listed: Order { usable.count_of(listed) <= 1 }
-  require every listed: Order {
-    if completes(fleet, [], listed) { is_weighed(fleet, listed, usable) }
+// Two equivalent orders that are both canonical can't differ, since the later dolly wouldn't be the
+// first that's free.
+pub proof fn canonical_orders_agree(fleet: Fleet, one: [Link], other: [Link], count: Int) {
+  require orders.is_permitted(fleet, one), orders.is_permitted(fleet, other)
+  require is_canonical(fleet, one), is_canonical(fleet, other)
+  require are_equivalent(fleet, one, other), 0 <= count <= one.size
+  claim one[..count] == other[..count]
+
+  if count > 0 {
+    canonical_orders_agree(fleet, one, other, count - 1)
+    orders.each_follows(fleet, one, count - 1)
+    orders.each_follows(fleet, other, count - 1)
+    prove has_first_free(fleet, one[..count - 1], one[count - 1])
+    prove has_first_free(fleet, other[..count - 1], other[count - 1])
+    prove one[count - 1] == other[count - 1]
   }
-
-  require orders.is_permitted(fleet, order), overloads.is_within_limits(train, fleet, order)
-  require rig.is_train_of(train, fleet, order), rig.has_hitch_loads(train.bodies)
-  claim usable.count(listed => are_equivalent(fleet, listed, order)) == 1
-
-  canonical = made_canonical(fleet, order, 0)
-  prove is_weighed(fleet, canonical, usable)
-  overloads.equivalent_keeps_limits(fleet, canonical, order, rig.assemble(fleet, canonical), train)
-  prove every listed in usable {
-    if are_equivalent(fleet, listed, order) { listed == canonical }
-  } by {
-    canonical_orders_agree(fleet, listed, canonical, canonical.size)
-  }
-
-  count_same(usable, listed => are_equivalent(fleet, listed, order), listed => listed == canonical)
 }
