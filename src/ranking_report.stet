@@ -1,10 +1,10 @@
 // A ranking as text: the advice, and a table of the orders.
 import unicode
+import ./display { fixed, grip_percent, is_not_understated, off_lane_distance, transfer_percent }
 import ./fleet { Fleet }
 import ./orders
 import ./ranking { Ranking, has_safest_first }
 import ./rig
-import ./run_report { fixed, grip_percent, is_not_understated, off_lane_distance, transfer_percent }
 import ./runs { Speed }
 import ./spelling
 import ./trials { Assessment, Plan }
@@ -99,7 +99,7 @@ fn row(assessment: Assessment, at_kmh: Speed, fleet: Fleet) -> List<Text> {
   }
 
   failure = if assessment.first_failure() is some((trial, why)) {
-    "{trial.speed_kmh} km/h, {trial.move}: {run_report.describe(why, rig.assemble(fleet, assessment.order))}"
+    "{trial.speed_kmh} km/h, {trial.move}: {display.describe_failure(why, rig.assemble(fleet, assessment.order))}"
   } else {
     "none"
   }
