@@ -1,6 +1,7 @@
-// How a measure or a failure is shown, so that `run`'s summary and `compare`'s table agree.
+// How a measure, a vehicle or a failure is shown, so that `run`'s summary and `compare`'s table
+// agree.
 import ./measures
-import ./rig { Rig }
+import ./rig { Body, Rig }
 import ./runs { Failure }
 
 // Rounds first, so that a tiny negative number isn't shown as -0.00.
@@ -49,8 +50,12 @@ pub fn grip_percent(share: F64) -> Text {
   rounded_up(share, 89)
 }
 
+pub fn body_name(body: Body) -> Text {
+  if body.is_dolly { "{body.name}'s dolly" } else { body.name }
+}
+
 pub fn describe_failure(failure: Failure, rig: Rig) -> Text {
-  "{rig.bodies[failure.body].name} {failure.cause.verb}"
+  "{body_name(rig.bodies[failure.body])} {failure.cause.verb}"
 }
 
 expect fixed(-0.001, 2) == "0.00"

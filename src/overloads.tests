@@ -73,8 +73,9 @@ test "a dolly carries all that's behind it and isn't on the road" (
     bodies = rig.assemble(given, order).bodies
     for link in order {
       index = link.dolly else continue
-      at = bodies.find_where(body => body.name == given.trailers[link.trailer].name)
-        else panic("lost")
+      at = bodies.find_where(
+        body => not body.is_dolly and body.name == given.trailers[link.trailer].name
+      ) else panic("lost")
       expected_kg =
         bodies[at..].sum(body => body.mass_kg() - body.axles.sum(axle => axle.load_n) / rig.gravity)
 

@@ -16,7 +16,8 @@ pub fn Axle.roll_stiffness(self) -> F64 {
 
 // A truck, a dolly or a trailer. Its front pivot rides on the hitch of the body ahead.
 pub data Body {
-  name: Text,
+  name: Text,  // A dolly has that of the trailer that it carries.
+  is_dolly: Bool = false,
   length_m: F64,
   hitch_m: F64,
   hitch_load_n: F64 = 0.0,  // what the bodies behind press down with
@@ -151,7 +152,8 @@ fn truck_body(truck: Truck) -> Body {
 fn dolly_body(dolly: Dolly, trailer_name: Str, lean_group: Int) -> Body {
   axles = axle_group(dolly.axles_m, dolly.wheels)
   Body {
-    name: "{trailer_name}'s dolly",
+    name: trailer_name,
+    is_dolly: true,
     length_m: axles[axles.size - 1].at_m,
     hitch_m: dolly.hitch.at_m,
     weights: [dolly.tare],

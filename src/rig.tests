@@ -1,3 +1,4 @@
+import ./display
 import ./samples
 import ./spelling
 
@@ -7,7 +8,7 @@ fn axle_loads_kg(body: Body) -> List<F64> {
 
 test "a dolly goes behind each drawbar hitch, and leans with its own trailer" {
   train = samples.train(samples.triple().fleet(), [1, 0, 2])
-  expect train.bodies.map(body => body.name)
+  expect train.bodies.map(display.body_name)
     == ["truck", "steel", "cattle's dolly", "cattle", "hay's dolly", "hay"]
   expect train.bodies.map(body => body.lean_group) == [0, 0, 1, 1, 2, 2]
   expect train.length_m().is_near(5.1 + 12.2 + 4.5 + 11.3 + 4.5 + 12.6, 1e-9)
@@ -68,7 +69,7 @@ test "each trailer rides on the dolly that its order names" {
   var given = samples.yard([("long", 1), ("spare", 1), ("single", 1)])
   given.dollies[2].axles_m = [2.8]
   train = assemble(given, spelling.parse(given, ["cattle", "single+hay", "long+steel"]))
-  expect train.bodies.map(body => (body.name[..], body.axles.size)) == [
+  expect train.bodies.map(body => (display.body_name(body), body.axles.size)) == [
     ("truck", 3),
     ("cattle", 3),
     ("hay's dolly", 1),

@@ -28,6 +28,7 @@ pub spec fn is_dolly(body: Body, dolly: Dolly) -> Bool {
 
 pub spec fn is_trailer(body: Body, trailer: Trailer) -> Bool {
   body.name == trailer.name
+    and not body.is_dolly
     and identical(body.weights, [trailer.tare, trailer.load])
     and body.length_m == trailer.tail_m
     and body.hitch_m == (trailer.hitch?.at_m else trailer.tail_m)

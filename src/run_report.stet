@@ -16,7 +16,7 @@ pub fn summary(run: Run, rig: Rig, grip: F64, speed_kmh: Speed, lane_width_m: F6
   for index, body in rig.bodies {
     peaks = measures.body_peaks(run.frames, index)
     rows.push([
-      body.name,
+      display.body_name(body),
       "{fixed(peaks.acceleration / gravity, 2)} g",
       "{fixed(peaks.lean.to_degrees(), 1)}°",
       transfer_percent(peaks.transfer),
@@ -51,7 +51,7 @@ fn csv_share(share: F64) -> F64 { (share * 10_000.0).floor() / 10_000.0 }
 pub fn csv(run: Run, rig: Rig, speed_kmh: Speed) -> Text {
   var output = "time_s,cab_m,tail_m,tail_off_path_m"
   for body in rig.bodies {
-    column = body.name.replace("'s ", ".")
+    column = if body.is_dolly { "{body.name}.dolly" } else { body.name }
     output.add(",{column}.heading_deg,{column}.sideways_g,{column}.lean_deg,{column}.transfer")
   }
 

@@ -1,3 +1,4 @@
+import ./display
 import ./run_report
 import ./runs
 import ./samples { triple_json }
@@ -187,7 +188,7 @@ fn shown_names(given: Study) -> List<List<Text>> {
   trace = run_report.csv(runs.drive(train, 0.8, moves.standard[2], 60), train, 60)
   headings = trace.lines()[0].split(',').list()
   [
-    train.bodies.map(body => body.name),
+    train.bodies.map(display.body_name),
     headings.filter_map(heading => heading.strip_suffix(".transfer")).map(name => "{name}"),
   ]
 }
