@@ -1,4 +1,4 @@
-import ./samples
+import ./samples { cattle, steel }
 
 test "of several dollies that fit, the first is used" {
   var given = samples.triple().fleet()
@@ -8,6 +8,6 @@ test "of several dollies that fit, the first is used" {
   long = Dolly { ..usual, axles_m: [6.0] }
   (first, second) = each((usual, long), (long, usual))
   given.dollies = [wrong_eye, wrong_plate, first, second]
-  expect fitting_links(given, [Link { trailer: 1, dolly: none }], 0)
-    == [Link { trailer: 0, dolly: 2 }]
+  expect fitting_links(given, [Link { trailer: steel, dolly: none }], cattle)
+    == [Link { trailer: cattle, dolly: 2 }]
 }

@@ -1,8 +1,10 @@
-import ./samples
+import ./samples { cattle, hay, steel }
 
 const gentle_bend = Move { name: "bend", kind: :steer, points: [(0.0, 0.0), (2.0, 0.5)] }
 
-fn triple() -> Rig { samples.train(samples.triple().fleet(), [1, 0, 2]) }
+fn triple() -> Rig {
+  samples.train(samples.triple().fleet(), [steel, cattle, hay])
+}
 
 fn frame_at(train: Rig, move: Move, speed_mps: F64, time_s: F64, step_s: F64 = 0.01) -> Frame {
   model = Model(train, 0.8, speed_mps)
@@ -17,11 +19,11 @@ fn frame_at(train: Rig, move: Move, speed_mps: F64, time_s: F64, step_s: F64 = 0
 test "each body obeys Newton's laws" {
   var given = samples.triple().fleet()
   if each(false, true) {
-    given.trailers[1].hitch = fleet.Hitch { kind: :fifth_wheel, size: "90mm", at_m: 10.0 }
+    given.trailers[steel].hitch = fleet.Hitch { kind: :fifth_wheel, size: "90mm", at_m: 10.0 }
   }
 
-  train = samples.train(given, [1, 0, 2])
-  move = moves.standard[each(0..3)]
+  train = samples.train(given, [steel, cattle, hay])
+  move = each(moves.standard)
   time_s = each(0.45, 1.7, 3.1)
 
   gap_s = 1e-4
@@ -93,10 +95,10 @@ test "each axle's loads follow from its own springs, and its force from its own 
   given.trailers.truncate(2)
   given.truck.steer_wheels = wheels(2.2, 2, 9.0, 5.0)
   given.truck.wheels = wheels(1.7, 3, 25.0, 8.0)
-  given.trailers[0].wheels = wheels(2.4, 4, 30.0, 7.0)
+  given.trailers[cattle].wheels = wheels(2.4, 4, 30.0, 7.0)
   given.dollies[0].wheels = wheels(1.9, 1, 15.0, 9.0)
-  given.trailers[1].wheels = wheels(2.1, 2, 18.0, 5.5)
-  train = samples.train(given, [0, 1])
+  given.trailers[steel].wheels = wheels(2.1, 2, 18.0, 5.5)
+  train = samples.train(given, [cattle, steel])
 
   grip = each(0.3, 1.2)
   model = Model(train, grip, 25.0)
@@ -140,7 +142,7 @@ test "a train that only rocks, or only turns, isn't at rest" {
 }
 
 test "the cab ends a lane change 1.46 m across, and the tail follows it there" {
-  end = frame_at(triple(), moves.standard[0], each(10.0, 25.0), 40.0)
+  end = frame_at(triple(), moves.lane_change, each(10.0, 25.0), 40.0)
   expect end.cab_m.is_near(1.46, 1e-3) and end.tail_m.is_near(end.cab_m, 1e-3)
 }
 
@@ -162,7 +164,7 @@ test "in a steady bend the last trailer leans outward by the textbook angle" {
 test "at a crawl the train turns as its geometry says" {
   var given = samples.triple().fleet()
   given.truck.drive_axles_m = [5.0]
-  given.trailers = [fleet.Trailer { ..given.trailers[1], axles_m: [9.5] }]
+  given.trailers = [fleet.Trailer { ..given.trailers[steel], axles_m: [9.5] }]
   end = frame_at(samples.train(given, [0]), gentle_bend, 1.0, 120.0)
   radius_m = 5.0 / F64(0.5).to_radians()
   expect (end.cab_acceleration * radius_m).is_near(1.0, 0.01)
@@ -170,7 +172,7 @@ test "at a crawl the train turns as its geometry says" {
 }
 
 test "much shorter steps give the same motion" {
-  move = moves.standard[each(0..3)]
+  move = each(moves.standard)
   speed_mps = each(8.0, 28.0)
   usual = frame_at(triple(), move, speed_mps, 3.0)
   fine = frame_at(triple(), move, speed_mps, 3.0, 0.0005)
@@ -187,11 +189,11 @@ test "the longest step is stable for the stiffest trains that a file can describ
   stiff = wheels(1.84, 4, each(21.0, 200.0), 20.0)
   given.dollies[0].wheels = stiff
   given.dollies[0].tare.mass_kg = 500.0
-  given.trailers[1].wheels = stiff
-  given.trailers[1].tare.mass_kg = 500.0
-  given.trailers[1].load.mass_kg = each(0.0, 60_000.0)
+  given.trailers[steel].wheels = stiff
+  given.trailers[steel].tare.mass_kg = 500.0
+  given.trailers[steel].load.mass_kg = each(0.0, 60_000.0)
 
-  train = samples.train(given, [0, 1])
+  train = samples.train(given, [cattle, steel])
   speed_mps = each(10.0, 200.0) / 3.6
   longest_s = Model(train, 0.8, speed_mps).longest_step_s()
   usual = frame_at(train, gentle_bend, speed_mps, 1.0, longest_s)

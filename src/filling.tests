@@ -1,4 +1,4 @@
-import ./samples
+import ./samples { cattle, hay, steel }
 import ./spelling
 
 // Returns the order in full, or why it's refused.
@@ -23,7 +23,7 @@ test "a dolly has to fit at both ends, and a trailer that couples directly gets 
   var given = samples.yard([("eye", 2), ("plate", 2), ("long", 2)])
   given.dollies[0].eye = "40mm"
   given.dollies[1].hitch.size = "50mm"
-  given.trailers[0].hitch = fleet.Hitch { kind: :fifth_wheel, size: "90mm", at_m: 10.0 }
+  given.trailers[cattle].hitch = fleet.Hitch { kind: :fifth_wheel, size: "90mm", at_m: 10.0 }
   expect filled(given, "cattle,hay,steel") == "cattle,hay,long+steel"
 
   given.dollies.truncate(2)
@@ -106,7 +106,7 @@ test "a draft gets the first usable order that agrees with it, and is refused if
 ) {
   var given = with_stock(stock)
   if has_lead {
-    given.trailers[2].hitch = fleet.Hitch { kind: :fifth_wheel, size: "90mm", at_m: 9.5 }
+    given.trailers[hay].hitch = fleet.Hitch { kind: :fifth_wheel, size: "90mm", at_m: 9.5 }
   }
 
   permitted = samples.permitted(given)
@@ -136,7 +136,7 @@ test "a large yard is filled in, or refused, without trying all of its orders" {
   var given =
     with_limits(List.filled_by(40, at => ("d{at}", if at < strong { none } else { 9000.0 })))
   given.trailers = List.filled_by(12, at => fleet.Trailer {
-    ..given.trailers[if at < 9 { 2 } else { 1 }],
+    ..given.trailers[if at < 9 { hay } else { steel }],
     name: "t{at}",
   })
 

@@ -1,15 +1,15 @@
 import ./fleet { Fleet, Trailer }
 import ./moves { Move }
-import ./samples
+import ./samples { cattle, hay, steel }
 
-fn lane_change(
+fn measure_lane_change(
   given: Fleet,
   order: [Int],
   speed_kmh: runs.Speed,
   lane_width_m: F64 = 3.5,
 ) -> Measures {
   train = samples.train(given, order)
-  measure(runs.drive(train, 0.8, moves.standard[0], speed_kmh), train, 0.8, speed_kmh, lane_width_m)
+  measure(runs.drive(train, 0.8, moves.lane_change, speed_kmh), train, 0.8, speed_kmh, lane_width_m)
 }
 
 test "load transfer runs from 0 when level to 1 when lifted" {
@@ -24,8 +24,8 @@ test "grip used is an axle's side force, to either side, over the road's grip ti
 }
 
 test "the steer axle's grip counts, and it's the one that a flick asks most of" {
-  train = samples.train(samples.triple().fleet(), [0, 2, 1])
-  run = runs.drive(train, 0.15, moves.standard[2], 45)
+  train = samples.train(samples.triple().fleet(), [cattle, hay, steel])
+  run = runs.drive(train, 0.15, moves.flick, 45)
   steer_share = peak(run.frames, frame => grip_used(frame.contacts[0], 0.15))
   expect measure(run, train, 0.15, 45, 3.5).grip_used == steer_share
   expect 0.72 < steer_share <= 0.73
@@ -33,8 +33,8 @@ test "the steer axle's grip counts, and it's the one that a flick asks most of" 
 
 test "a swerve dies away down a slow train, and grows down a fast one" {
   given = samples.triple().fleet()
-  slow = lane_change(given, [0, 2, 1], 40)
-  fast = lane_change(given, [0, 2, 1], 88)
+  slow = measure_lane_change(given, [cattle, hay, steel], 40)
+  fast = measure_lane_change(given, [cattle, hay, steel], 88)
   expect slow.growth < 1.0 and 1.5 < fast.growth < 3.0
   expect slow.last_transfer < fast.last_transfer <= fast.worst_transfer < 1.0
 }
@@ -42,8 +42,8 @@ test "a swerve dies away down a slow train, and grows down a fast one" {
 test "each trailer that's added makes the swerve grow more" {
   given = samples.triple().fleet()
   growth = List.filled_by(4, extra => {
-    same = Fleet { ..given, trailers: List.filled(extra + 1, given.trailers[1]) }
-    lane_change(same, List.filled_by(extra + 1, index => index), 88).growth
+    same = Fleet { ..given, trailers: List.filled(extra + 1, given.trailers[steel]) }
+    measure_lane_change(same, List.filled_by(extra + 1, index => index), 88).growth
   })
 
   expect growth.is_sorted() and growth[0] < 1.2
@@ -51,28 +51,29 @@ test "each trailer that's added makes the swerve grow more" {
 
 test "a taller load is closer to tipping" {
   var given = samples.triple().fleet()
-  low = lane_change(given, [0, 2, 1], 80)
-  given.trailers[1].load.height_m += 0.5
-  expect lane_change(given, [0, 2, 1], 80).last_transfer > 1.2 * low.last_transfer
+  low = measure_lane_change(given, [cattle, hay, steel], 80)
+  given.trailers[steel].load.height_m += 0.5
+  expect measure_lane_change(given, [cattle, hay, steel], 80).last_transfer
+    > 1.2 * low.last_transfer
 }
 
 test "the tail leaves its lane by what the lane's spare width doesn't cover" {
   given = samples.triple().fleet()
-  narrow = lane_change(given, [0, 2, 1], 88, 2.7)
+  narrow = measure_lane_change(given, [cattle, hay, steel], 88, 2.7)
   expect narrow.swing_m > 0.1 and narrow.out_of_lane_m.is_near(narrow.swing_m - 0.1, 1e-9)
-  expect lane_change(given, [0, 2, 1], 88, 6.0).out_of_lane_m == 0.0
+  expect measure_lane_change(given, [cattle, hay, steel], 88, 6.0).out_of_lane_m == 0.0
 }
 
 test "it's the last trailer's width that counts in the lane" {
   var given = samples.triple().fleet()
-  given.trailers[0].width_m = 2.0
-  given.trailers[1].width_m = 3.1
-  measured = lane_change(given, [0, 2, 1], 88)
+  given.trailers[cattle].width_m = 2.0
+  given.trailers[steel].width_m = 3.1
+  measured = measure_lane_change(given, [cattle, hay, steel], 88)
   expect measured.out_of_lane_m.is_near(measured.swing_m - 0.2, 1e-9)
 }
 
 test "a move to the right measures the same as one to the left" {
-  train = samples.train(samples.triple().fleet(), [0, 2, 1])
+  train = samples.train(samples.triple().fleet(), [cattle, hay, steel])
   measured = [1.0, -1.0].map(side => {
     move = Move { name: "aside", kind: :steer, points: [(0.0, 0.0), (0.5, side), (1.0, 0.0)] }
     measure(runs.drive(train, 0.8, move, 80), train, 0.8, 80, 2.6)
@@ -83,9 +84,9 @@ test "a move to the right measures the same as one to the left" {
 
 test "the cab's path is a straight line between two frames" {
   still = runs.drive(
-    samples.train(samples.triple().fleet(), [0, 1, 2]),
+    samples.train(samples.triple().fleet(), [cattle, steel, hay]),
     0.8,
-    moves.standard[2],
+    moves.flick,
     60,
   ).frames[0]
   frames = [(0.0, 0.0), (1.0, 4.0), (2.0, 12.0)].map(((time_s, cab_m)) => Frame {
@@ -102,7 +103,7 @@ test "the cab's path is a straight line between two frames" {
 test "in a slow bend the tail cuts the corner as geometry says" {
   var given = samples.triple().fleet()
   given.truck.drive_axles_m = [5.0]
-  given.trailers = [Trailer { ..given.trailers[1], axles_m: [9.5] }]
+  given.trailers = [Trailer { ..given.trailers[steel], axles_m: [9.5] }]
   train = samples.train(given, [0])
   run = runs.drive(
     train,

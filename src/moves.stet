@@ -15,14 +15,24 @@ pub table Kind | farthest: F64 | widest: F64 | fewest_frames: Int {
 
 pub data Move is Json { name: Name, kind: Kind, points: List<(F64, F64)> }
 
-pub const standard: List<Move> = [
-  // SAE J2179's lane change, which takes 0.15 g at 88 km/h.
-  Move { name: "lane-change", kind: :path, points: [(0.0, 0.0), (61.0, 1.46)] },
-  // Around something on the road, and straight back.
-  Move { name: "swerve", kind: :path, points: [(0.0, 0.0), (61.0, 1.46), (122.0, 0.0)] },
-  // A short pulse, like the one in ISO 14791, which excites every way that the train can sway.
-  Move { name: "flick", kind: :steer, points: [(0.0, 0.0), (0.3, 2.5), (0.6, 0.0)] },
-]
+// SAE J2179's lane change, which takes 0.15 g at 88 km/h.
+pub const lane_change = Move {
+  name: "lane-change",
+  kind: :path,
+  points: [(0.0, 0.0), (61.0, 1.46)],
+}
+
+// Around something on the road, and straight back.
+pub const swerve = Move {
+  name: "swerve",
+  kind: :path,
+  points: [(0.0, 0.0), (61.0, 1.46), (122.0, 0.0)],
+}
+
+// A short pulse, like the one in ISO 14791, which excites every way that the train can sway.
+pub const flick = Move { name: "flick", kind: :steer, points: [(0.0, 0.0), (0.3, 2.5), (0.6, 0.0)] }
+
+pub const standard: List<Move> = [lane_change, swerve, flick]
 
 // The longest time between two looks at the train, in seconds.
 pub const frame_s = 0.01

@@ -6,18 +6,18 @@ test "the standard moves can be driven" { expect standard.all(move => move.probl
 
 test "the lane change takes 0.15 g at 88 km/h, first to the left and then to the right" {
   speed_mps = 88.0 / 3.6
-  expect standard[0].steering(15.25 / speed_mps, speed_mps) is :acceleration(left)
+  expect lane_change.steering(15.25 / speed_mps, speed_mps) is :acceleration(left)
     and (left / 9.81).is_near(0.15, 0.001)
-  expect standard[0].steering(45.75 / speed_mps, speed_mps) is :acceleration(right)
+  expect lane_change.steering(45.75 / speed_mps, speed_mps) is :acceleration(right)
     and (right / 9.81).is_near(-0.15, 0.001)
-  expect standard[0].steering(10.0, speed_mps) == :acceleration(0.0)
+  expect lane_change.steering(10.0, speed_mps) == :acceleration(0.0)
 }
 
 test "the flick is a 2.5° pulse over 0.6 s, at any speed" {
   speed_mps = each(10.0, 30.0)
-  expect standard[2].steering(0.3, speed_mps) == :angle(F64(2.5).to_radians())
-  expect standard[2].frame_times(speed_mps).last() == 0.6
-  expect standard[2].steering(0.6, speed_mps) == :angle(0.0)
+  expect flick.steering(0.3, speed_mps) == :angle(F64(2.5).to_radians())
+  expect flick.frame_times(speed_mps).last() == 0.6
+  expect flick.steering(0.6, speed_mps) == :angle(0.0)
 }
 
 test "an angle changes evenly, and stays at the last point" {

@@ -1,7 +1,7 @@
 import ./filling
 import ./fleet { Dolly, Hitch }
 import ./sample_ends { Ends, Stocked, with_ends, with_yard }
-import ./samples { permitted }
+import ./samples { cattle, hay, permitted, steel }
 import ./spelling
 
 fn spelled_orders(given: Fleet) -> List<Text> {
@@ -9,25 +9,31 @@ fn spelled_orders(given: Fleet) -> List<Text> {
 }
 
 test "trailers with the same couplings go in any order, each listed once" {
-  expect permitted(samples.triple().fleet()).map(order => samples.trailers_of(order))
-    == [[0, 1, 2], [0, 2, 1], [1, 0, 2], [1, 2, 0], [2, 0, 1], [2, 1, 0]]
+  expect permitted(samples.triple().fleet()).map(order => samples.trailers_of(order)) == [
+    [cattle, steel, hay],
+    [cattle, hay, steel],
+    [steel, cattle, hay],
+    [steel, hay, cattle],
+    [hay, cattle, steel],
+    [hay, steel, cattle],
+  ]
 }
 
 test "a trailer with no hitch goes last, and two of them can't be coupled" {
   var given = samples.triple().fleet()
-  given.trailers[0].hitch = none
+  given.trailers[cattle].hitch = none
   expect spelled_orders(given) == ["steel,hay,cattle", "hay,steel,cattle"]
-  given.trailers[1].hitch = none
+  given.trailers[steel].hitch = none
   expect permitted(given).is_empty()
 }
 
 test "a small kingpin needs a small fifth wheel, on a trailer or on a dolly" {
   var given = samples.triple().fleet()
-  given.trailers[2].kingpin = "50mm"
+  given.trailers[hay].kingpin = "50mm"
   expect permitted(given).is_empty()
 
   small = Hitch { kind: :fifth_wheel, size: "50mm", at_m: 4.5 }
-  given.trailers[1].hitch = small
+  given.trailers[steel].hitch = small
   expect spelled_orders(given) == ["cattle,steel,hay", "steel,hay,cattle"]
 
   given.dollies.push(Dolly { ..given.dollies[0], hitch: small })
@@ -74,7 +80,14 @@ test "dollies of one name are alike, and one is too few for three trailers" {
 // ties.
 fn lineups() -> List<Order> {
   var all = List<Order>()
-  for trailers in [[0, 1, 2], [0, 2, 1], [1, 0, 2], [1, 2, 0], [2, 0, 1], [2, 1, 0]] {
+  for trailers in [
+    [cattle, steel, hay],
+    [cattle, hay, steel],
+    [steel, cattle, hay],
+    [steel, hay, cattle],
+    [hay, cattle, steel],
+    [hay, steel, cattle],
+  ] {
     for number in 0..64 {
       picks = [number / 16, number / 4 % 4, number % 4]
       all.push(List.filled_by(3, at => Link {

@@ -1,4 +1,4 @@
-import ./samples
+import ./samples { steel }
 import ./spelling
 
 fn order_of(given: Fleet, spelled: Str) -> orders.Order {
@@ -23,10 +23,10 @@ test "half a kg rounds up" {
   var given = samples.yard([("long", 1)])
   given.dollies[0].max_load_kg = 0.0
   given.trailers.truncate(2)
-  given.trailers[1].tare.at_m = 4.75  // This is half of the steel's wheelbase.
-  given.trailers[1].load.at_m = 4.75
+  given.trailers[steel].tare.at_m = 4.75  // This is half of the steel's wheelbase.
+  given.trailers[steel].load.at_m = 4.75
   for half_kg in 10_000..10_200 {
-    given.trailers[1].load.mass_kg = F64(2 * half_kg - 7000 + 1)
+    given.trailers[steel].load.mass_kg = F64(2 * half_kg - 7000 + 1)
     expect find(given, order_of(given, "cattle,long+steel"))?.load_kg == F64(half_kg + 1)
   }
 }
@@ -35,7 +35,7 @@ test "a fifth wheel that's pulled upward isn't overloaded" {
   var given = samples.yard([("long", 1)])
   given.dollies[0].max_load_kg = 0.0
   given.trailers.truncate(2)
-  given.trailers[1].load.at_m = 12.0
+  given.trailers[steel].load.at_m = 12.0
   expect find(given, order_of(given, "cattle,long+steel")) == none
 }
 

@@ -1,6 +1,6 @@
 import tasks
 import ./moves
-import ./samples
+import ./samples { cattle, hay, steel }
 import ./spelling
 
 fn plan(
@@ -13,7 +13,7 @@ fn plan(
     grip,
     lane_width_m: 3.5,
     speeds_kmh,
-    moves: copy moves.standard[..2],
+    moves: [moves.lane_change, moves.swerve],
     margins: trials.Margins {
       transfer_percent: max_transfer_percent,
       grip_percent: max_grip_percent,
@@ -90,7 +90,7 @@ test "speed counts most, then the last trailer's load transfer, then swing, and 
 
 test "orders that tie in everything go by their trailers' places in the file" {
   given = samples.triple().fleet()
-  same = Fleet { ..given, trailers: List.filled(3, given.trailers[1]) }
+  same = Fleet { ..given, trailers: List.filled(3, given.trailers[steel]) }
   expect compare(same, plan([60])).assessments
       .map(assessment => samples.trailers_of(assessment.order))
     == [[0, 1, 2], [0, 2, 1], [1, 0, 2], [1, 2, 0], [2, 0, 1], [2, 1, 0]]
@@ -144,7 +144,7 @@ test "no order is good for a higher speed than the best, or safer at the same on
 
   tried = plan([105, 60, 85], limit, if is_wet { 0.3 } else { 0.8 }, grip_limit)
   best = compare(given, tried).assessments[0]
-  for order in [[0, 1], [1, 0]] {
+  for order in [[cattle, steel], [steel, cattle]] {
     for speed_kmh in tried.speeds_kmh {
       transfer = plain_last_transfer(given, order, tried, speed_kmh)
       if best.suggested_kmh != speed_kmh {
@@ -217,7 +217,7 @@ fn expect_just_canonical_orders(stock: [Stocked], has_rigid_truck: Bool, has_sma
   drawbar = fleet.Hitch { kind: :drawbar, size: "50mm", at_m: 7.0 }
   if has_rigid_truck { given.truck.hitch = drawbar }
   if has_small_drawbar {
-    given.trailers[0].hitch = fleet.Hitch { ..drawbar, size: "40mm", at_m: 11.3 }
+    given.trailers[cattle].hitch = fleet.Hitch { ..drawbar, size: "40mm", at_m: 11.3 }
   }
 
   var seen = List<List<(Int, Build?)>>(), usable = List<Order>(), overloaded = 0
@@ -259,7 +259,7 @@ test "however many orders are left out, memory is needed only for those that are
   strong = each(0, 2, 3)
   first_strong = each(0, 17)
   var given = samples.yard(List.filled_by(20, at => ("d{at}", 1)))
-  given.trailers = List.filled(4, given.trailers[1])
+  given.trailers = List.filled(4, given.trailers[steel])
   for at, edit dolly in given.dollies {
     dolly.tare.mass_kg += F64(at)
     if not (first_strong <= at < first_strong + strong) { dolly.max_load_kg = 9000.0 }

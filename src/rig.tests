@@ -1,5 +1,5 @@
 import ./display
-import ./samples
+import ./samples { cattle, hay, steel }
 import ./spelling
 
 fn axle_loads_kg(body: Body) -> List<F64> {
@@ -7,7 +7,7 @@ fn axle_loads_kg(body: Body) -> List<F64> {
 }
 
 test "a dolly goes behind each drawbar hitch, and leans with its own trailer" {
-  train = samples.train(samples.triple().fleet(), [1, 0, 2])
+  train = samples.train(samples.triple().fleet(), [steel, cattle, hay])
   expect train.bodies.map(display.body_name)
     == ["truck", "steel", "cattle's dolly", "cattle", "hay's dolly", "hay"]
   expect train.bodies.map(body => body.lean_group) == [0, 0, 1, 1, 2, 2]
@@ -16,17 +16,17 @@ test "a dolly goes behind each drawbar hitch, and leans with its own trailer" {
 
 test "a trailer on another's fifth wheel needs no dolly, and leans with it" {
   var given = samples.triple().fleet()
-  given.trailers[1].hitch = fleet.Hitch { kind: :fifth_wheel, size: "90mm", at_m: 10.0 }
-  train = samples.train(given, [1, 0, 2])
+  given.trailers[steel].hitch = fleet.Hitch { kind: :fifth_wheel, size: "90mm", at_m: 10.0 }
+  train = samples.train(given, [steel, cattle, hay])
   expect train.bodies.map(body => body.lean_group) == [0, 0, 0, 1, 1]
 }
 
 test "the tail is as wide and as far back as the last trailer's, which needs no hitch" {
   var given = samples.triple().fleet()
-  given.trailers[0].width_m = 2.8
-  given.trailers[1].width_m = 2.2
-  given.trailers[0].hitch = none
-  train = samples.train(given, [1, 2, 0])
+  given.trailers[cattle].width_m = 2.8
+  given.trailers[steel].width_m = 2.2
+  given.trailers[cattle].hitch = none
+  train = samples.train(given, [steel, hay, cattle])
   expect train.tail_width_m == 2.8
   expect train.length_m().is_near(5.1 + 12.2 + 4.5 + 12.2 + 4.5 + 11.6, 1e-9)
 }
@@ -35,16 +35,16 @@ test "a truck or a dolly ends at its last axle, however the file lists them" {
   var given = samples.triple().fleet()
   given.truck.drive_axles_m = [5.95, 4.6]
   given.dollies[0].axles_m = [5.2, 3.9]
-  train = samples.train(given, [1, 0, 2])
+  train = samples.train(given, [steel, cattle, hay])
   expect train.bodies.map(body => body.length_m) == [5.95, 12.6, 5.2, 11.6, 5.2, 12.6]
-  expect train == samples.train(samples.triple().fleet(), [1, 0, 2])
+  expect train == samples.train(samples.triple().fleet(), [steel, cattle, hay])
 }
 
 // The trailer's 32 t are 5.70625 m along its 9.5 m wheelbase, so its axles carry 19,221 kg and its
 // kingpin 12,779 kg. The drive axles carry (10,500 * 2.4 + 12,779 * 5.1) / 5.275 = 17,132 kg.
 test "one trailer's axle loads match a sum by hand" {
   var given = samples.triple().fleet()
-  given.trailers = [given.trailers[1]]
+  given.trailers = [given.trailers[steel]]
   train = samples.train(given, [0])
   expect axle_loads_kg(train.bodies[1]) == [6407.0, 6407.0, 6407.0]
   expect axle_loads_kg(train.bodies[0]) == [6147.0, 8566.0, 8566.0]

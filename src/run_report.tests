@@ -1,16 +1,16 @@
 import ./fleet
 import ./moves
-import ./samples
+import ./samples { cattle }
 
 fn semi() -> Rig {
   samples.train(
-    fleet.Fleet { ..samples.triple().fleet(), trailers: [samples.triple().trailers[0]] },
+    fleet.Fleet { ..samples.triple().fleet(), trailers: [samples.triple().trailers[cattle]] },
     [0],
   )
 }
 
 test "each column of the CSV holds what its heading says, in those units" {
-  run = runs.drive(semi(), 0.8, moves.standard[0], 90)
+  run = runs.drive(semi(), 0.8, moves.lane_change, 90)
   lines = csv(run, semi(), 90).lines().map(line => "{line}")
   expect lines.size == run.frames.size + 1
 

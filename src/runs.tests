@@ -1,10 +1,11 @@
 import ./fleet { Fleet, Load, Trailer }
 import ./measures
-import ./samples
+import ./moves { lane_change }
+import ./samples { cattle, hay, steel }
 
-const lane_change = moves.standard[0]
-
-fn triple() -> Rig { samples.train(samples.triple().fleet(), [1, 2, 0]) }
+fn triple() -> Rig {
+  samples.train(samples.triple().fleet(), [steel, hay, cattle])
+}
 
 fn semi(trailer: Trailer) -> Rig {
   samples.train(Fleet { ..samples.triple().fleet(), trailers: [trailer] }, [0])
@@ -25,7 +26,7 @@ test "a lane change at a modest speed ends with the train straight again" {
 // At 130 km/h the swerve tips the middle trailer, which is tall too, before it reaches the last.
 test "at speed a tall trailer lifts its wheels, and the run stops there" {
   (speed_kmh, body) = each((100, 5), (130, 3))
-  run = drive(triple(), 0.8, moves.standard[1], speed_kmh)
+  run = drive(triple(), 0.8, moves.swerve, speed_kmh)
   expect run.failure is some(failure)
     and failure.cause == :lift
     and failure.body == body
@@ -87,7 +88,7 @@ test "a lift is reported before any other failure, and the axle nearest the fron
 test "a hitch far behind the drive axles lifts the steer axle before the train moves" {
   var given = samples.triple().fleet()
   given.truck.hitch.at_m = 9.0
-  run = drive(samples.train(given, [0, 1, 2]), 0.8, lane_change, 60)
+  run = drive(samples.train(given, [cattle, steel, hay]), 0.8, lane_change, 60)
   expect run.failure == Failure { cause: :lift, body: 0, time_s: 0.0 }
 }
 
@@ -110,7 +111,7 @@ test "on ice the train slides, which isn't a pass" {
 }
 
 test "a road with more grip holds a swerve that an ordinary one can't" {
-  var low = copy samples.triple().trailers[1]
+  var low = copy samples.triple().trailers[steel]
   low.load.height_m = 0.1
   sharp = Move { name: "sharp", kind: :path, points: [(0.0, 0.0), (10.0, 0.45)] }
   expect drive(semi(low), 0.8, sharp, 80).failure is some(failure) and failure.cause == :slide
@@ -131,13 +132,13 @@ test "full lock folds the train" {
 }
 
 test "a load too tall for its springs falls over after the slightest touch" {
-  var trailer = samples.triple().trailers[0]
+  var trailer = samples.triple().trailers[cattle]
   trailer.wheels.roll_stiffness_knm_per_deg = 1.0
   train = samples.train(
     Fleet {
       ..samples.triple().fleet(),
       dollies: [fleet.Dolly { ..samples.triple().dollies[0], wheels: trailer.wheels }],
-      trailers: [samples.triple().trailers[1], trailer],
+      trailers: [samples.triple().trailers[steel], trailer],
     },
     [0, 1],
   )
@@ -158,12 +159,12 @@ test "any trailer's run ends, with finite numbers" (
   speed_kmh: Speed,
 ) {
   set_time_limit(120s)
-  trailer = Trailer { ..samples.triple().trailers[1], tail_m: 30.0, load, wheels }
-  expect drive(semi(trailer), 0.8, moves.standard[2], speed_kmh).last().tail_m.is_finite()
+  trailer = Trailer { ..samples.triple().trailers[steel], tail_m: 30.0, load, wheels }
+  expect drive(semi(trailer), 0.8, moves.flick, speed_kmh).last().tail_m.is_finite()
 }
 
 test "the train is looked at every 0.01 s or sooner, from the start" {
-  frames = drive(triple(), 0.8, moves.standard[each(0..3)], each(15, 75)).frames
+  frames = drive(triple(), 0.8, each(moves.standard), each(15, 75)).frames
   expect frames[0].time_s == 0.0
   for index in 1..frames.size {
     expect 0.0 < frames[index].time_s - frames[index - 1].time_s < 0.010001
@@ -190,7 +191,7 @@ test "a run passes 2 s after the tail is through and the motion is under a milli
 // With its weight almost over its only axle, the trailer is on the edge of snaking at 55 km/h.
 test "a train that's still swaying when its time is up passes only if it's under 0.1% of its peak" {
   (speed_kmh, passes) = each((51, true), (52, false), (55, false))
-  var trailer = copy samples.triple().trailers[1]
+  var trailer = copy samples.triple().trailers[steel]
   trailer.axles_m = [6.0]
   run = drive(semi(trailer), 0.8, nudge, speed_kmh)
   allowed_s = 0.2 + 120.0 + 10.0 * (5.1 + 12.6) * 3.6 / F64(speed_kmh)
@@ -236,7 +237,7 @@ test "no axle ever pushes harder than the road allows, even as a run fails" (
   grip = F64(grip_percent) / 100.0
   points: List<(F64, F64)> = [(0.0, 0.0), (F64(along) / 10.0, F64(across) / 10.0)]
   run = drive(
-    semi(samples.triple().trailers[0]),
+    semi(samples.triple().trailers[cattle]),
     grip,
     Move { name: "any", kind, points },
     speed_kmh,

@@ -7,6 +7,11 @@ import ./study { Study }
 
 pub const triple_json: Str = embed "../examples/triple.json"
 
+// The places of the example's trailers in its file.
+pub const cattle = 0
+pub const steel = 1
+pub const hay = 2
+
 pub fn triple() -> Study {
   study.parse(triple_json) catch e { panic("{e.message}") }
 }
@@ -15,7 +20,7 @@ pub fn triple() -> Study {
 // drive tires is low enough.
 pub fn steel_semi(load_kg: fleet.Mass, drive_cornering: fleet.Cornering) -> fleet.Fleet {
   var semi = triple().fleet()
-  semi.trailers = [semi.trailers[1]]
+  semi.trailers = [semi.trailers[steel]]
   semi.trailers[0].load.mass_kg = load_kg
   semi.truck.wheels.cornering_per_rad = drive_cornering
   semi

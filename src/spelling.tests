@@ -1,4 +1,4 @@
-import ./samples
+import ./samples { cattle, hay, steel }
 
 fn refusal(given: Fleet, spelled: Str) -> Text {
   _ = parse(given, spelled.split(',').list()) catch e { return e.message }
@@ -7,11 +7,11 @@ fn refusal(given: Fleet, spelled: Str) -> Text {
 
 test "an order that's spelled out is checked" {
   var given = samples.triple().fleet()
-  given.trailers[0].hitch = none
+  given.trailers[cattle].hitch = none
   expect parse(given, ["hay", "steel", "cattle"]) == [
-    Link { trailer: 2, dolly: none },
-    Link { trailer: 1, dolly: 0 },
-    Link { trailer: 0, dolly: 0 },
+    Link { trailer: hay, dolly: none },
+    Link { trailer: steel, dolly: 0 },
+    Link { trailer: cattle, dolly: 0 },
   ]
   expect parse(given, ["hay", "steel"]) fails Refusal {
     message: "the order has to name all 3 trailers",
@@ -29,7 +29,7 @@ test "an order that's spelled out is checked" {
 
 test "a trailer that doesn't fit the truck can't be named first" {
   var given = samples.triple().fleet()
-  given.trailers[2].kingpin = "50mm"
+  given.trailers[hay].kingpin = "50mm"
   expect parse(given, ["hay", "steel", "cattle"]) fails Refusal {
     message: "hay can't be coupled behind the truck",
   }
@@ -39,7 +39,7 @@ test "a wrong dolly is refused by its name, and a trailer that none fits by its 
   var given = samples.yard([("long", none), ("spare", 0), ("eye", 2), ("plate", 2), ("hay", 1)])
   given.dollies[2].eye = "40mm"
   given.dollies[3].hitch.size = "50mm"
-  given.trailers[2].hitch = none
+  given.trailers[hay].hitch = none
   (spelled, message) = each(
     ("cattle,long+steel,hay+hay", "accepted"),
     ("cattle,tri+steel", `there's no dolly named "tri"`),

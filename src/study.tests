@@ -184,8 +184,8 @@ test "a trailer can't be named truck" {
 
 // Each body's name as a summary shows it, and then as the CSV's headings do.
 fn shown_names(given: Study) -> List<List<Text>> {
-  train = samples.train(given.fleet(), [0, 1, 2])
-  trace = run_report.csv(runs.drive(train, 0.8, moves.standard[2], 60), train, 60)
+  train = samples.train(given.fleet(), [samples.cattle, samples.steel, samples.hay])
+  trace = run_report.csv(runs.drive(train, 0.8, moves.flick, 60), train, 60)
   headings = trace.lines()[0].split(',').list()
   [
     train.bodies.map(display.body_name),

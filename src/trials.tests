@@ -1,5 +1,5 @@
 import ./couplings
-import ./samples
+import ./samples { cattle, hay, steel }
 
 fn passed(speed_kmh: Speed, transfer: F64, growth: F64 = 1.0, grip_used: F64 = 0.0) -> Trial {
   measured = Measures {
@@ -99,11 +99,11 @@ test "an order is tried at every speed with every move, and fails where its runs
     margins: margins(60),
   }
 
-  assessment = assess(given, samples.order(given, [1, 2, 0]), plan)
+  assessment = assess(given, samples.order(given, [steel, hay, cattle]), plan)
   expect assessment.trials.size == 9 and assessment.suggested_kmh == 60
   for speed_kmh in plan.speeds_kmh {
     for move in plan.moves {
-      run = runs.drive(samples.train(given, [1, 2, 0]), 0.8, move, speed_kmh)
+      run = runs.drive(samples.train(given, [steel, hay, cattle]), 0.8, move, speed_kmh)
       expect assessment.trials.any(
         trial => trial.speed_kmh == speed_kmh
           and trial.move == move.name
@@ -119,11 +119,11 @@ test "the plan's own grip and lane are the ones that are tried" {
     grip: 0.2,
     lane_width_m: 2.6,
     speeds_kmh: [100, 60],
-    moves: [moves.standard[0]],
+    moves: [moves.lane_change],
     margins: margins(100),
   }
 
-  assessment = assess(given, samples.order(given, [1, 2, 0]), plan)
+  assessment = assess(given, samples.order(given, [steel, hay, cattle]), plan)
   expect assessment.first_failure() is some((trial, failure))
     and trial.speed_kmh == 100
     and failure.cause == :slide

@@ -1,11 +1,11 @@
 import ./fleet { Hitch }
 import ./sample_ends { Ends, Fitting, Stocked, with_yard }
-import ./samples
+import ./samples { cattle, hay }
 
 // With the hay's fifth wheel last, the train needs two dollies. Anywhere else, it needs one.
 test "the shortage is that of the order that needs least" {
   var given = samples.yard([("long", 0)])
-  given.trailers[2].hitch = Hitch { kind: :fifth_wheel, size: "90mm", at_m: 10.0 }
+  given.trailers[hay].hitch = Hitch { kind: :fifth_wheel, size: "90mm", at_m: 10.0 }
   expect fewest_extra(given) == 1
   given.dollies[0].eye = "40mm"
   expect fewest_extra(given) == none
@@ -13,7 +13,7 @@ test "the shortage is that of the order that needs least" {
 
 test "the shortage for many trailers is found without trying all of their orders" {
   var given = samples.yard([("long", 2), ("single", 1)])
-  given.trailers = List.filled(30, given.trailers[0])
+  given.trailers = List.filled(30, given.trailers[cattle])
   expect fewest_extra(given) == 26
 }
 
