@@ -1,7 +1,7 @@
 import ./samples { cattle, steel }
 
 test "of several dollies that fit, the first is used" {
-  var given = samples.triple().fleet()
+  var given = samples.triple()
   usual = given.dollies[0]
   wrong_eye = Dolly { ..usual, eye: "40mm" }
   wrong_plate = Dolly { ..usual, hitch: Hitch { ..usual.hitch, size: "50mm" } }

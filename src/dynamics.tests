@@ -2,9 +2,7 @@ import ./samples { cattle, hay, steel }
 
 const gentle_bend = Move { name: "bend", kind: :steer, points: [(0.0, 0.0), (2.0, 0.5)] }
 
-fn triple() -> Rig {
-  samples.train(samples.triple().fleet(), [steel, cattle, hay])
-}
+fn hay_last() -> Rig { samples.train(samples.triple(), [steel, cattle, hay]) }
 
 fn frame_at(train: Rig, move: Move, speed_mps: F64, time_s: F64, step_s: F64 = 0.01) -> Frame {
   model = Model(train, 0.8, speed_mps)
@@ -17,7 +15,7 @@ fn frame_at(train: Rig, move: Move, speed_mps: F64, time_s: F64, step_s: F64 = 0
 // accelerations from three frames in a row, and draws each body's free-body diagram from the tail
 // forward. Nothing may be left over: no moment about a pivot or a road, and no force on the cab.
 test "each body obeys Newton's laws" {
-  var given = samples.triple().fleet()
+  var given = samples.triple()
   if each(false, true) {
     given.trailers[steel].hitch = fleet.Hitch { kind: :fifth_wheel, size: "90mm", at_m: 10.0 }
   }
@@ -91,7 +89,7 @@ fn wheels(track_m: F64, tires_per_side: Int, stiffness: F64, cornering_per_rad: 
 // Newton's laws hold for any forces, so this checks the forces themselves. No two groups of axles
 // have the same wheels, and none has the defaults.
 test "each axle's loads follow from its own springs, and its force from its own tires' slip" {
-  var given = samples.triple().fleet()
+  var given = samples.triple()
   given.trailers.truncate(2)
   given.truck.steer_wheels = wheels(2.2, 2, 9.0, 5.0)
   given.truck.wheels = wheels(1.7, 3, 25.0, 8.0)
@@ -133,22 +131,22 @@ test "each axle's loads follow from its own springs, and its force from its own 
 }
 
 test "a train that only rocks, or only turns, isn't at rest" {
-  model = Model(triple(), 0.8, 25.0)
+  model = Model(hay_last(), 0.8, 25.0)
   var state = model.running_straight()
-  state.position[each(heading_index(5), lean_index(triple(), 5))] = 0.01
+  state.position[each(heading_index(5), lean_index(hay_last(), 5))] = 0.01
   acceleration = model.respond(state, :angle(0.0)).acceleration
   expect model.observe(state, gentle_bend).unrest
     >= acceleration[1..].sum(rate => rate.abs()) - 1e-9
 }
 
 test "the cab ends a lane change 1.46 m across, and the tail follows it there" {
-  end = frame_at(triple(), moves.lane_change, each(10.0, 25.0), 40.0)
+  end = frame_at(hay_last(), moves.lane_change, each(10.0, 25.0), 40.0)
   expect end.cab_m.is_near(1.46, 1e-3) and end.tail_m.is_near(end.cab_m, 1e-3)
 }
 
 // A body of mass m at height h, on springs of stiffness k, leans by m a h / (k - m g h).
 test "in a steady bend the last trailer leans outward by the textbook angle" {
-  end = frame_at(triple(), gentle_bend, 20.0, 60.0)
+  end = frame_at(hay_last(), gentle_bend, 20.0, 60.0)
   mass_height = 2600.0 * 0.8 + 7000.0 * 1.0 + 17_000.0 * 2.7
   stiffness = 5.0 * 21_000.0 * 57.29578
   expect end.cab_acceleration > 0.3 and end.unrest < 1e-6
@@ -162,10 +160,7 @@ test "in a steady bend the last trailer leans outward by the textbook angle" {
 // and the kink at a hitch is the distance between the two axles, by way of the hitch, over that
 // radius.
 test "at a crawl the train turns as its geometry says" {
-  var given = samples.triple().fleet()
-  given.truck.drive_axles_m = [5.0]
-  given.trailers = [fleet.Trailer { ..given.trailers[steel], axles_m: [9.5] }]
-  end = frame_at(samples.train(given, [0]), gentle_bend, 1.0, 120.0)
+  end = frame_at(samples.train_as_listed(samples.single_axle_semi()), gentle_bend, 1.0, 120.0)
   radius_m = 5.0 / F64(0.5).to_radians()
   expect (end.cab_acceleration * radius_m).is_near(1.0, 0.01)
   expect ((end.bodies[0].heading - end.bodies[1].heading) * radius_m).is_near(9.6, 0.1)
@@ -174,8 +169,8 @@ test "at a crawl the train turns as its geometry says" {
 test "much shorter steps give the same motion" {
   move = each(moves.standard)
   speed_mps = each(8.0, 28.0)
-  usual = frame_at(triple(), move, speed_mps, 3.0)
-  fine = frame_at(triple(), move, speed_mps, 3.0, 0.0005)
+  usual = frame_at(hay_last(), move, speed_mps, 3.0)
+  fine = frame_at(hay_last(), move, speed_mps, 3.0, 0.0005)
   expect usual.tail_m.is_near(fine.tail_m, 1e-3)
   for index, contact in usual.contacts {
     expect contact.left_n.is_near(fine.contacts[index].left_n, 10.0)
@@ -184,7 +179,7 @@ test "much shorter steps give the same motion" {
 
 // Slow speeds, light bodies, stiff springs and sharp tires are what make a long step blow up.
 test "the longest step is stable for the stiffest trains that a file can describe" {
-  var given = samples.triple().fleet()
+  var given = samples.triple()
   given.trailers.truncate(2)
   stiff = wheels(1.84, 4, each(21.0, 200.0), 20.0)
   given.dollies[0].wheels = stiff

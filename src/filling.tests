@@ -2,10 +2,8 @@ import ./samples { cattle, hay, steel }
 import ./spelling
 
 // Returns the order in full, or why it's refused.
-fn filled(given: Fleet, typed: Str) -> Text {
-  spelling.spell(given, fill(given, spelling.parse(given, typed.split(',').list()))) catch e {
-    e.message
-  }
+fn filled(given: Fleet, text: Str) -> Text {
+  spelling.spell(given, fill(given, samples.typed(given, text))) catch e { e.message }
 }
 
 test "each trailer gets the first dolly that's left, from the front" {
@@ -84,27 +82,27 @@ test "a named dolly isn't moved to avoid an overload" {
 }
 
 type Pick = Int where 0 <= it <= 3
-data Stocked { count: Pick, limit: Pick, nose: Pick }
+data RatedDolly { count: Pick, limit: Pick, nose: Pick }
 
 // The limits are close to the three trailers' loads, so the dollies behind often decide.
-fn with_stock(stock: [Stocked]) -> Fleet {
+fn yard_near_limits(stock: [RatedDolly]) -> Fleet {
   var given = samples.yard([("a", 0), ("b", 0), ("c", 0)])
   given.truck.hitch = fleet.Hitch { kind: :drawbar, size: "50mm", at_m: 7.0 }
   limits_kg: [fleet.Mass?; 4] = [none, 12_780.0, 11_700.0, 8800.0]
-  for index, stocked in stock {
-    given.dollies[index].count = stocked.count
-    given.dollies[index].max_load_kg = limits_kg[stocked.limit]
-    given.dollies[index].hitch.at_m = 5.0 - 0.4 * F64(stocked.nose)
+  for index, rated in stock {
+    given.dollies[index].count = rated.count
+    given.dollies[index].max_load_kg = limits_kg[rated.limit]
+    given.dollies[index].hitch.at_m = 5.0 - 0.4 * F64(rated.nose)
   }
 
   given
 }
 
 test "a draft gets the first usable order that agrees with it, and is refused if none does" (
-  stock: [Stocked; 3],
+  stock: [RatedDolly; 3],
   has_lead: Bool,
 ) {
-  var given = with_stock(stock)
+  var given = yard_near_limits(stock)
   if has_lead {
     given.trailers[hay].hitch = fleet.Hitch { kind: :fifth_wheel, size: "90mm", at_m: 9.5 }
   }

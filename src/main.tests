@@ -884,7 +884,7 @@ test "a tail that's out of its lane by 3 mm is shown as 0.01 m out" with scenari
 
 // Gives the steel alone a lane that its tail leaves by this much, or stays within if it's negative.
 fn expect_off_lane_shown(out_m: F64, shown: Str) {
-  train = samples.train(samples.steel_semi(25_000.0, 6.5), [0])
+  train = samples.train_as_listed(samples.semi(samples.triple().trailers[samples.steel]))
   driven = runs.drive(train, 0.8, moves.lane_change, 80)
   lane_m = 2.5 + 2.0 * (measures.measure(driven, train, 0.8, 80, 3.5).swing_m - out_m)
   with_study(with_trailers(at_speeds("[80], \"lane_width_m\": {lane_m}"), [(1, "steel")]), () => {

@@ -1,4 +1,4 @@
-import ./fleet { Fleet, Trailer }
+import ./fleet { Fleet }
 import ./moves { Move }
 import ./samples { cattle, hay, steel }
 
@@ -24,7 +24,7 @@ test "grip used is an axle's side force, to either side, over the road's grip ti
 }
 
 test "the steer axle's grip counts, and it's the one that a flick asks most of" {
-  train = samples.train(samples.triple().fleet(), [cattle, hay, steel])
+  train = samples.train(samples.triple(), [cattle, hay, steel])
   run = runs.drive(train, 0.15, moves.flick, 45)
   steer_share = peak(run.frames, frame => grip_used(frame.contacts[0], 0.15))
   expect measure(run, train, 0.15, 45, 3.5).grip_used == steer_share
@@ -32,7 +32,7 @@ test "the steer axle's grip counts, and it's the one that a flick asks most of" 
 }
 
 test "a swerve dies away down a slow train, and grows down a fast one" {
-  given = samples.triple().fleet()
+  given = samples.triple()
   slow = measure_lane_change(given, [cattle, hay, steel], 40)
   fast = measure_lane_change(given, [cattle, hay, steel], 88)
   expect slow.growth < 1.0 and 1.5 < fast.growth < 3.0
@@ -40,7 +40,7 @@ test "a swerve dies away down a slow train, and grows down a fast one" {
 }
 
 test "each trailer that's added makes the swerve grow more" {
-  given = samples.triple().fleet()
+  given = samples.triple()
   growth = List.filled_by(4, extra => {
     same = Fleet { ..given, trailers: List.filled(extra + 1, given.trailers[steel]) }
     measure_lane_change(same, List.filled_by(extra + 1, index => index), 88).growth
@@ -50,7 +50,7 @@ test "each trailer that's added makes the swerve grow more" {
 }
 
 test "a taller load is closer to tipping" {
-  var given = samples.triple().fleet()
+  var given = samples.triple()
   low = measure_lane_change(given, [cattle, hay, steel], 80)
   given.trailers[steel].load.height_m += 0.5
   expect measure_lane_change(given, [cattle, hay, steel], 80).last_transfer
@@ -58,14 +58,14 @@ test "a taller load is closer to tipping" {
 }
 
 test "the tail leaves its lane by what the lane's spare width doesn't cover" {
-  given = samples.triple().fleet()
+  given = samples.triple()
   narrow = measure_lane_change(given, [cattle, hay, steel], 88, 2.7)
   expect narrow.swing_m > 0.1 and narrow.out_of_lane_m.is_near(narrow.swing_m - 0.1, 1e-9)
   expect measure_lane_change(given, [cattle, hay, steel], 88, 6.0).out_of_lane_m == 0.0
 }
 
 test "it's the last trailer's width that counts in the lane" {
-  var given = samples.triple().fleet()
+  var given = samples.triple()
   given.trailers[cattle].width_m = 2.0
   given.trailers[steel].width_m = 3.1
   measured = measure_lane_change(given, [cattle, hay, steel], 88)
@@ -73,7 +73,7 @@ test "it's the last trailer's width that counts in the lane" {
 }
 
 test "a move to the right measures the same as one to the left" {
-  train = samples.train(samples.triple().fleet(), [cattle, hay, steel])
+  train = samples.train(samples.triple(), [cattle, hay, steel])
   measured = [1.0, -1.0].map(side => {
     move = Move { name: "aside", kind: :steer, points: [(0.0, 0.0), (0.5, side), (1.0, 0.0)] }
     measure(runs.drive(train, 0.8, move, 80), train, 0.8, 80, 2.6)
@@ -84,7 +84,7 @@ test "a move to the right measures the same as one to the left" {
 
 test "the cab's path is a straight line between two frames" {
   still = runs.drive(
-    samples.train(samples.triple().fleet(), [cattle, steel, hay]),
+    samples.train(samples.triple(), [cattle, steel, hay]),
     0.8,
     moves.flick,
     60,
@@ -101,10 +101,7 @@ test "the cab's path is a straight line between two frames" {
 
 // With no slip, each axle's radius follows from the one ahead by Pythagoras.
 test "in a slow bend the tail cuts the corner as geometry says" {
-  var given = samples.triple().fleet()
-  given.truck.drive_axles_m = [5.0]
-  given.trailers = [Trailer { ..given.trailers[steel], axles_m: [9.5] }]
-  train = samples.train(given, [0])
+  train = samples.train_as_listed(samples.single_axle_semi())
   run = runs.drive(
     train,
     0.8,

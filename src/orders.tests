@@ -1,6 +1,6 @@
 import ./filling
 import ./fleet { Dolly, Hitch }
-import ./sample_ends { Ends, Stocked, with_ends, with_yard }
+import ./sample_ends { Ends, DollyEnds, with_ends, with_yard }
 import ./samples { cattle, hay, permitted, steel }
 import ./spelling
 
@@ -9,7 +9,7 @@ fn spelled_orders(given: Fleet) -> List<Text> {
 }
 
 test "trailers with the same couplings go in any order, each listed once" {
-  expect permitted(samples.triple().fleet()).map(order => samples.trailers_of(order)) == [
+  expect permitted(samples.triple()).map(order => samples.trailers_of(order)) == [
     [cattle, steel, hay],
     [cattle, hay, steel],
     [steel, cattle, hay],
@@ -20,7 +20,7 @@ test "trailers with the same couplings go in any order, each listed once" {
 }
 
 test "a trailer with no hitch goes last, and two of them can't be coupled" {
-  var given = samples.triple().fleet()
+  var given = samples.triple()
   given.trailers[cattle].hitch = none
   expect spelled_orders(given) == ["steel,hay,cattle", "hay,steel,cattle"]
   given.trailers[steel].hitch = none
@@ -28,7 +28,7 @@ test "a trailer with no hitch goes last, and two of them can't be coupled" {
 }
 
 test "a small kingpin needs a small fifth wheel, on a trailer or on a dolly" {
-  var given = samples.triple().fleet()
+  var given = samples.triple()
   given.trailers[hay].kingpin = "50mm"
   expect permitted(given).is_empty()
 
@@ -41,7 +41,7 @@ test "a small kingpin needs a small fifth wheel, on a trailer or on a dolly" {
 }
 
 test "a drawbar hitch needs a dolly whose eye fits" {
-  var given = samples.triple().fleet()
+  var given = samples.triple()
   given.dollies[0].eye = "40mm"
   expect permitted(given).is_empty()
 }
@@ -58,7 +58,7 @@ test "an order can be named just if it's listed, and the list is sorted, with no
 
   expect accepted == permitted(given)
   for order in accepted {
-    expect spelling.parse(given, spelling.spell(given, order).split(',').list()) == order
+    expect samples.typed(given, spelling.spell(given, order)) == order
   }
 }
 
@@ -123,7 +123,7 @@ fn can_be_coupled(given: Fleet, order: [Link]) -> Bool {
 test "a yard's orders are just those that a driver could couple, and just those can be named" (
   truck: fleet.HitchKind,
   ends: [Ends; 3],
-  stock: [Stocked; 3],
+  stock: [DollyEnds; 3],
 ) {
   given = with_yard(truck, ends, stock)
   expected = lineups().filter(order => can_be_coupled(given, order))
@@ -131,8 +131,8 @@ test "a yard's orders are just those that a driver could couple, and just those 
 
   var accepted = List<Order>()
   for order in lineups() {
-    words = spelling.spell(given, order)
-    full = filling.fill(given, spelling.parse(given, words.split(',').list())) catch _ { continue }
+    text = spelling.spell(given, order)
+    full = filling.fill(given, samples.typed(given, text)) catch _ { continue }
     if full == order {
       accepted.push(order)
     } else {

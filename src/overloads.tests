@@ -1,14 +1,9 @@
 import ./samples { steel }
-import ./spelling
-
-fn order_of(given: Fleet, spelled: Str) -> orders.Order {
-  spelling.parse(given, spelled.split(',').list()) catch e { panic("{e.message}") }
-}
 
 // The hay's 24 t are 5.75 m along its 9.1 m wheelbase, so its kingpin carries 8,835.2 kg.
 test "a load is rounded to the nearest kg, and may be exactly at its limit" {
   var given = samples.yard([("long", 1), ("last", 1)])
-  order = order_of(given, "cattle,long+steel,last+hay")
+  order = samples.typed(given, "cattle,long+steel,last+hay")
   expect find(given, order) == none
 
   given.dollies[1].max_load_kg = each(8835.0, 200_000.0)
@@ -27,7 +22,7 @@ test "half a kg rounds up" {
   given.trailers[steel].load.at_m = 4.75
   for half_kg in 10_000..10_200 {
     given.trailers[steel].load.mass_kg = F64(2 * half_kg - 7000 + 1)
-    expect find(given, order_of(given, "cattle,long+steel"))?.load_kg == F64(half_kg + 1)
+    expect find(given, samples.typed(given, "cattle,long+steel"))?.load_kg == F64(half_kg + 1)
   }
 }
 
@@ -36,20 +31,20 @@ test "a fifth wheel that's pulled upward isn't overloaded" {
   given.dollies[0].max_load_kg = 0.0
   given.trailers.truncate(2)
   given.trailers[steel].load.at_m = 12.0
-  expect find(given, order_of(given, "cattle,long+steel")) == none
+  expect find(given, samples.typed(given, "cattle,long+steel")) == none
 }
 
 test "of two overloaded dollies, the one nearer the front is named" {
   var given = samples.yard([("a", 1), ("b", 1)])
   for edit dolly in given.dollies { dolly.max_load_kg = 5000.5 }
-  expect refuse_overload(given, order_of(given, "cattle,b+steel,a+hay")) fails Refusal {
+  expect refuse_overload(given, samples.typed(given, "cattle,b+steel,a+hay")) fails Refusal {
     message: "dolly b carries 12695 kg under steel, which is over its limit of 5000.5 kg",
   }
 }
 
 type Decimeters = Int where 0 <= it <= 110
-type Tonnes = Int where 0 <= it <= 40
-data Cargo { tonnes: Tonnes, at_dm: Decimeters, has_fifth_wheel: Bool }
+type CargoTonnes = Int where 0 <= it <= 40
+data Cargo { tonnes: CargoTonnes, at_dm: Decimeters, has_fifth_wheel: Bool }
 
 // What's behind a fifth wheel is held up by that and by the road. So this takes the weight of it
 // all, less what its axles carry.

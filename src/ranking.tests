@@ -22,7 +22,7 @@ fn plan(
 }
 
 test "the low load goes last" {
-  given = samples.triple().fleet()
+  given = samples.triple()
   ranking = compare(given, plan([60, 70, 75, 80, 90]))
   expect ranking.assessments.size == 6
   expect given.trailers[ranking.assessments[0].order[2].trailer].name == "steel"
@@ -30,7 +30,7 @@ test "the low load goes last" {
 }
 
 test "with no good speed, the orders are measured at the slowest" {
-  ranking = compare(samples.triple().fleet(), plan([120, 85]))
+  ranking = compare(samples.triple(), plan([120, 85]))
   expect ranking.at_kmh == 85
   expect ranking.assessments.all(assessment => assessment.suggested_kmh is none)
   expect ranking.assessments[0].worst_at(85) is not none
@@ -39,7 +39,7 @@ test "with no good speed, the orders are measured at the slowest" {
 
 // At 40 km/h a swerve dies away down the train, so the tall load would be safest at the back.
 test "the last trailer decides, even if the other order is easier on its worst axle" {
-  var given = samples.triple().fleet()
+  var given = samples.triple()
   given.trailers.truncate(2)
   ranked = compare(given, plan([40])).assessments
   expect ranked.map(assessment => spelling.spell(given, assessment.order))
@@ -54,7 +54,8 @@ test "the last trailer decides, even if the other order is easier on its worst a
 // tightens by itself, until the trailer tips 40 s later.
 test "a speed at which the train slowly veers off and tips isn't suggested" {
   tried = Plan { ..plan([85, 95]), moves: moves.standard }
-  best = compare(samples.steel_semi(26_000.0, 3.9), tried).assessments[0]
+  given = samples.semi(samples.loaded(steel, 26_000.0), drive_cornering: 3.9)
+  best = compare(given, tried).assessments[0]
   expect best.suggested_kmh == 85
   expect best.first_failure() is some((trial, failure))
     and trial.move == "flick"
@@ -89,7 +90,7 @@ test "speed counts most, then the last trailer's load transfer, then swing, and 
 }
 
 test "orders that tie in everything go by their trailers' places in the file" {
-  given = samples.triple().fleet()
+  given = samples.triple()
   same = Fleet { ..given, trailers: List.filled(3, given.trailers[steel]) }
   expect compare(same, plan([60])).assessments
       .map(assessment => samples.trailers_of(assessment.order))
@@ -126,16 +127,15 @@ fn plain_last_transfer(given: Fleet, order: [Int], tried: Plan, speed_kmh: Speed
 }
 
 type LoadHeightDm = Int where 10 <= it <= 35
-type LoadTonnes = Int where 0 <= it <= 30
 
 test "no order is good for a higher speed than the best, or safer at the same one" (
-  loads: [(LoadTonnes, LoadHeightDm); 2],
+  loads: [(samples.LoadTonnes, LoadHeightDm); 2],
   limit: trials.Percent,
   grip_limit: trials.GripPercent,
   is_wet: Bool,
 ) {
   set_time_limit(120s)
-  var given = samples.triple().fleet()
+  var given = samples.triple()
   given.trailers.truncate(2)
   for index, (tonnes, height_dm) in loads {
     given.trailers[index].load.mass_kg = F64(tonnes) * 1000.0
@@ -189,14 +189,14 @@ test "orders that overload a dolly are counted, and not ranked" {
 
 // The example's dolly, or one that differs from it in just this field.
 type Build = usual | max_load_kg | eye | axles_m | tare | hitch | wheels
-type Few = Int where 0 <= it <= 2
-data Stocked { build: Build, count: Few? }
+type UpToTwo = Int where 0 <= it <= 2
+data BuiltDolly { build: Build, count: UpToTwo? }
 
-fn with_stock(stock: [Stocked]) -> Fleet {
+fn yard_of_builds(stock: [BuiltDolly]) -> Fleet {
   var given = samples.yard(List.filled_by(stock.size, at => ("d{at}", stock[at].count)))
-  for at, stocked in stock {
+  for at, built in stock {
     edit dolly = given.dollies[at]
-    match stocked.build {
+    match built.build {
       :usual => {}
       :max_load_kg => dolly.max_load_kg = 12_000.0
       :eye => dolly.eye = "40mm"
@@ -212,8 +212,12 @@ fn with_stock(stock: [Stocked]) -> Fleet {
 
 // The permitted orders come in the order of ties, so the first of each set of equivalent ones has
 // the first dollies that are free.
-fn expect_just_canonical_orders(stock: [Stocked], has_rigid_truck: Bool, has_small_drawbar: Bool) {
-  var given = with_stock(stock)
+fn expect_just_canonical_orders(
+  stock: [BuiltDolly],
+  has_rigid_truck: Bool,
+  has_small_drawbar: Bool,
+) {
+  var given = yard_of_builds(stock)
   drawbar = fleet.Hitch { kind: :drawbar, size: "50mm", at_m: 7.0 }
   if has_rigid_truck { given.truck.hitch = drawbar }
   if has_small_drawbar {
@@ -235,7 +239,7 @@ fn expect_just_canonical_orders(stock: [Stocked], has_rigid_truck: Bool, has_sma
 }
 
 test "of equivalent orders, just the canonical one is ranked or left out" (
-  stock: [Stocked; 5],
+  stock: [BuiltDolly; 5],
   has_rigid_truck: Bool,
   has_small_drawbar: Bool,
 ) {
@@ -245,10 +249,10 @@ test "of equivalent orders, just the canonical one is ranked or left out" (
 test "whichever field tells two pairs of dollies apart, no two orders are equivalent, and none is missed" {
   (one, other) = (each(Build.all), each(Build.all))
   stock = [
-    Stocked { build: one, count: 1 },
-    Stocked { build: other, count: none },
-    Stocked { build: one, count: 2 },
-    Stocked { build: other, count: 1 },
+    BuiltDolly { build: one, count: 1 },
+    BuiltDolly { build: other, count: none },
+    BuiltDolly { build: one, count: 2 },
+    BuiltDolly { build: other, count: 1 },
   ]
   expect_just_canonical_orders(stock, each(false, true), each(false, true))
 }

@@ -1,13 +1,12 @@
 import ./display
 import ./samples { cattle, hay, steel }
-import ./spelling
 
 fn axle_loads_kg(body: Body) -> List<F64> {
   body.axles.map(axle => (axle.load_n / gravity).round())
 }
 
 test "a dolly goes behind each drawbar hitch, and leans with its own trailer" {
-  train = samples.train(samples.triple().fleet(), [steel, cattle, hay])
+  train = samples.train(samples.triple(), [steel, cattle, hay])
   expect train.bodies.map(display.body_name)
     == ["truck", "steel", "cattle's dolly", "cattle", "hay's dolly", "hay"]
   expect train.bodies.map(body => body.lean_group) == [0, 0, 1, 1, 2, 2]
@@ -15,14 +14,14 @@ test "a dolly goes behind each drawbar hitch, and leans with its own trailer" {
 }
 
 test "a trailer on another's fifth wheel needs no dolly, and leans with it" {
-  var given = samples.triple().fleet()
+  var given = samples.triple()
   given.trailers[steel].hitch = fleet.Hitch { kind: :fifth_wheel, size: "90mm", at_m: 10.0 }
   train = samples.train(given, [steel, cattle, hay])
   expect train.bodies.map(body => body.lean_group) == [0, 0, 0, 1, 1]
 }
 
 test "the tail is as wide and as far back as the last trailer's, which needs no hitch" {
-  var given = samples.triple().fleet()
+  var given = samples.triple()
   given.trailers[cattle].width_m = 2.8
   given.trailers[steel].width_m = 2.2
   given.trailers[cattle].hitch = none
@@ -32,26 +31,24 @@ test "the tail is as wide and as far back as the last trailer's, which needs no 
 }
 
 test "a truck or a dolly ends at its last axle, however the file lists them" {
-  var given = samples.triple().fleet()
+  var given = samples.triple()
   given.truck.drive_axles_m = [5.95, 4.6]
   given.dollies[0].axles_m = [5.2, 3.9]
   train = samples.train(given, [steel, cattle, hay])
   expect train.bodies.map(body => body.length_m) == [5.95, 12.6, 5.2, 11.6, 5.2, 12.6]
-  expect train == samples.train(samples.triple().fleet(), [steel, cattle, hay])
+  expect train == samples.train(samples.triple(), [steel, cattle, hay])
 }
 
 // The trailer's 32 t are 5.70625 m along its 9.5 m wheelbase, so its axles carry 19,221 kg and its
 // kingpin 12,779 kg. The drive axles carry (10,500 * 2.4 + 12,779 * 5.1) / 5.275 = 17,132 kg.
 test "one trailer's axle loads match a sum by hand" {
-  var given = samples.triple().fleet()
-  given.trailers = [given.trailers[steel]]
-  train = samples.train(given, [0])
+  train = samples.train_as_listed(samples.semi(samples.triple().trailers[steel]))
   expect axle_loads_kg(train.bodies[1]) == [6407.0, 6407.0, 6407.0]
   expect axle_loads_kg(train.bodies[0]) == [6147.0, 8566.0, 8566.0]
 }
 
 test "the road balances the whole train's weight, and its moment" {
-  given = samples.triple().fleet()
+  given = samples.triple()
   for order in samples.permitted(given) {
     var force = 0.0, moment = 0.0, pivot_m = 0.0
     for body in assemble(given, order).bodies {
@@ -68,7 +65,7 @@ test "the road balances the whole train's weight, and its moment" {
 test "each trailer rides on the dolly that its order names" {
   var given = samples.yard([("long", 1), ("spare", 1), ("single", 1)])
   given.dollies[2].axles_m = [2.8]
-  train = assemble(given, spelling.parse(given, ["cattle", "single+hay", "long+steel"]))
+  train = assemble(given, samples.typed(given, "cattle,single+hay,long+steel"))
   expect train.bodies.map(body => (display.body_name(body), body.axles.size)) == [
     ("truck", 3),
     ("cattle", 3),

@@ -1,17 +1,10 @@
-import ./fleet
 import ./moves
 import ./samples { cattle }
 
-fn semi() -> Rig {
-  samples.train(
-    fleet.Fleet { ..samples.triple().fleet(), trailers: [samples.triple().trailers[cattle]] },
-    [0],
-  )
-}
-
 test "each column of the CSV holds what its heading says, in those units" {
-  run = runs.drive(semi(), 0.8, moves.lane_change, 90)
-  lines = csv(run, semi(), 90).lines().map(line => "{line}")
+  train = samples.train_as_listed(samples.semi(samples.triple().trailers[cattle]))
+  run = runs.drive(train, 0.8, moves.lane_change, 90)
+  lines = csv(run, train, 90).lines().map(line => "{line}")
   expect lines.size == run.frames.size + 1
 
   frame = run.frames[180]

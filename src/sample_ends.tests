@@ -7,7 +7,7 @@ pub data Ends { kingpin: Fitting, hitch: (HitchKind, Fitting)? }
 
 // The triple, with other couplings. Its dolly has a large eye and a large fifth wheel.
 pub fn with_ends(ends: [Ends]) -> Fleet {
-  var given = samples.triple().fleet()
+  var given = samples.triple()
   given.truck.hitch.size = "large"
   given.dollies[0].eye = "large"
   given.dollies[0].hitch.size = "large"
@@ -20,18 +20,18 @@ pub fn with_ends(ends: [Ends]) -> Fleet {
   given
 }
 
-pub type Few = Int where 0 <= it <= 3
-pub data Stocked { eye: Fitting, plate: Fitting, count: Few }
+type UpToThree = Int where 0 <= it <= 3
+pub data DollyEnds { eye: Fitting, plate: Fitting, count: UpToThree }
 
 // Three trailers with these ends, and a yard of dollies that are named a, b and c.
-pub fn with_yard(truck: HitchKind, ends: [Ends], stock: [Stocked]) -> Fleet {
+pub fn with_yard(truck: HitchKind, ends: [Ends], stock: [DollyEnds]) -> Fleet {
   var given = with_ends(ends)
   given.truck.hitch.kind = truck
   given.dollies = samples.yard([("a", 0), ("b", 0), ("c", 0)]).dollies
-  for index, stocked in stock {
-    given.dollies[index].eye = stocked.eye.name
-    given.dollies[index].hitch.size = stocked.plate.name
-    given.dollies[index].count = stocked.count
+  for index, dolly in stock {
+    given.dollies[index].eye = dolly.eye.name
+    given.dollies[index].hitch.size = dolly.plate.name
+    given.dollies[index].count = dolly.count
   }
 
   given

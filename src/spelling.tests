@@ -1,36 +1,32 @@
-import ./samples { cattle, hay, steel }
+import ./samples { cattle, hay, steel, typed }
 
-fn refusal(given: Fleet, spelled: Str) -> Text {
-  _ = parse(given, spelled.split(',').list()) catch e { return e.message }
+fn order_refusal(given: Fleet, spelled: Str) -> Text {
+  _ = typed(given, spelled) catch e { return e.message }
   "accepted"
 }
 
 test "an order that's spelled out is checked" {
-  var given = samples.triple().fleet()
+  var given = samples.triple()
   given.trailers[cattle].hitch = none
-  expect parse(given, ["hay", "steel", "cattle"]) == [
+  expect typed(given, "hay,steel,cattle") == [
     Link { trailer: hay, dolly: none },
     Link { trailer: steel, dolly: 0 },
     Link { trailer: cattle, dolly: 0 },
   ]
-  expect parse(given, ["hay", "steel"]) fails Refusal {
-    message: "the order has to name all 3 trailers",
-  }
+  expect typed(given, "hay,steel") fails Refusal { message: "the order has to name all 3 trailers" }
 
-  expect parse(given, ["hay", "hay", "cattle"]) fails Refusal {
-    message: "hay is in the order twice",
-  }
+  expect typed(given, "hay,hay,cattle") fails Refusal { message: "hay is in the order twice" }
 
-  expect parse(given, ["ore"]) fails Refusal { message: `there's no trailer named "ore"` }
-  expect parse(given, ["cattle", "hay", "steel"]) fails Refusal {
+  expect typed(given, "ore") fails Refusal { message: `there's no trailer named "ore"` }
+  expect typed(given, "cattle,hay,steel") fails Refusal {
     message: "hay can't be coupled behind cattle",
   }
 }
 
 test "a trailer that doesn't fit the truck can't be named first" {
-  var given = samples.triple().fleet()
+  var given = samples.triple()
   given.trailers[hay].kingpin = "50mm"
-  expect parse(given, ["hay", "steel", "cattle"]) fails Refusal {
+  expect typed(given, "hay,steel,cattle") fails Refusal {
     message: "hay can't be coupled behind the truck",
   }
 }
@@ -60,10 +56,10 @@ test "a wrong dolly is refused by its name, and a trailer that none fits by its 
     ("cattle,long+steel", "the order has to name all 3 trailers"),
   )
 
-  expect refusal(given, spelled) == message
+  expect order_refusal(given, spelled) == message
 }
 
 test "without dolly names, a plus sign is just part of a wrong name" {
-  expect refusal(samples.triple().fleet(), "cattle,long+hay,long+steel")
+  expect order_refusal(samples.triple(), "cattle,long+hay,long+steel")
     == `there's no trailer named "long+hay"`
 }

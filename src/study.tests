@@ -184,7 +184,7 @@ test "a trailer can't be named truck" {
 
 // Each body's name as a summary shows it, and then as the CSV's headings do.
 fn shown_names(given: Study) -> List<List<Text>> {
-  train = samples.train(given.fleet(), [samples.cattle, samples.steel, samples.hay])
+  train = samples.train_as_listed(given.fleet())
   trace = run_report.csv(runs.drive(train, 0.8, moves.flick, 60), train, 60)
   headings = trace.lines()[0].split(',').list()
   [

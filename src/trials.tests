@@ -90,7 +90,7 @@ test "each measure at a speed comes from its own worst move" {
 }
 
 test "an order is tried at every speed with every move, and fails where its runs do" {
-  given = samples.triple().fleet()
+  given = samples.triple()
   plan = Plan {
     grip: 0.8,
     lane_width_m: 3.5,
@@ -114,7 +114,7 @@ test "an order is tried at every speed with every move, and fails where its runs
 }
 
 test "the plan's own grip and lane are the ones that are tried" {
-  given = samples.triple().fleet()
+  given = samples.triple()
   plan = Plan {
     grip: 0.2,
     lane_width_m: 2.6,

@@ -1,5 +1,5 @@
 import ./fleet { Hitch }
-import ./sample_ends { Ends, Fitting, Stocked, with_yard }
+import ./sample_ends { Ends, Fitting, DollyEnds, with_yard }
 import ./samples { cattle, hay }
 
 // With the hay's fifth wheel last, the train needs two dollies. Anywhere else, it needs one.
@@ -35,7 +35,7 @@ fn fewest_borrowed(given: Fleet) -> Int? {
 test "the yard is short by the fewest dollies that a driver would have to borrow" (
   truck: HitchKind,
   ends: [Ends; 3],
-  stock: [Stocked; 3],
+  stock: [DollyEnds; 3],
 ) {
   given = with_yard(truck, ends, stock)
   expect fewest_extra(given) == fewest_borrowed(given)
@@ -52,9 +52,9 @@ test "whatever ends the trailers have, the yard is short by what a driver would 
   }
 
   stock = [
-    Stocked { eye: :large, plate: :large, count: 0 },
-    Stocked { eye: :large, plate: :small, count: 0 },
-    Stocked { eye: :large, plate: :large, count: 1 },
+    DollyEnds { eye: :large, plate: :large, count: 0 },
+    DollyEnds { eye: :large, plate: :small, count: 0 },
+    DollyEnds { eye: :large, plate: :large, count: 1 },
   ]
   truck = each(HitchKind.all)
   for number in 0..1000 {
