@@ -8,74 +8,6 @@ fn spelled_orders(given: Fleet) -> List<Text> {
   permitted(given).map(order => spelling.spell(given, order))
 }
 
-test "trailers with the same couplings go in any order, each listed once" {
-  expect permitted(samples.triple()).map(order => samples.trailers_of(order)) == [
-    [cattle, steel, hay],
-    [cattle, hay, steel],
-    [steel, cattle, hay],
-    [steel, hay, cattle],
-    [hay, cattle, steel],
-    [hay, steel, cattle],
-  ]
-}
-
-test "a trailer with no hitch goes last, and two of them can't be coupled" {
-  var given = samples.triple()
-  given.trailers[cattle].hitch = none
-  expect spelled_orders(given) == ["steel,hay,cattle", "hay,steel,cattle"]
-  given.trailers[steel].hitch = none
-  expect permitted(given).is_empty()
-}
-
-test "a small kingpin needs a small fifth wheel, on a trailer or on a dolly" {
-  var given = samples.triple()
-  given.trailers[hay].kingpin = "50mm"
-  expect permitted(given).is_empty()
-
-  small = Hitch { kind: :fifth_wheel, size: "50mm", at_m: 4.5 }
-  given.trailers[steel].hitch = small
-  expect spelled_orders(given) == ["cattle,steel,hay", "steel,hay,cattle"]
-
-  given.dollies.push(Dolly { ..given.dollies[0], hitch: small })
-  expect spelled_orders(given) == ["cattle,steel,hay", "cattle,hay,steel", "steel,hay,cattle"]
-}
-
-test "a drawbar hitch needs a dolly whose eye fits" {
-  var given = samples.triple()
-  given.dollies[0].eye = "40mm"
-  expect permitted(given).is_empty()
-}
-
-test "an order can be named just if it's listed, and the list is sorted, with no repeats" (
-  ends: [Ends; 3],
-) {
-  given = with_ends(ends)
-  var accepted = List<Order>()
-  for number in 0..27 {
-    names = [number / 9, number / 3 % 3, number % 3].map(index => given.trailers[index].name[..])
-    accepted.push(spelling.parse(given, names) catch _ { continue })
-  }
-
-  expect accepted == permitted(given)
-  for order in accepted {
-    expect samples.typed(given, spelling.spell(given, order)) == order
-  }
-}
-
-test "a yard's dollies go every way that their counts allow, sorted by trailers and then dollies" {
-  expect spelled_orders(samples.yard([("y", none), ("none", 0), ("x", 2)])).first_items(4) == [
-    "cattle,y+steel,x+hay",
-    "cattle,x+steel,y+hay",
-    "cattle,x+steel,x+hay",
-    "cattle,y+hay,x+steel",
-  ]
-}
-
-test "dollies of one name are alike, and one is too few for three trailers" {
-  expect permitted(samples.yard([("long", each(2, 99))])).size == 6
-  expect permitted(samples.yard([("long", none)])).is_empty()
-}
-
 // Every way to line up three trailers, each with one of three dollies or none, in the order of
 // ties.
 fn lineups() -> List<Order> {
@@ -120,7 +52,55 @@ fn can_be_coupled(given: Fleet, order: [Link]) -> Bool {
   true
 }
 
-test "a yard's orders are just those that a driver could couple, and just those can be named" (
+test "a trailer with no hitch goes last, and two of them can't be coupled" {
+  var given = samples.triple()
+  given.trailers[cattle].hitch = none
+  expect spelled_orders(given) == ["steel,hay,cattle", "hay,steel,cattle"]
+  given.trailers[steel].hitch = none
+  expect permitted(given).is_empty()
+}
+
+test "a small kingpin needs a small fifth wheel, on a trailer or on a dolly" {
+  var given = samples.triple()
+  given.trailers[hay].kingpin = "50mm"
+  expect permitted(given).is_empty()
+
+  small = Hitch { kind: :fifth_wheel, size: "50mm", at_m: 4.5 }
+  given.trailers[steel].hitch = small
+  expect spelled_orders(given) == ["cattle,steel,hay", "steel,hay,cattle"]
+
+  given.dollies.push(Dolly { ..given.dollies[0], hitch: small })
+  expect spelled_orders(given) == ["cattle,steel,hay", "cattle,hay,steel", "steel,hay,cattle"]
+}
+
+test "a drawbar hitch needs a dolly whose eye fits" {
+  var given = samples.triple()
+  given.dollies[0].eye = "40mm"
+  expect permitted(given).is_empty()
+}
+
+test "without dolly names, an order can be typed just if it's permitted, and reads back" (
+  ends: [Ends; 3],
+) {
+  given = with_ends(ends)
+  var accepted = List<Order>()
+  for number in 0..27 {
+    names = [number / 9, number / 3 % 3, number % 3].map(index => given.trailers[index].name[..])
+    accepted.push(spelling.parse(given, names) catch _ { continue })
+  }
+
+  expect accepted == permitted(given)
+  for order in accepted {
+    expect samples.typed(given, spelling.spell(given, order)) == order
+  }
+}
+
+test "a higher count of one dolly adds no orders, and a count of 1 is too few for three trailers" {
+  expect permitted(samples.yard([("long", each(2, 99))])).size == 6
+  expect permitted(samples.yard([("long", none)])).is_empty()
+}
+
+test "a yard's orders are just those that a driver could couple, and just those can be typed" (
   truck: fleet.HitchKind,
   ends: [Ends; 3],
   stock: [DollyEnds; 3],

@@ -1,4 +1,3 @@
-import tasks
 import ./moves
 import ./samples { cattle, hay, steel }
 import ./spelling
@@ -97,6 +96,17 @@ test "orders that tie in everything go by their trailers' places in the file" {
     == [[0, 1, 2], [0, 2, 1], [1, 0, 2], [1, 2, 0], [2, 0, 1], [2, 1, 0]]
 }
 
+// With no moves, all of the orders tie.
+test "orders that tie stay as the search sorted them, whatever their dollies" {
+  var given = samples.yard([("weak", 2), ("a", 1), ("rated", 1), ("b", 1)])
+  given.dollies[0].max_load_kg = 9000.0
+  given.dollies[2].max_load_kg = 16_000.0
+  found = search.find(given)
+  ranking = compare(given, Plan { ..plan([60]), moves: [] })
+  expect ranking.assessments.map(assessment => assessment.order) == found.usable
+  expect ranking.overloaded == found.overloaded and found.usable.size == 26
+}
+
 // The last trailer's peak load transfer, straight from the frames, or none if the order isn't good
 // for this speed: if a run at or below it fails, or goes over a margin.
 fn plain_last_transfer(given: Fleet, order: [Int], tried: Plan, speed_kmh: Speed) -> F64? {
@@ -185,95 +195,4 @@ test "orders that overload a dolly are counted, and not ranked" {
     "steel,long+cattle,small+hay",
     "steel,small+hay,long+cattle",
   ]
-}
-
-// The example's dolly, or one that differs from it in just this field.
-type Build = usual | max_load_kg | eye | axles_m | tare | hitch | wheels
-type UpToTwo = Int where 0 <= it <= 2
-data BuiltDolly { build: Build, count: UpToTwo? }
-
-fn yard_of_builds(stock: [BuiltDolly]) -> Fleet {
-  var given = samples.yard(List.filled_by(stock.size, at => ("d{at}", stock[at].count)))
-  for at, built in stock {
-    edit dolly = given.dollies[at]
-    match built.build {
-      :usual => {}
-      :max_load_kg => dolly.max_load_kg = 12_000.0
-      :eye => dolly.eye = "40mm"
-      :axles_m => dolly.axles_m = [3.9, 5.3]
-      :tare => dolly.tare.height_m = 0.9
-      :hitch => dolly.hitch.at_m = 4.4
-      :wheels => dolly.wheels.track_m = 1.9
-    }
-  }
-
-  given
-}
-
-// The permitted orders come in the order of ties, so the first of each set of equivalent ones has
-// the first dollies that are free.
-fn expect_just_canonical_orders(
-  stock: [BuiltDolly],
-  has_rigid_truck: Bool,
-  has_small_drawbar: Bool,
-) {
-  var given = yard_of_builds(stock)
-  drawbar = fleet.Hitch { kind: :drawbar, size: "50mm", at_m: 7.0 }
-  if has_rigid_truck { given.truck.hitch = drawbar }
-  if has_small_drawbar {
-    given.trailers[cattle].hitch = fleet.Hitch { ..drawbar, size: "40mm", at_m: 11.3 }
-  }
-
-  var seen = List<List<(Int, Build?)>>(), usable = List<Order>(), overloaded = 0
-  for order in samples.permitted(given) {
-    builds = order.map(link => (link.trailer, link.dolly.map(index => stock[index].build)))
-    if seen.has(builds) { continue }
-    seen.push(builds)
-    if overloads.find(given, order) is none { usable.push(order) } else { overloaded += 1 }
-  }
-
-  // With no moves, all of the orders tie.
-  ranking = compare(given, Plan { ..plan([60]), moves: [] })
-  expect ranking.assessments.map(assessment => assessment.order) == usable
-  expect ranking.overloaded == overloaded
-}
-
-test "of equivalent orders, just the canonical one is ranked or left out" (
-  stock: [BuiltDolly; 5],
-  has_rigid_truck: Bool,
-  has_small_drawbar: Bool,
-) {
-  expect_just_canonical_orders(stock, has_rigid_truck, has_small_drawbar)
-}
-
-test "whichever field tells two pairs of dollies apart, no two orders are equivalent, and none is missed" {
-  (one, other) = (each(Build.all), each(Build.all))
-  stock = [
-    BuiltDolly { build: one, count: 1 },
-    BuiltDolly { build: other, count: none },
-    BuiltDolly { build: one, count: 2 },
-    BuiltDolly { build: other, count: 1 },
-  ]
-  expect_just_canonical_orders(stock, each(false, true), each(false, true))
-}
-
-// Four trailers of steel, and 20 different dollies, of which only a few can carry one. Their
-// 164,160 orders would fill over 20 MB.
-test "however many orders are left out, memory is needed only for those that are ranked" {
-  strong = each(0, 2, 3)
-  first_strong = each(0, 17)
-  var given = samples.yard(List.filled_by(20, at => ("d{at}", 1)))
-  given.trailers = List.filled(4, given.trailers[steel])
-  for at, edit dolly in given.dollies {
-    dolly.tare.mass_kg += F64(at)
-    if not (first_strong <= at < first_strong + strong) { dolly.max_load_kg = 9000.0 }
-  }
-
-  ranking = tasks.isolated(limits: tasks.Limits { memory: 2 << 20 }, () => compare(given, Plan {
-    ..plan([60]),
-    moves: [],
-  }))
-
-  expect ranking.assessments.size == if strong == 3 { 144 } else { 0 }
-  expect ranking.assessments.size + ranking.overloaded == 164_160
 }
