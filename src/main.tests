@@ -1,13 +1,13 @@
 // These tests run the real main on a simulated machine.
-import json
 import server/scenarios { CommandResult, run_command, write_file }
 import ./fleet
 import ./measures
 import ./moves
-import ./samples { triple_json }
+import ./samples
+import ./study_files { Source, long, quad_file, single, trailer, tri, triple_file }
 
-fn with_study(source: Str, scene: fn()) {
-  scenarios.run(main, autostart: false, files: [("study.json", source)], scene)
+fn with_study(source: Source, scene: fn()) {
+  scenarios.run(main, autostart: false, files: [("study.json", source.tree.json())], scene)
 }
 
 fn refused(message: Str) -> CommandResult {
@@ -15,7 +15,7 @@ fn refused(message: Str) -> CommandResult {
 }
 
 test "a file that's missing or wrong is refused" with scenarios {
-  with_study(triple_json.replace(`"hay"`, `"steel"`), () => {
+  with_study(triple_file().set("trailers.hay.name", "steel"), () => {
     expect run_command("run study.json --order hay --speed 80")
       == refused("two trailers are named steel")
     expect run_command("run x --order hay --speed 80") == refused(`"x": no such file or folder`)
@@ -24,16 +24,12 @@ test "a file that's missing or wrong is refused" with scenarios {
 
 test "both commands refuse a hitch that's far behind its tail, or a drawbar ahead of the axles"
     with scenarios {
-  (from, to, message) = each(
-    ("11.3 }", "25 }", `"trailers[0]": its hitch can't be more than 1 m behind its tail`),
-    (
-      "12.2 }\n    }\n",
-      "1.22 }\n    }\n",
-      `"trailers[2]": its drawbar hitch can't be ahead of its foremost axle`,
-    ),
+  (name, hitch_m, message) = each(
+    ("cattle", 25.0, `"trailers[0]": its hitch can't be more than 1 m behind its tail`),
+    ("hay", 1.22, `"trailers[2]": its drawbar hitch can't be ahead of its foremost axle`),
   )
 
-  with_study(triple_json.replace(from, to), () => {
+  with_study(triple_file().set("trailers.{name}.hitch.at_m", hitch_m), () => {
     expect run_command("run study.json --order cattle,steel,hay --speed 80") == refused(message)
     expect run_command("compare study.json") == refused(message)
   })
@@ -56,14 +52,14 @@ const passed_run = """
   """
 
 test "run shows the swerve growing down the train" with scenarios {
-  with_study(triple_json, () => {
+  with_study(triple_file(), () => {
     expect run_command("run study.json --order steel,hay,cattle --speed 80")
       == CommandResult { stdout: passed_run }
   })
 }
 
 test "a run that fails says where and when, and its CSV stops there" with scenarios {
-  with_study(triple_json, () => {
+  with_study(triple_file(), () => {
     command = "run study.json --order steel,hay,cattle --speed 100 --move swerve"
     summary = run_command(command)
     expect summary.exit_code == 1
@@ -81,7 +77,7 @@ test "a run that fails says where and when, and its CSV stops there" with scenar
 
 // With the cattle at this height, their trailer's load transfer peaks at over 99.995%.
 test "a wheel that only just stays down isn't shown as lifted" with scenarios {
-  with_study(triple_json.replace(`"height_m": 2.6`, `"height_m": 3.1886`), () => {
+  with_study(triple_file().set("trailers.cattle.load.height_m", 3.1886), () => {
     command = "run study.json --order steel,hay,cattle --speed 80"
     summary = run_command(command)
     expect summary.exit_code == 0 and summary.stdout.contains(" >99% ")
@@ -93,10 +89,10 @@ test "a wheel that only just stays down isn't shown as lifted" with scenarios {
 
 test "the summary rounds up while its bars round down, with a hitch right at its limit"
     with scenarios {
-  source = triple_json
-    .replace(`4.9, "height_m": 2.6`, `4.9, "height_m": 2.65`)
-    .replace(`5.4, "height_m": 1.6`, `5.4, "height_m": 1.8`)
-    .replace(`"at_m": 11.3`, `"at_m": 12.6`)
+  source = triple_file()
+    .set("trailers.cattle.load.height_m", 2.65)
+    .set("trailers.steel.load.height_m", 1.8)
+    .set("trailers.cattle.hitch.at_m", 12.6)
   expected = """
     steel,hay,cattle: lane-change at 84 km/h
 
@@ -119,7 +115,7 @@ test "the summary rounds up while its bars round down, with a hitch right at its
 }
 
 test "run refuses a wrong order, move or speed" with scenarios {
-  with_study(triple_json, () => {
+  with_study(triple_file(), () => {
     expect run_command("run study.json --order hay,hay,steel --speed 80")
       == refused("hay is in the order twice")
     expect run_command("run study.json --order hay,cattle,steel --speed 80 --move x")
@@ -131,18 +127,17 @@ test "run refuses a wrong order, move or speed" with scenarios {
 
 const compared: Str = embed "../test/triple.out"
 
-fn with_settings(settings: Str) -> Text { triple_json.replace(`"grip": 0.8`, settings) }
-
 test "compare suggests an order and a speed for the example" with scenarios {
   set_time_limit(120s)
-  with_study(triple_json, () => {
+  with_study(triple_file(), () => {
     expect run_command("compare study.json") == CommandResult { stdout: compared }
   })
 }
 
 test "the speeds, margin, lane, moves and rows can be chosen" with scenarios {
-  settings = `"grip": 0.8, "speeds_kmh": [88, 50], "max_transfer_percent": 90, "lane_width_m": 6`
-  with_study(with_settings(settings), () => {
+  source =
+    triple_file().set("speeds_kmh", [88, 50]).set("max_transfer_percent", 90).set("lane_width_m", 6)
+  with_study(source, () => {
     lines = run_command("compare study.json --move kangaroo --move doze --top 1").stdout
       .lines()
       .map(line => "{line}")
@@ -155,15 +150,13 @@ test "the speeds, margin, lane, moves and rows can be chosen" with scenarios {
   })
 }
 
-const quad_json: Str = embed "../examples/quad.json"
-
 // With the same kingpin and a hitch on every trailer, all 24 orders couple.
 test "the table lists ten orders unless it's told otherwise" with scenarios {
-  source = quad_json
-    .replace("[60, 65, 70, 75, 80, 85, 90, 95, 100]", "[60]")
-    .replace(`"kingpin": "50mm"`, `"kingpin": "90mm"`)
-    .replace(`"fifth_wheel", "size": "50mm"`, `"fifth_wheel", "size": "90mm"`)
-    .replace("2.7 }", `2.7 }, "hitch": { "kind": "drawbar", "size": "50mm", "at_m": 12.2 }`)
+  source = quad_file()
+    .set("speeds_kmh", [60])
+    .set("trailers.tanker.kingpin", "90mm")
+    .set("trailers.lead.hitch.size", "90mm")
+    .set("trailers.hay.hitch", fleet.Hitch { kind: :drawbar, size: "50mm", at_m: 12.2 })
   with_study(source, () => {
     output = run_command("compare study.json --move flick").stdout
     expect output.contains("Showing 10 of 24 orders") and output.count("tanker") == 1 + 10
@@ -171,7 +164,7 @@ test "the table lists ten orders unless it's told otherwise" with scenarios {
 }
 
 test "run and compare both drive on the file's road" with scenarios {
-  with_study(with_settings(`"grip": 0.2, "speeds_kmh": [60, 85]`), () => {
+  with_study(triple_file().set("grip", 0.2).set("speeds_kmh", [60, 85]), () => {
     run = run_command("run study.json --order cattle,hay,steel --speed 85")
     expect run.exit_code == 1 and run.stdout.contains("FAILED: steel's dolly slides at ")
     expect run_command("compare study.json --move lane-change").stdout
@@ -185,8 +178,8 @@ test "run and compare both drive on the file's road" with scenarios {
 
 // The tail swings 0.89 m, and is 2.5 m wide.
 test "run measures against the file's lane" with scenarios {
-  (width, verdict) = each(("3", "0.64 m out of its lane"), ("4.3", "within its lane"))
-  with_study(with_settings(`"grip": 0.8, "lane_width_m": ` + width), () => {
+  (width_m, verdict) = each((3.0, "0.64 m out of its lane"), (4.3, "within its lane"))
+  with_study(triple_file().set("lane_width_m", width_m), () => {
     expect run_command("run study.json --order steel,hay,cattle --speed 80").stdout
       .ends_with("Its tail swings 0.89 m from the cab's path, {verdict}.\n")
   })
@@ -194,7 +187,7 @@ test "run measures against the file's lane" with scenarios {
 
 test "a wet road gets a lower speed than a dry one" with scenarios {
   set_time_limit(120s)
-  with_study(with_settings(`"grip": 0.4`), () => {
+  with_study(triple_file().set("grip", 0.4), () => {
     expect run_command("compare study.json").stdout.starts_with(
       "Suggested: cattle,hay,steel at up to 70 km/h, with load transfer within 60% and grip used within 60%.\n"
     )
@@ -221,7 +214,7 @@ test "the table is measured at the speed that the margin for grip allows" with s
 
     {footnote}
     """
-  with_study(with_settings(`"grip": 0.4, "speeds_kmh": [65, 70, 75, 80, 85]`), () => {
+  with_study(triple_file().set("grip", 0.4).set("speeds_kmh", [65, 70, 75, 80, 85]), () => {
     expect run_command("compare study.json --move swerve --top 2")
       == CommandResult { stdout: expected }
   })
@@ -241,15 +234,15 @@ test "with the widest margin for grip, an axle that nearly slides shows >89%" wi
 
     {footnote}
     """
-  with_study(
-    with_settings(
-      `"grip": 0.398, "speeds_kmh": [80, 84, 88], "max_grip_percent": 90, "max_transfer_percent": 70`
-    ),
-    () => {
-      expect run_command("compare study.json --move lane-change --top 2")
-        == CommandResult { stdout: expected }
-    },
-  )
+  source = triple_file()
+    .set("grip", 0.398)
+    .set("speeds_kmh", [80, 84, 88])
+    .set("max_grip_percent", 90)
+    .set("max_transfer_percent", 70)
+  with_study(source, () => {
+    expect run_command("compare study.json --move lane-change --top 2")
+      == CommandResult { stdout: expected }
+  })
 }
 
 test "nothing is suggested if the steer axle breaks the margin for grip" with scenarios {
@@ -264,21 +257,21 @@ test "nothing is suggested if the steer axle breaks the margin for grip" with sc
 
     {footnote}
     """
-  with_study(with_settings(`"grip": 0.15, "speeds_kmh": [45, 60]`), () => {
+  with_study(triple_file().set("grip", 0.15).set("speeds_kmh", [45, 60]), () => {
     expect run_command("compare study.json --move flick --top 1")
       == CommandResult { exit_code: 1, stdout: expected }
   })
 }
 
 test "breaking the margin for grip doesn't fail a run" with scenarios {
-  with_study(with_settings(`"grip": 0.4, "max_grip_percent": 1`), () => {
+  with_study(triple_file().set("grip", 0.4).set("max_grip_percent", 1), () => {
     result = run_command("run study.json --order cattle,hay,steel --speed 80")
     expect result.exit_code == 0 and result.stdout.contains("Passed.")
   })
 }
 
 test "nothing is suggested if every order fails at the slowest speed" with scenarios {
-  with_study(with_settings(`"grip": 0.05, "speeds_kmh": [60]`), () => {
+  with_study(triple_file().set("grip", 0.05).set("speeds_kmh", [60]), () => {
     result = run_command("compare study.json")
     expect result.exit_code == 1 and result.stdout.starts_with("No suggestion: ")
     expect result.stdout.count("60 km/h, lane-change: truck slides") == 6
@@ -286,7 +279,7 @@ test "nothing is suggested if every order fails at the slowest speed" with scena
 }
 
 test "an order with no suggested speed says so, and one that fails shows dashes" with scenarios {
-  with_study(with_settings(`"grip": 0.8, "speeds_kmh": [85]`), () => {
+  with_study(triple_file().set("speeds_kmh", [85]), () => {
     result = run_command("compare study.json --move lane-change")
     lines = result.stdout.lines()
     expect lines[0]
@@ -298,7 +291,7 @@ test "an order with no suggested speed says so, and one that fails shows dashes"
 }
 
 test "the table doesn't contradict advice that no order is within the margin" with scenarios {
-  with_study(with_settings(`"grip": 0.8, "speeds_kmh": [80], "max_transfer_percent": 52`), () => {
+  with_study(triple_file().set("speeds_kmh", [80]).set("max_transfer_percent", 52), () => {
     result = run_command("compare study.json --top 2")
     lines = result.stdout.lines()
     expect result.exit_code == 1
@@ -312,7 +305,7 @@ test "the table doesn't contradict advice that no order is within the margin" wi
 // At 70 km/h the tail swings 0.39 m, which is 0.04 m too much for this lane.
 test "the advice has the suggested speed, and warns if the tail leaves its lane at all"
     with scenarios {
-  with_study(with_settings(`"grip": 0.8, "speeds_kmh": [85, 70], "lane_width_m": 3.2`), () => {
+  with_study(triple_file().set("speeds_kmh", [85, 70]).set("lane_width_m", 3.2), () => {
     expect run_command("compare study.json --move lane-change").stdout.starts_with(
       "Suggested: cattle,hay,steel at up to 70 km/h, with load transfer within 60% and grip used within 60%.\n"
         + "At that speed its tail can swing 0.04 m out of its lane.\n"
@@ -324,8 +317,8 @@ test "the advice has the suggested speed, and warns if the tail leaves its lane 
 
 // In a bend a slow tail cuts the corner, and a faster one slips back out to the cab's path.
 test "the advice warns if the tail leaves its lane below the suggested speed" with scenarios {
-  source = with_settings(`"grip": 0.8, "speeds_kmh": [30, 20, 50]`)
-    .replace("[[0, 0], [2, 0.3], [2.4, -1.2], [3.2, 0]]", "[[0, 0], [8, 3.5]]")
+  source =
+    triple_file().set("speeds_kmh", [30, 20, 50]).set("moves.doze.points", [(0.0, 0.0), (8.0, 3.5)])
   with_study(source, () => {
     expect run_command("compare study.json --move doze").stdout.starts_with(
       "Suggested: hay,cattle,steel at up to 50 km/h, with load transfer within 60% and grip used within 60%.\n"
@@ -335,7 +328,7 @@ test "the advice warns if the tail leaves its lane below the suggested speed" wi
 }
 
 test "the CSV's tail strays as far as the summary's" with scenarios {
-  with_study(triple_json, () => {
+  with_study(triple_file(), () => {
     trace = run_command("run study.json --order cattle,hay,steel --speed 70 --csv").stdout
     offsets = trace.lines()[1..].filter_map(line => line.split(',').get(3)?.to_float())
     expect offsets.map(offset => offset.abs().round_to(2)).max() == 0.39
@@ -344,50 +337,25 @@ test "the CSV's tail strays as far as the summary's" with scenarios {
 }
 
 test "nothing is suggested if no order couples" with scenarios {
-  with_study(triple_json.replace(`"eye": "50mm"`, `"eye": "40mm"`), () => {
+  with_study(triple_file().set("dollies.0.eye", "40mm"), () => {
     expect run_command("compare study.json")
       == CommandResult { exit_code: 1, stdout: "No order couples all of the trailers.\n" }
   })
 }
 
 test "compare refuses an empty list of speeds" with scenarios {
-  with_study(with_settings(`"grip": 0.8, "speeds_kmh": []`), () => {
+  with_study(triple_file().set("speeds_kmh", List<Int>()), () => {
     expect run_command("compare study.json") == refused(`"speeds_kmh": must have a speed`)
   })
 }
 
 test "both commands refuse a margin for grip that's over 90" with scenarios {
-  with_study(with_settings(`"grip": 0.8, "max_grip_percent": 91`), () => {
+  with_study(triple_file().set("max_grip_percent", 91), () => {
     expect run_command(
       each("compare study.json", "run study.json --order hay,cattle,steel --speed 80")
     ) == refused(`"max_grip_percent": must be 1 to 90`)
   })
 }
-
-// Returns a dolly's JSON. `stock` has its name, and any count or limit.
-fn dolly(stock: Str, axles_m: Str, mass_kg: Int, at_m: F64, hitch_m: F64) -> Text {
-  """
-    \{{stock}, "eye": "50mm", "axles_m": {axles_m},
-    "tare": \{"mass_kg": {mass_kg}, "at_m": {at_m}, "height_m": 0.8},
-    "hitch": \{"kind": "fifth_wheel", "size": "90mm", "at_m": {hitch_m}}}
-    """
-}
-
-fn long(more: Str = "") -> Text { dolly(`"name": "long"` + more, "[3.9, 5.2]", 2600, 4.2, 4.5) }
-
-fn single(more: Str = "") -> Text { dolly(`"name": "single"` + more, "[2.8]", 1500, 2.5, 2.75) }
-
-fn tri(more: Str = "") -> Text {
-  dolly(`"name": "tri"` + more, "[3.5, 4.8, 6.1]", 3400, 4.4, 4.75)
-}
-
-fn with_dollies(source: Str, dollies: [Text]) -> Text {
-  (before, _) = source.cut_text(`"dollies"`)
-  (_, some(after)) = source.cut_text(`"trailers"`) else panic("no trailers")
-  before + `"dollies": [` + dollies.join(", ") + `], "trailers"` + after
-}
-
-fn at_speeds(speeds: Str) -> Text { with_settings(`"grip": 0.8, "speeds_kmh": ` + speeds) }
 
 test "with one tandem and one single, the best order is good for 75 km/h" with scenarios {
   expected = """
@@ -405,7 +373,8 @@ test "with one tandem and one single, the best order is good for 75 km/h" with s
 
     {footnote}
     """
-  with_study(with_dollies(at_speeds("[70, 75, 80, 90]"), [long(), single()]), () => {
+  source = triple_file().set("speeds_kmh", [70, 75, 80, 90]).set_list("dollies", [long(), single()])
+  with_study(source, () => {
     expect run_command("compare study.json --move swerve --top 4")
       == CommandResult { stdout: expected }
   })
@@ -427,20 +396,17 @@ test "compare counts the orders that it left out for overloading a dolly" with s
 
     {footnote}
     """
-  short = dolly(`"name": "short", "count": 0`, "[2.2, 3.5]", 2400, 2.6, 2.8)
-  dollies = [single(`, "max_load_kg": 9000`), long(`, "count": 2`), tri(), short]
-  with_study(with_dollies(at_speeds("[75, 80, 85]"), dollies), () => {
+  short = long()
+    .set("name", "short")
+    .set("count", 0)
+    .set("axles_m", [2.2, 3.5])
+    .set("tare", fleet.Weight { mass_kg: 2400.0, at_m: 2.6, height_m: 0.8 })
+    .set("hitch.at_m", 2.8)
+  dollies = [single().set("max_load_kg", 9000), long().set("count", 2), tri(), short]
+  with_study(triple_file().set("speeds_kmh", [75, 80, 85]).set_list("dollies", dollies), () => {
     expect run_command("compare study.json --move lane-change --top 3")
       == CommandResult { stdout: expected }
   })
-}
-
-// Gives the study just these of the example's trailers, by their places there and their new names.
-fn with_trailers(source: Str, names: [(Int, Str)]) -> Text {
-  given = samples.triple().trailers
-  trailers = names.map(((index, name)) => fleet.Trailer { ..given[index], name })
-  (before, _) = source.cut_text(`"trailers"`)
-  before + `"trailers": ` + json.encode(trailers) + "}"
 }
 
 test "orders that tie go by their trailers, and then by their dollies from the front"
@@ -458,25 +424,29 @@ test "orders that tie go by their trailers, and then by their dollies from the f
 
     {footnote}
     """
-  rigid = at_speeds("[70, 80]")
-    .replace(`10500, "at_m": 2.4, "height_m": 1.1`, `22000, "at_m": 3.8, "height_m": 1.5`)
-    .replace(`"fifth_wheel", "size": "90mm", "at_m": 5.1`, `"drawbar", "size": "50mm", "at_m": 7.2`)
-  dollies = [long().replace("long", "y"), long().replace("long", "x")]
-  source = with_trailers(with_dollies(rigid, dollies), [(1, "b"), (1, "a")])
+  source = triple_file()
+    .set("speeds_kmh", [70, 80])
+    .set("truck.tare", fleet.Weight { mass_kg: 22_000.0, at_m: 3.8, height_m: 1.5 })
+    .set("truck.hitch", fleet.Hitch { kind: :drawbar, size: "50mm", at_m: 7.2 })
+    .set_list("dollies", [long().set("name", "y"), long().set("name", "x")])
+    .set_list("trailers", [trailer("steel").set("name", "b"), trailer("steel").set("name", "a")])
   with_study(source, () => {
     command = "compare study.json --move lane-change"
     expect run_command(command) == CommandResult { stdout: expected }
 
     // With a limit, x is no longer like y, but drives the same.
-    write_file("study.json", source.replace(`"name": "x"`, `"name": "x", "max_load_kg": 20000`))
+    write_file("study.json", source.set("dollies.x.max_load_kg", 20_000).tree.json())
     expect run_command(command).stdout.lines()[7..12].map(line => "{line.cut(' ').0}")
       == ["y+b,x+a", "x+b,y+a", "y+a,x+b", "x+a,y+b", ""]
   })
 }
 
 test "one order that's left out is counted even if there's no suggestion" with scenarios {
-  source = with_dollies(at_speeds("[150]"), [single(`, "max_load_kg": 9000`)])
-  with_study(with_trailers(source, [(1, "steel"), (2, "hay")]), () => {
+  source = triple_file()
+    .set("speeds_kmh", [150])
+    .set_list("dollies", [single().set("max_load_kg", 9000)])
+    .set_list("trailers", [trailer("steel"), trailer("hay")])
+  with_study(source, () => {
     result = run_command("compare study.json --move swerve")
     expect result.exit_code == 1 and result.stdout.starts_with("No suggestion: ")
     expect result.stdout.contains(
@@ -506,7 +476,7 @@ test "run takes a dolly that's exactly at its limit, and names it after its trai
     Its tail swings 0.46 m from the cab's path, within its lane.
 
     """
-  with_study(with_dollies(quad_json, [long(), tri(`, "max_load_kg": 11100`)]), () => {
+  with_study(quad_file().set_list("dollies", [long(), tri().set("max_load_kg", 11100)]), () => {
     expect run_command(quad_run) == CommandResult { stdout: expected }
     expect run_command("{quad_run} --csv").stdout.contains(",lead.dolly.heading_deg,")
   })
@@ -515,14 +485,14 @@ test "run takes a dolly that's exactly at its limit, and names it after its trai
 test "run refuses a dolly that's overloaded by what the vehicles behind pass forward"
     with scenarios {
   limit = each(11_050, 11_099)
-  with_study(with_dollies(quad_json, [long(), tri(", \"max_load_kg\": {limit}")]), () => {
+  with_study(quad_file().set_list("dollies", [long(), tri().set("max_load_kg", limit)]), () => {
     expect run_command(each(quad_run, "{quad_run} --csv"))
       == refused("dolly tri carries 11100 kg under lead, which is over its limit of {limit} kg")
   })
 }
 
 test "run refuses more of a dolly than the yard has" with scenarios {
-  with_study(with_dollies(triple_json, [long(), single()]), () => {
+  with_study(triple_file().set_list("dollies", [long(), single()]), () => {
     expect run_command("run study.json --order cattle,long+hay,long+steel --speed 80")
       == refused("dolly long is used more often than its count of 1")
   })
@@ -530,25 +500,29 @@ test "run refuses more of a dolly than the yard has" with scenarios {
 
 test "compare says why the yard has no order" with scenarios {
   uncoupled = "No order couples all of the trailers.\n"
-  misfit = tri(`, "count": 3`).replace("50mm", "40mm")
+  misfit = tri().set("count", 3).set("eye", "40mm")
   (first, second, expected) = each(
     (long(), misfit, uncoupled + "The yard is 1 dolly short.\n"),
-    (long(`, "count": 0, "max_load_kg": 0`), misfit, uncoupled + "The yard is 2 dollies short.\n"),
-    (long().replace("90mm", "50mm"), misfit, uncoupled),
     (
-      single(`, "count": 2, "max_load_kg": 9000`),
-      long(`, "count": 0`),
+      long().set("count", 0).set("max_load_kg", 0),
+      misfit,
+      uncoupled + "The yard is 2 dollies short.\n",
+    ),
+    (long().set("hitch.size", "50mm"), misfit, uncoupled),
+    (
+      single().set("count", 2).set("max_load_kg", 9000),
+      long().set("count", 0),
       "Every order overloads a dolly.\n",
     ),
   )
 
-  with_study(with_dollies(triple_json, [first, second]), () => {
+  with_study(triple_file().set_list("dollies", [first, second]), () => {
     expect run_command("compare study.json") == CommandResult { exit_code: 1, stdout: expected }
   })
 }
 
 test "both commands refuse two dollies of one name" with scenarios {
-  with_study(with_dollies(triple_json, [long(), long()]), () => {
+  with_study(triple_file().set_list("dollies", [long(), long()]), () => {
     expect run_command(each("compare study.json", quad_run))
       == refused("two dollies are named long")
   })
@@ -557,7 +531,7 @@ test "both commands refuse two dollies of one name" with scenarios {
 test "an order that leaves out dollies is answered just as the one in its first line"
     with scenarios {
   options = each("--speed 80", "--speed 80 --csv", "--speed 110 --move swerve")
-  with_study(with_dollies(triple_json, [long(), tri()]), () => {
+  with_study(triple_file().set_list("dollies", [long(), tri()]), () => {
     expected = run_command("run study.json --order cattle,long+hay,tri+steel {options}")
     expect expected.exit_code == Int(options.contains("110"))
     expect expected.stdout.starts_with("cattle,long+hay,tri+steel: ") != options.contains("csv")
@@ -583,7 +557,8 @@ test "trailers that are given alone get the first dolly in the file" with scenar
     Its tail swings 0.88 m from the cab's path, 0.38 m out of its lane.
 
     """
-  with_study(with_dollies(triple_json, [long(`, "count": 2`), tri(`, "count": 2`)]), () => {
+  source = triple_file().set_list("dollies", [long().set("count", 2), tri().set("count", 2)])
+  with_study(source, () => {
     expect run_command("run study.json --order cattle,hay,steel --speed 80")
       == CommandResult { stdout: expected }
   })
@@ -605,7 +580,8 @@ test "the first dolly in the file is whichever is listed first" with scenarios {
     Its tail swings 0.58 m from the cab's path, 0.08 m out of its lane.
 
     """
-  with_study(with_dollies(triple_json, [tri(`, "count": 2`), long(`, "count": 2`)]), () => {
+  source = triple_file().set_list("dollies", [tri().set("count", 2), long().set("count", 2)])
+  with_study(source, () => {
     expect run_command("run study.json --order cattle,hay,steel --speed 75 --move swerve")
       == CommandResult { stdout: expected }
   })
@@ -627,17 +603,10 @@ test "some dollies may be named and others left out" with scenarios {
     Its tail swings 0.87 m from the cab's path, 0.37 m out of its lane.
 
     """
-  with_study(with_dollies(triple_json, [long(`, "count": 2`), tri()]), () => {
+  with_study(triple_file().set_list("dollies", [long().set("count", 2), tri()]), () => {
     expect run_command("run study.json --order cattle,hay,tri+steel --speed 80")
       == CommandResult { stdout: expected }
   })
-}
-
-// The example, with a 50 mm kingpin on the hay.
-fn with_small_hay(dollies: [Text]) -> Text {
-  (before, some(after)) =
-    with_dollies(triple_json, dollies).cut_text(`"name": "hay"`) else panic("no hay")
-  before + `"name": "hay"` + after.replace("90mm", "50mm")
 }
 
 test "a dolly that's put in fits the drawbar ahead and the kingpin" with scenarios {
@@ -656,9 +625,11 @@ test "a dolly that's put in fits the drawbar ahead and the kingpin" with scenari
     Its tail swings 0.38 m from the cab's path, within its lane.
 
     """
-  big_eye = single(`, "max_load_kg": 9000`).replace("single", "big-eye").replace("50mm", "76mm")
-  small = long(`, "count": 1`).replace("long", "small").replace("90mm", "50mm")
-  with_study(with_small_hay([big_eye, small, tri()]), () => {
+  big_eye = single().set("name", "big-eye").set("max_load_kg", 9000).set("eye", "76mm")
+  small = long().set("name", "small").set("count", 1).set("hitch.size", "50mm")
+  source =
+    triple_file().set("trailers.hay.kingpin", "50mm").set_list("dollies", [big_eye, small, tri()])
+  with_study(source, () => {
     expect run_command("run study.json --order cattle,steel,hay --speed 70")
       == CommandResult { stdout: expected }
   })
@@ -679,14 +650,16 @@ test "a trailer that couples directly gets no dolly" with scenarios {
     Its tail swings 0.30 m from the cab's path, within its lane.
 
     """
-  lead = `{ "name": "lead", "kingpin": "90mm", "tail_m": 11.0, "axles_m": [7.4, 8.7, 10.0],`
-    + `"tare": { "mass_kg": 6500, "at_m": 6.0, "height_m": 1.0 },`
-    + `"load": { "mass_kg": 16000, "at_m": 3.8, "height_m": 1.8 },`
-    + `"hitch": { "kind": "fifth_wheel", "size": "90mm", "at_m": 8.9 } },`
-  source = with_trailers(with_dollies(triple_json, [long(`, "count": 2`), tri()]), [
-    (0, "cattle"),
-    (2, "hay"),
-  ]).replace(`"trailers": [`, `"trailers": [` + lead)
+  lead = trailer("steel")
+    .set("name", "lead")
+    .set("tail_m", 11.0)
+    .set("axles_m", [7.4, 8.7, 10.0])
+    .set("tare", fleet.Weight { mass_kg: 6500.0, at_m: 6.0, height_m: 1.0 })
+    .set("load", fleet.Weight { mass_kg: 16_000.0, at_m: 3.8, height_m: 1.8 })
+    .set("hitch", fleet.Hitch { kind: :fifth_wheel, size: "90mm", at_m: 8.9 })
+  source = triple_file()
+    .set_list("dollies", [long().set("count", 2), tri()])
+    .set_list("trailers", [lead, trailer("cattle"), trailer("hay")])
   with_study(source, () => {
     expect run_command("run study.json --order lead,cattle,hay --speed 80 --move flick")
       == CommandResult { stdout: expected }
@@ -694,21 +667,24 @@ test "a trailer that couples directly gets no dolly" with scenarios {
 }
 
 test "run refuses a trailer that no dolly fits" with scenarios {
-  with_study(with_small_hay([long(`, "count": 2`), tri()]), () => {
+  source = triple_file()
+    .set("trailers.hay.kingpin", "50mm")
+    .set_list("dollies", [long().set("count", 2), tri()])
+  with_study(source, () => {
     expect run_command("run study.json --order cattle,steel,hay --speed 80")
       == refused("hay can't be coupled behind steel")
   })
 }
 
 test "run refuses a plus sign with no name before it" with scenarios {
-  with_study(with_dollies(triple_json, [long(`, "count": 2`), tri()]), () => {
+  with_study(triple_file().set_list("dollies", [long().set("count", 2), tri()]), () => {
     expect run_command("run study.json --order cattle,+hay,tri+steel --speed 80")
       == refused(`there's no dolly named ""`)
   })
 }
 
 test "both commands refuse a load that's typed in tonnes" with scenarios {
-  with_study(triple_json.replace(`"mass_kg": 21000`, `"mass_kg": 21`), () => {
+  with_study(triple_file().set("trailers.cattle.load.mass_kg", 21), () => {
     expect run_command(
       each("compare study.json --move flick", "run study.json --order steel,hay,cattle --speed 85")
     )
@@ -734,7 +710,8 @@ test "a load of exactly 100 kg is driven, and so is an empty trailer" with scena
     Its tail swings 0.29 m from the cab's path, within its lane.
 
     """
-  with_study(triple_json.replace("25000", "100").replace("17000", "0"), () => {
+  source = triple_file().set("trailers.steel.load.mass_kg", 100).set("trailers.hay.load.mass_kg", 0)
+  with_study(source, () => {
     expect run_command("run study.json --order cattle,hay,steel --speed 70")
       == CommandResult { stdout: expected }
   })
@@ -742,7 +719,7 @@ test "a load of exactly 100 kg is driven, and so is an empty trailer" with scena
 
 test "run refuses a second move, which would hide the first one's failure" with scenarios {
   command = "run study.json --order cattle,hay,steel --speed 100 --move lane-change"
-  with_study(triple_json, () => {
+  with_study(triple_file(), () => {
     expect run_command(command).exit_code == 1
     expect run_command("{command} --move flick") == refused("--move was given twice (see --help)")
   })
@@ -757,7 +734,7 @@ test "an option that takes one value can't be repeated, even with the same one" 
     ("compare study.json --top 1", "--top", "1", "2"),
   )
 
-  with_study(triple_json, () => {
+  with_study(triple_file(), () => {
     for repeat in ["{option} {same}", "{option} {other}", "{option}={other}"] {
       expect run_command("{command} {repeat}") == refused("{option} was given twice (see --help)")
     }
@@ -766,13 +743,11 @@ test "an option that takes one value can't be repeated, even with the same one" 
 
 test "--csv may be repeated, since that drops nothing" with scenarios {
   command = "run study.json --order cattle,hay,steel --speed 80 --move flick --csv"
-  with_study(triple_json, () => {
+  with_study(triple_file(), () => {
     once = run_command(command)
     expect once.exit_code == 0 and run_command("{command} --csv") == once
   })
 }
-
-fn long_named(name: Str, more: Str = "") -> Text { long(more).replace("long", name) }
 
 test "six alike dollies with their own names give no two orders that are equivalent"
     with scenarios {
@@ -791,24 +766,31 @@ test "six alike dollies with their own names give no two orders that are equival
 
     {footnote}
     """
-  source = with_dollies(at_speeds("[70, 75, 80]"), List.filled_by(6, at => long_named("d{at + 1}")))
-  with_study(with_trailers(source, [(0, "cattle"), (1, "steel"), (2, "hay"), (2, "hay2")]), () => {
+  source = triple_file()
+    .set("speeds_kmh", [70, 75, 80])
+    .set_list("dollies", List.filled_by(6, at => long().set("name", "d{at + 1}")))
+    .set_list("trailers", [
+      trailer("cattle"),
+      trailer("steel"),
+      trailer("hay"),
+      trailer("hay").set("name", "hay2"),
+    ])
+  with_study(source, () => {
     expect run_command("compare study.json --move lane-change --top 4")
       == CommandResult { stdout: expected }
   })
 }
 
 // The longs are alike, but for the one that's rated, and so are the singles.
-fn mixed_yard() -> Text {
-  weak = single(`, "max_load_kg": 9000`)
-  usual_wheels = `"wheels": ` + json.encode(fleet.dual_wheels)
-  with_dollies(at_speeds("[75, 80]"), [
-    long_named("away", `, "count": 0`),
-    weak.replace("single", "s1"),
-    long_named("d1"),
-    long_named("rated", `, "max_load_kg": 16000`),
-    long_named("d2", `, "count": 2, ` + usual_wheels),
-    weak.replace("single", "s2"),
+fn mixed_yard() -> Source {
+  weak = single().set("max_load_kg", 9000)
+  triple_file().set("speeds_kmh", [75, 80]).set_list("dollies", [
+    long().set("name", "away").set("count", 0),
+    weak.set("name", "s1"),
+    long().set("name", "d1"),
+    long().set("name", "rated").set("max_load_kg", 16_000),
+    long().set("name", "d2").set("count", 2).set("wheels", fleet.dual_wheels),
+    weak.set("name", "s2"),
   ])
 }
 
@@ -872,7 +854,7 @@ test "a tail that's out of its lane by 3 mm is shown as 0.01 m out" with scenari
 
     {footnote}
     """
-  with_study(at_speeds(`[80], "lane_width_m": 4.263`), () => {
+  with_study(triple_file().set("speeds_kmh", [80]).set("lane_width_m", 4.263), () => {
     expect run_command("compare study.json --move lane-change --top 1")
       == CommandResult { stdout: expected }
 
@@ -887,7 +869,11 @@ fn expect_off_lane_shown(out_m: F64, shown: Str) {
   train = samples.train_as_listed(samples.semi(samples.triple().trailers[samples.steel]))
   driven = runs.drive(train, 0.8, moves.lane_change, 80)
   lane_m = 2.5 + 2.0 * (measures.measure(driven, train, 0.8, 80, 3.5).swing_m - out_m)
-  with_study(with_trailers(at_speeds("[80], \"lane_width_m\": {lane_m}"), [(1, "steel")]), () => {
+  source = triple_file()
+    .set("speeds_kmh", [80])
+    .set("lane_width_m", lane_m)
+    .set_list("trailers", [trailer("steel")])
+  with_study(source, () => {
     is_out = out_m > 0.0
     table = run_command("compare study.json --move lane-change").stdout
     expect table.lines()[1]
