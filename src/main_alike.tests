@@ -74,6 +74,35 @@ test "a limit makes a dolly different, and a count or a default that's written o
   })
 }
 
+test "dollies whose axles are listed in a different order aren't alike" with scenarios {
+  expected = """
+    Suggested: hay,a+steel at up to 80 km/h, with load transfer within 60% and grip used within 60%.
+
+    Showing 4 of 4 orders, measured at 80 km/h.
+    Each measure is the worst of: lane-change.
+
+    Order        Speed  Growth   Swing  Off lane  Last  Worst  Grip  First failure
+    hay,a+steel     80   1.51x  0.43 m    0.00 m   35%    36%   31%  none
+    hay,b+steel     80   1.51x  0.43 m    0.00 m   35%    36%   31%  none
+    steel,a+hay     80   1.53x  0.43 m    0.00 m   50%    50%   31%  none
+    steel,b+hay     80   1.53x  0.43 m    0.00 m   50%    50%   31%  none
+
+    {footnote}
+    """
+  source = triple_file()
+    .set("speeds_kmh", [70, 80])
+    .set_list("dollies", [
+      long().set("name", "a").set("count", 1),
+      long().set("name", "b").set("count", 1).set("axles_m", [5.2, 3.9]),
+      long().set("name", "c").set("count", 1),
+    ])
+    .set_list("trailers", [trailer("steel"), trailer("hay")])
+  with_study(source, () => {
+    expect run_command("compare study.json --move lane-change")
+      == CommandResult { stdout: expected }
+  })
+}
+
 test "orders that tie go by their trailers, and then by their dollies from the front"
     with scenarios {
   expected = """

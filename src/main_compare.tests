@@ -42,6 +42,25 @@ test "the table lists ten orders unless it's told otherwise" with scenarios {
   })
 }
 
+test "a file with mixed couplings has only the orders that fit" with scenarios {
+  expected = """
+    Suggested: lead,tanker,steel,hay at up to 70 km/h, with load transfer within 60% and grip used within 60%.
+
+    Showing 2 of 2 orders, measured at 70 km/h.
+    Each measure is the worst of: swerve.
+
+    Order                  Speed  Growth   Swing  Off lane  Last  Worst  Grip  First failure
+    lead,tanker,steel,hay     70   1.47x  0.38 m    0.00 m   37%    37%   26%  100 km/h, swerve: hay lifts a wheel
+    steel,lead,tanker,hay     70   1.48x  0.39 m    0.00 m   37%    37%   26%  100 km/h, swerve: hay lifts a wheel
+
+    {footnote}
+    """
+  source = quad_file().set("speeds_kmh", [70, 80, 100])
+  with_study(source, () => {
+    expect run_command("compare study.json --move swerve") == CommandResult { stdout: expected }
+  })
+}
+
 test "run and compare both drive on the file's road" with scenarios {
   with_study(triple_file().set("grip", 0.2).set("speeds_kmh", [60, 85]), () => {
     run = run_command("run study.json --order cattle,hay,steel --speed 85")
@@ -143,6 +162,32 @@ test "an order with no suggested speed says so, and one that fails shows dashes"
     expect lines[6] == "cattle,hay,steel   none   2.57x  1.24 m    0.74 m   66%    66%   56%  none"
     expect lines[11]
       == "hay,steel,cattle   none       -       -         -     -      -     -  85 km/h, lane-change: cattle lifts a wheel"
+  })
+}
+
+test "orders over the margin rank below the good ones, and those that fail come last"
+    with scenarios {
+  expected = """
+    Suggested: cattle,hay,steel at up to 86 km/h, with load transfer within 80% and grip used within 60%.
+    At that speed its tail can swing 0.82 m out of its lane.
+
+    Showing 6 of 6 orders, measured at 86 km/h.
+    Each measure is the worst of: lane-change.
+
+    Order             Speed  Growth   Swing  Off lane  Last  Worst  Grip  First failure
+    cattle,hay,steel     86   2.62x  1.32 m    0.82 m   69%    69%   59%  none
+    hay,cattle,steel     86   2.63x  1.33 m    0.83 m   69%    74%   59%  none
+    steel,cattle,hay   none   2.60x  1.33 m    0.83 m   98%    98%   59%  none
+    cattle,steel,hay   none   2.60x  1.33 m    0.83 m   98%    98%   59%  none
+    steel,hay,cattle   none       -       -         -     -      -     -  86 km/h, lane-change: cattle lifts a wheel
+    hay,steel,cattle   none       -       -         -     -      -     -  86 km/h, lane-change: cattle lifts a wheel
+
+    {footnote}
+    """
+  source = triple_file().set("speeds_kmh", [86]).set("max_transfer_percent", 80)
+  with_study(source, () => {
+    expect run_command("compare study.json --move lane-change")
+      == CommandResult { stdout: expected }
   })
 }
 

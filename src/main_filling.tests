@@ -63,6 +63,36 @@ test "the first dolly in the file is whichever is listed first" with scenarios {
   })
 }
 
+test "a trailer leaves the first dolly for one behind that needs it, unless it's named there"
+    with scenarios {
+  expected = """
+    cattle,single+hay,long+steel: lane-change at 70 km/h
+
+    Peaks          Sideways  Lean  Load transfer
+    truck            0.10 g  0.8°            24%  |####                |
+    cattle           0.11 g  0.8°            30%  |#####               |
+    hay's dolly      0.15 g  1.0°            24%  |####                |
+    hay              0.14 g  1.0°            45%  |########            |
+    steel's dolly    0.19 g  0.8°            26%  |#####               |
+    steel            0.16 g  0.8°            30%  |#####               |
+
+    Passed. The last trailer feels 1.72 times the cab's swerve.
+    Its tail swings 0.40 m from the cab's path, within its lane.
+
+    """
+  source =
+    triple_file().set_list("dollies", [long().set("count", 1), single().set("max_load_kg", 9000)])
+  with_study(source, () => {
+    expect run_command("run study.json --order cattle,hay,steel --speed 70")
+      == CommandResult { stdout: expected }
+    expect run_command("run study.json --order cattle,long+hay,steel --speed 70") == refused(
+      "dolly single carries 12779 kg under steel, which is over its limit of 9000 kg."
+        + " That's in cattle,long+hay,single+steel,"
+        + " and no other way to fill in the order avoids an overload"
+    )
+  })
+}
+
 test "some dollies may be named and others left out" with scenarios {
   expected = """
     cattle,long+hay,tri+steel: lane-change at 80 km/h

@@ -59,13 +59,25 @@ test "the advice has the suggested speed, and warns if the tail leaves its lane 
 
 // In a bend a slow tail cuts the corner, and a faster one slips back out to the cab's path.
 test "the advice warns if the tail leaves its lane below the suggested speed" with scenarios {
-  source =
-    triple_file().set("speeds_kmh", [30, 20, 50]).set("moves.doze.points", [(0.0, 0.0), (8.0, 3.5)])
+  expected = """
+    Suggested: hay,cattle,steel at up to 50 km/h, with load transfer within 60% and grip used within 60%.
+    At 20 km/h its tail can swing 0.84 m out of its lane.
+
+    Showing 1 of 6 orders, measured at 50 km/h.
+    Each measure is the worst of: bend.
+
+    Order             Speed  Growth   Swing  Off lane  Last  Worst  Grip  First failure
+    hay,cattle,steel     50   1.00x  0.03 m    0.00 m   36%    55%   35%  none
+
+    {footnote}
+    """
+  source = triple_file()
+    .set("speeds_kmh", [30, 20, 50])
+    .set("moves.doze.name", "bend")
+    .set("moves.bend.points", [(0.0, 0.0), (8.0, 3.5)])
   with_study(source, () => {
-    expect run_command("compare study.json --move doze").stdout.starts_with(
-      "Suggested: hay,cattle,steel at up to 50 km/h, with load transfer within 60% and grip used within 60%.\n"
-        + "At 20 km/h its tail can swing 0.84 m out of its lane.\n\n"
-    )
+    expect run_command("compare study.json --move bend --top 1")
+      == CommandResult { stdout: expected }
   })
 }
 

@@ -1,7 +1,7 @@
 // What `run` prints for one order: its summary and its CSV.
 import server/scenarios { CommandResult, run_command }
 import ./main { with_study }
-import ./study_files { triple_file }
+import ./study_files { trailer, triple_file }
 
 const passed_run = """
   steel,hay,cattle: lane-change at 80 km/h
@@ -40,6 +40,31 @@ test "a run that fails says where and when, and its CSV stops there" with scenar
     expect lines[0].ends_with(",cattle.transfer")
     expect lines.filter(line => line.ends_with(",1.0000")) == lines.last_items(1)
     expect lines[lines.size - 1].starts_with("3.0544,")
+  })
+}
+
+test "a move of the file's own can lift a wheel, and the summary has the peaks until then"
+    with scenarios {
+  expected = """
+    steel,hay,cattle: jerk at 105 km/h
+
+    Peaks           Sideways  Lean  Load transfer
+    truck             0.11 g  0.6°            17%  |###                 |
+    steel             0.12 g  0.6°            22%  |####                |
+    hay's dolly       0.20 g  1.2°            51%  |##########          |
+    hay               0.21 g  1.2°            54%  |##########          |
+    cattle's dolly    0.36 g  2.6°            92%  |##################  |
+    cattle            0.35 g  2.6°           100%  |####################|
+
+    FAILED: cattle lifts a wheel at 4.09 s.
+
+    """
+  source = triple_file()
+    .set("moves.doze.name", "jerk")
+    .set("moves.jerk.points", [(0.0, 0.0), (0.5, 1.5), (1.5, -1.5), (2.0, 0.0)])
+  with_study(source, () => {
+    expect run_command("run study.json --order steel,hay,cattle --speed 105 --move jerk")
+      == CommandResult { exit_code: 1, stdout: expected }
   })
 }
 
@@ -88,6 +113,24 @@ test "the CSV's tail strays as far as the summary's" with scenarios {
     offsets = trace.lines()[1..].filter_map(line => line.split(',').get(3)?.to_float())
     expect offsets.map(offset => offset.abs().round_to(2)).max() == 0.39
     expect trace.contains(",hay.dolly.heading_deg,")
+  })
+}
+
+test "a wheel that's lifted before the train moves leaves one row in the CSV" with scenarios {
+  headings = [
+    "time_s,cab_m,tail_m,tail_off_path_m",
+    "truck.heading_deg,truck.sideways_g,truck.lean_deg,truck.transfer",
+    "steel.heading_deg,steel.sideways_g,steel.lean_deg,steel.transfer",
+    "hay.dolly.heading_deg,hay.dolly.sideways_g,hay.dolly.lean_deg,hay.dolly.transfer",
+    "hay.heading_deg,hay.sideways_g,hay.lean_deg,hay.transfer",
+  ]
+  row = "0.0000,".repeat(7) + "1.0000" + ",0.0000".repeat(12)
+  source = triple_file()
+    .set("truck.hitch.at_m", 9)
+    .set_list("trailers", [trailer("steel"), trailer("hay")])
+  with_study(source, () => {
+    expect run_command("run study.json --order steel,hay --speed 60 --csv")
+      == CommandResult { exit_code: 1, stdout: "{headings.join(",")}\n{row}\n" }
   })
 }
 
