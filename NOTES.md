@@ -47,8 +47,6 @@ These are the ones that neither SPEC.md nor README.md gives.
   its peak for 2 s. It has 120 s after the move to do so, plus the time to travel ten train lengths.
   When that's up, it passes only if the motion was under 0.1% of its peak for the last 2 s, and
   smaller in the last 30 s than in the 30 s before. A slow drift counts as swaying.
-- So a held turn that's within about 1% of the train's limit can pass, and still tip it minutes later.
-  To watch for longer, give the move a later point with the same angle.
 - The bars and the CSV round load transfer down, so only a lifted wheel fills a bar or shows 1.
 - `--csv` may be repeated, since it has no value to drop.
 
