@@ -51,6 +51,12 @@ pub spec fn are_equivalent(fleet: Fleet, one: [Link], other: [Link]) -> Bool {
     and every place, link in one { are_equivalent_links(fleet, link, other[place]) }
 }
 
+// Two orders that are equivalent to a third are equivalent to each other.
+pub proof fn share_an_equivalent(fleet: Fleet, one: [Link], other: [Link], third: [Link]) {
+  require are_equivalent(fleet, one, third), are_equivalent(fleet, other, third)
+  claim are_equivalent(fleet, one, other)
+}
+
 // Whether no dolly that's like the link's, and earlier in the file, could take its place.
 pub spec fn has_first_free(fleet: Fleet, start: [Link], link: Link) -> Bool {
   index = link.dolly else return true

@@ -137,6 +137,7 @@ proof fn is_listed_once(fleet: Fleet, usable: [Order], order: Order, train: rig.
   prove every listed in usable {
     if are_equivalent(fleet, listed, order) { listed == canonical }
   } by {
+    alike.share_an_equivalent(fleet, listed, canonical, order)
     alike.canonical_orders_agree(fleet, listed, canonical, canonical.size)
   }
 
