@@ -96,6 +96,8 @@ fn load_axles(edit bodies: List<Body>) -> F64 {
       on_hitch_n,
       if index == bodies.size { 0.0 } else { pivot_load_n(bodies[index]) },
     )
+
+    // The bodies behind have their loads already.
     invariant every at in index..bodies.size { has_hitch_load(bodies, at) }
 
     on_hitch_n = bodies[index].bear(on_hitch_n)
