@@ -1,6 +1,6 @@
 import ./filling
 import ./fleet { Dolly, Hitch }
-import ./sample_ends { Ends, DollyEnds, with_ends, with_yard }
+import ./sample_ends { DollyEnds, Ends, with_ends, with_yard }
 import ./samples { cattle, hay, permitted, steel }
 import ./spelling
 

@@ -1,7 +1,7 @@
 // Whether a dolly carries more than its limit.
 import ./couplings { Link }
 import ./fleet { Dolly, Fleet, Mass }
-import ./orders { Order, Refusal }
+import ./orders { Refusal }
 import ./rig { Body, Rig }
 
 // As a float, a load that's exactly halfway between two kg can be a little under.

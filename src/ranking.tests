@@ -90,10 +90,15 @@ test "speed counts most, then the last trailer's load transfer, then swing, and 
 
 test "orders that tie in everything go by their trailers' places in the file" {
   given = samples.triple()
-  same = Fleet { ..given, trailers: List.filled(3, given.trailers[steel]) }
+  names: List<fleet.Name> = ["z", "y", "x"]
+  same = Fleet {
+    ..given,
+    trailers: names.map(name => fleet.Trailer { ..given.trailers[steel], name }),
+  }
+
   expect compare(same, plan([60])).assessments
-      .map(assessment => samples.trailers_of(assessment.order))
-    == [[0, 1, 2], [0, 2, 1], [1, 0, 2], [1, 2, 0], [2, 0, 1], [2, 1, 0]]
+      .map(assessment => spelling.spell(same, assessment.order))
+    == ["z,y,x", "z,x,y", "y,z,x", "y,x,z", "x,z,y", "x,y,z"]
 }
 
 // With no moves, all of the orders tie.

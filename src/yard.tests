@@ -1,5 +1,5 @@
 import ./fleet { Hitch }
-import ./sample_ends { Ends, Fitting, DollyEnds, with_yard }
+import ./sample_ends { DollyEnds, Ends, Fitting, with_yard }
 import ./samples { cattle, hay }
 
 // With the hay's fifth wheel last, the train needs two dollies. Anywhere else, it needs one.
